@@ -26,6 +26,8 @@ pub fn Spot.index(self) -> Index { @y * width + @x }
 
 pub fn spot_of(index: Index) -> Spot { Spot { x: index % width, y: index / width } }
 
+pub fn Spot.paces_to(self, other: Spot) -> Size { (@x - other.x).abs() + (@y - other.y).abs() }
+
 pub fn Spot.toward(self, direction: Direction) -> Spot? {
   spot_at(@x + direction.dx, @y + direction.dy)
 }

@@ -30,7 +30,7 @@ fn run_on_screen(edit journey: Journey) -> ui.Ending {
 
 fn main() -> u8 {
   _ = cli.read<Options>("yaks") catch e { return cli.report(e) }
-  var journey = Journey.new()
+  var journey = Journey.new(u32(Random.below(1_000_000)))
   ending = run_on_screen(edit journey) catch e {
     return io.report(1, "yaks: can't use the terminal: {e}")
   }

@@ -1,17 +1,50 @@
 // Draws the part of the pass that's around the herder.
+import splitmix
 import extra/tui
 import ./grid { Spot }
 import ./journey { Journey }
+import ./pass
 
 // A spot is two columns wide, which makes it about square.
 const spot_columns = 2
 
+// Grass shows through snow that's thinner than this.
+const thin_snow = 150
+
 // How a spot is drawn. Colors are from the terminal's 256, and the marks alone are enough to play.
 data Tile { marks: Text, ink: u8, paper: u8 }
 
+// Chooses among marks at random, but always the same way for one spot.
+fn pick(marks: [Str], spot: Spot) -> Text {
+  marks[Int(splitmix.mix(u64(spot.index())) % u64(marks.size))]
+}
+
+fn site_tile(site: pass.Site, spot: Spot) -> Tile {
+  if spot == site.spot { return Tile { marks: "|>", ink: 160, paper: 223 } }
+  match site.shelter {
+    :corral => Tile { marks: "==", ink: 137, paper: 223 }
+    :meadow => Tile { marks: `""`, ink: 64, paper: 193 }
+    :overhang => Tile { marks: "^^", ink: 244, paper: 251 }
+  }
+}
+
+fn pasture_tile(spot: Spot) -> Tile {
+  marks = pick([`" `, ` "`, `""`, `, `, `* `], spot)
+  Tile { marks, ink: if marks == "* " { 227 } else { 28 }, paper: 113 }
+}
+
 fn tile_at(journey: Journey, spot: Spot) -> Tile {
   if spot == journey.herder { return Tile { marks: "@@", ink: 231, paper: 160 } }
-  if journey.snow.at(spot).packed > 0 { return Tile { marks: "··", ink: 95, paper: 187 } }
+  if journey.pass.is_rock(spot) { return Tile { marks: `/\`, ink: 248, paper: 240 } }
+  if journey.pass.site_at(spot) is some(site) { return site_tile(site, spot) }
+  if pass.is_pasture(spot) { return pasture_tile(spot) }
+
+  cover = journey.snow.at(spot)
+  if cover.packed > 0 { return Tile { marks: "··", ink: 95, paper: 187 } }
+  if cover.loose < thin_snow {
+    return Tile { marks: pick([", ", " '", " ,"], spot), ink: 101, paper: 255 }
+  }
+
   Tile { marks: "  ", ink: 250, paper: 231 }
 }
 

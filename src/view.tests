@@ -2,7 +2,7 @@
 
 // Returns the text on the screen after these keys are typed.
 fn screen_after(keys: Str) -> Text {
-  var journey = Journey.new(), session = ui.Session.new((80, 24))
+  var journey = Journey.new(1), session = ui.Session.new((80, 24))
   session.send_keys(keys)
   frame = session.render((edit provider) => with ui.View = edit provider { show(edit journey) })
   frame.text()
