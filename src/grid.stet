@@ -32,6 +32,22 @@ pub fn Spot.toward(self, direction: Direction) -> Spot? {
   spot_at(@x + direction.dx, @y + direction.dy)
 }
 
+// Every spot within so many paces, including this one.
+pub fn Spot.surroundings(self, paces: u8) -> List<Spot> {
+  reach = Int(paces)
+  var spots = List<Spot>()
+  for dy in -reach..=reach {
+    for dx in -reach..=reach {
+      if dx.abs() + dy.abs() <= reach { spots.push(spot_at(@x + dx, @y + dy) else continue) }
+    }
+  }
+
+  spots
+}
+
+expect Spot { x: 9, y: 9 }.surroundings(2).size == 13
+expect Spot { x: 0, y: 0 }.surroundings(2).size == 6
+
 test "there's nothing past the edge of the map" {
   corner = Spot { x: 0, y: 0 }
   expect corner.toward(:west) is none and corner.toward(:north) is none

@@ -14,10 +14,10 @@ const thin_snow = 150
 // How a spot is drawn. Colors are from the terminal's 256, and the marks alone are enough to play.
 data Tile { marks: Text, ink: u8, paper: u8 }
 
-// Chooses among marks at random, but always the same way for one spot.
-fn pick(marks: [Str], spot: Spot) -> Text {
-  marks[Int(splitmix.mix(u64(spot.index())) % u64(marks.size))]
-}
+// A number below `count` that looks random, but is always the same for one spot.
+fn scatter(spot: Spot, count: Size) -> Int { Int(splitmix.mix(u64(spot.index())) % u64(count)) }
+
+fn pick(marks: [Str], spot: Spot) -> Text { marks[scatter(spot, marks.size)] }
 
 fn site_tile(site: pass.Site, spot: Spot) -> Tile {
   if spot == site.spot { return Tile { marks: "|>", ink: 160, paper: 223 } }
@@ -33,6 +33,35 @@ fn pasture_tile(spot: Spot) -> Tile {
   Tile { marks, ink: if marks == "* " { 227 } else { 28 }, paper: 113 }
 }
 
+fn thin_snow_tile(spot: Spot) -> Tile {
+  Tile { marks: pick([", ", " '", " ,", "  "], spot), ink: 101, paper: 255 }
+}
+
+// A track fades into the snow around it as it fills.
+table track_tile(loose: Int) -> Tile {
+  0..=119   => Tile { marks: "··", ink: 94, paper: 180 }
+  120..=249 => Tile { marks: "::", ink: 95, paper: 187 }
+  250..=449 => Tile { marks: "░░", ink: 144, paper: 230 }
+  else      => Tile { marks: "▒▒", ink: 144, paper: 230 }
+}
+
+// Probed snow shows its depth, in tens of centimeters.
+fn probed_tile(loose: Int) -> Tile {
+  marks = "{loose / 100}".pad_start(spot_columns)
+  match loose {
+    0..=399 => Tile { marks, ink: 110, paper: 195 }
+    400..=699 => Tile { marks, ink: 25, paper: 153 }
+    700..=999 => Tile { marks, ink: 17, paper: 111 }
+    else => Tile { marks, ink: 231, paper: 26 }
+  }
+}
+
+// Ripples hint at a drift, but they can mislead either way.
+fn untested_tile(spot: Spot, loose: Int) -> Tile {
+  is_rippled = loose > 400 + scatter(spot, 900)
+  Tile { marks: if is_rippled { "~ " } else { "  " }, ink: 152, paper: 231 }
+}
+
 fn tile_at(journey: Journey, spot: Spot) -> Tile {
   if spot == journey.herder { return Tile { marks: "@@", ink: 231, paper: 160 } }
   if journey.pass.is_rock(spot) { return Tile { marks: `/\`, ink: 248, paper: 240 } }
@@ -40,12 +69,10 @@ fn tile_at(journey: Journey, spot: Spot) -> Tile {
   if pass.is_pasture(spot) { return pasture_tile(spot) }
 
   cover = journey.snow.at(spot)
-  if cover.packed > 0 { return Tile { marks: "··", ink: 95, paper: 187 } }
-  if cover.loose < thin_snow {
-    return Tile { marks: pick([", ", " '", " ,"], spot), ink: 101, paper: 255 }
-  }
-
-  Tile { marks: "  ", ink: 250, paper: 231 }
+  if cover.packed > 0 { return track_tile(cover.loose) }
+  if cover.loose < thin_snow { return thin_snow_tile(spot) }
+  if journey.is_probed(spot) { return probed_tile(cover.loose) }
+  untested_tile(spot, cover.loose)
 }
 
 // The first of `shown` columns or rows, such that `focus` is as near the middle as the map allows.

@@ -1,22 +1,29 @@
 // What the screen shows, and what each key does.
 import extra/term_ui as ui
-import ./grid { Direction }
-import ./journey { Journey }
+import ./daylight
+import ./journey { Action, Journey }
 import ./map_view
 
+fn is_typed(letter: Char) -> Bool { ui.is_pressed(:char(letter)) }
+
 // The arrows walk, and so do W, A, S and D.
-fn pressed_direction() -> Direction? {
-  if ui.is_pressed(:right) or ui.is_pressed(:char('d')) { return :east }
-  if ui.is_pressed(:up) or ui.is_pressed(:char('w')) { return :north }
-  if ui.is_pressed(:down) or ui.is_pressed(:char('s')) { return :south }
-  if ui.is_pressed(:left) or ui.is_pressed(:char('a')) { return :west }
+fn pressed_action() -> Action? {
+  if ui.is_pressed(:right) or is_typed('d') { return :walk(:east) }
+  if ui.is_pressed(:up) or is_typed('w') { return :walk(:north) }
+  if ui.is_pressed(:down) or is_typed('s') { return :walk(:south) }
+  if ui.is_pressed(:left) or is_typed('a') { return :walk(:west) }
+  if is_typed('t') { return :stamp }
+  if is_typed('p') { return :probe }
+  if is_typed(' ') { return :wait }
   none
 }
 
 // This runs again after every key, so it changes the journey only when a key was pressed.
 pub fn show(edit journey: Journey) {
+  underfoot = journey.snow.at(journey.herder).loose / 10
+  ui.label("{daylight.clock_text(journey.tick)}  {underfoot} cm underfoot")
   ui.canvas((edit frame) => map_view.draw(journey, edit frame))
-  ui.label("arrows walk  q quit")
-  if pressed_direction() is some(direction) { journey.walk(direction) }
-  if ui.is_pressed(:char('q')) { ui.quit() }
+  ui.label("arrows walk  p probe  t trample  space wait  q quit")
+  if pressed_action() is some(action) { journey.act(action) }
+  if is_typed('q') { ui.quit() }
 }

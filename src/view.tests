@@ -1,4 +1,6 @@
 // A Session runs the view with no terminal.
+import ./grid { Spot }
+import ./pass
 
 // Returns the text on the screen after these keys are typed.
 fn screen_after(keys: Str) -> Text {
@@ -11,5 +13,18 @@ fn screen_after(keys: Str) -> Text {
 test "the herder leaves a track" { expect screen_after("dd\x1b[C").contains("····@@") }
 
 test "the map scrolls to keep the herder in view" {
-  expect screen_after("d".repeat(60)).contains("····@@")
+  expect screen_after("d".repeat(60)).contains("░░::::::::@@")
+}
+
+test "time passes with each action" {
+  expect screen_after("").contains("06:00")
+  expect screen_after(" tp").contains("06:16")
+}
+
+test "probing shows the depths around the herder" {
+  walk = "d".repeat(52)
+  (_, snow) = pass.generate(1)
+  ahead = "@@ {snow.at(Spot { x: 61, y: 9 }).loose / 100}"
+  expect not screen_after(walk).contains(ahead)
+  expect screen_after("{walk}p").contains(ahead)
 }
