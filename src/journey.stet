@@ -1,6 +1,7 @@
 // One crossing of the pass, and what the herder can do. This module knows nothing about the screen.
 import ./daylight { Tick }
 import ./grid { Direction, Spot }
+import ./herd { Herd }
 import ./pass { Pass, Seed }
 import ./snow { Snowfield }
 
@@ -21,13 +22,14 @@ pub type Journey {
   pub readonly pass: Pass,
   pub readonly snow: Snowfield,
   pub readonly herder: Spot,
+  pub readonly herd: Herd,
   pub readonly tick: Tick = 0,
   probed: Set<Spot> = Set(),
 }
 
 pub fn Journey.new(seed: Seed) -> Journey {
   (land, cover) = pass.generate(seed)
-  Journey { pass: land, snow: cover, herder: pass.trailhead }
+  Journey { pass: land, snow: cover, herder: pass.trailhead, herd: Herd.new(pass.trailhead) }
 }
 
 pub fn Journey.is_dark(self) -> Bool { @tick == daylight.dusk }

@@ -2,6 +2,7 @@
 import splitmix
 import extra/tui
 import ./grid { Spot }
+import ./herd_view
 import ./journey { Journey }
 import ./pass
 
@@ -64,6 +65,13 @@ fn untested_tile(spot: Spot, loose: Int) -> Tile {
 
 fn tile_at(journey: Journey, spot: Spot) -> Tile {
   if spot == journey.herder { return Tile { marks: "@@", ink: 231, paper: 160 } }
+
+  // Where two are squeezing past each other, the one later in the list shows.
+  if journey.herd.names_at(spot).last() is some(name) {
+    (ink, paper) = herd_view.coat(name.build)
+    return Tile { marks: herd_view.badge(name), ink, paper }
+  }
+
   if journey.pass.is_rock(spot) { return Tile { marks: `/\`, ink: 248, paper: 240 } }
   if journey.pass.site_at(spot) is some(site) { return site_tile(site, spot) }
   if pass.is_pasture(spot) { return pasture_tile(spot) }

@@ -1,6 +1,7 @@
 // What the screen shows, and what each key does.
 import extra/term_ui as ui
 import ./daylight
+import ./herd_view
 import ./journey { Action, Journey }
 import ./map_view
 
@@ -22,7 +23,11 @@ fn pressed_action() -> Action? {
 pub fn show(edit journey: Journey) {
   underfoot = journey.snow.at(journey.herder).loose / 10
   ui.label("{daylight.clock_text(journey.tick)}  {underfoot} cm underfoot")
-  ui.canvas((edit frame) => map_view.draw(journey, edit frame))
+  ui.row(height: :fill, gap: 1, () => {
+    ui.canvas((edit frame) => map_view.draw(journey, edit frame))
+    ui.column(width: :fixed(herd_view.width), () => herd_view.show(journey.herd))
+  })
+
   ui.label("arrows walk  p probe  t trample  space wait  q quit")
   if pressed_action() is some(action) { journey.act(action) }
   if is_typed('q') { ui.quit() }

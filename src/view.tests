@@ -28,3 +28,8 @@ test "probing shows the depths around the herder" {
   expect not screen_after(walk).contains(ahead)
   expect screen_after("{walk}p").contains(ahead)
 }
+
+test "the herd is on the map and in the list" {
+  expect screen_after("").contains("TaMePeLhNoDo@@")
+  expect screen_after("").contains("mo Momo  ████▎")
+}

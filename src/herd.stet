@@ -1,0 +1,68 @@
+// Where each yak is, and how it's doing. Only this module can move one.
+import arrays
+import ./grid { Direction, Spot }
+import ./roster { Name, kin_of }
+
+pub const size = 12
+
+// A mother and her calf can hear each other this many paces apart.
+pub const calling_distance = 5
+
+pub const full_strength = 1000
+pub type Strength = Int where 0 <= it <= full_strength
+
+// The winter has left them lean.
+const spring_strength = 850
+
+pub table Activity | text: Str {
+  standing         | ""
+}
+
+pub data Condition { strength: Strength = spring_strength, activity: Activity = :standing }
+
+// Both arrays are in the order of `Name.all`.
+pub type Herd { spots: [Spot; size], conditions: [Condition; size] }
+  // No mother is ever out of earshot of her calf.
+  claim every name in Name.all {
+    if kin_of(name) is some(kin) {
+      @spots[Int(name)].paces_to(@spots[Int(kin)]) <= calling_distance
+    }
+  }
+
+// The herd starts in two rows behind the herder, with each calf beside its mother.
+pub fn Herd.new(herder: Spot) -> Herd {
+  require herder.x >= size / 2 and herder.y >= 1
+
+  Herd {
+    spots: arrays.filled_by(i => Spot { x: herder.x - 1 - i / 2, y: herder.y - i % 2 }),
+    conditions: [Condition {}; size],
+  }
+}
+
+pub fn Herd.spot(self, name: Name) -> Spot { @spots[Int(name)] }
+
+pub fn Herd.condition(self, name: Name) -> Condition { @conditions[Int(name)] }
+
+pub fn Herd.edit_condition(edit self, name: Name, change: fn(edit Condition)) {
+  change(edit @conditions[Int(name)])
+}
+
+pub fn Herd.names_at(self, spot: Spot) -> List<Name> {
+  Name.all.filter(name => @spot(name) == spot)
+}
+
+// Whether this yak could still hear its calf or its mother from there.
+pub fn Herd.is_in_earshot(self, name: Name, spot: Spot) -> Bool {
+  kin = kin_of(name) else return true
+  spot.paces_to(@spot(kin)) <= calling_distance
+}
+
+// Moves a yak by one pace, and returns where it is then.
+pub fn Herd.step(edit self, name: Name, direction: Direction) -> Spot {
+  require @spot(name).toward(direction) is some(next) and @is_in_earshot(name, next)
+  claim (old self).spot(name).toward(direction) == result and @spot(name) == result
+  claim every other: Name { other == name or @spot(other) == (old self).spot(other) }
+
+  @spots[Int(name)] = @spot(name).toward(direction) else panic("that's off the map")
+  @spot(name)
+}

@@ -1,0 +1,61 @@
+// Draws the list of yaks that's beside the map.
+import extra/term_ui as ui
+import extra/tui { Run, Style }
+import ./herd { Herd, Strength }
+import ./roster { Build, Name }
+
+pub const width = 26
+
+const bar_width = 5
+
+// The two letters that stand for a yak on the map. A calf's are both small.
+pub fn badge(name: Name) -> Text {
+  letters = name.title.first_bytes(2)
+  if name.build is :calf { letters.lower_ascii() } else { letters }
+}
+
+// The colors of a yak's badge: its letters, and then its coat.
+pub table coat(build: Build) -> (u8, u8) {
+  :bull or :ox          => (231, 16)
+  :cow                  => (231, 94)
+  :old_cow or :yearling => (231, 58)
+  :calf                 => (16, 214)
+}
+
+// Each cell of the bar has eight steps, and any strength at all shows.
+pub fn strength_bar(strength: Strength) -> Run {
+  eighths = (strength * bar_width * 8).ceil_div(herd.full_strength)
+  partial = ["", "▏", "▎", "▍", "▌", "▋", "▊", "▉"][eighths % 8]
+  color: u8 = if strength >= 550 { 71 } else if strength >= 250 { 178 } else { 167 }
+  Run {
+    text: ("█".repeat(eighths / 8) + partial).pad_end(bar_width),
+    style: Style { color: :numbered(color), background: :numbered(237) },
+  }
+}
+
+pub fn badge_run(name: Name) -> Run {
+  (ink, paper) = coat(name.build)
+  Run { text: badge(name), style: Style { color: :numbered(ink), background: :numbered(paper) } }
+}
+
+pub fn show(yaks: Herd) {
+  for name in Name.all {
+    condition = yaks.condition(name)
+    ui.styled_text(
+      [
+        badge_run(name),
+        Run { text: " {name.title.pad_end(6)}" },
+        strength_bar(condition.strength),
+        Run { text: " {condition.activity.text}" },
+      ],
+      wraps: false,
+    )
+  }
+}
+
+test "a bar is empty only when there's no strength left" {
+  expect strength_bar(0).text == "     " and strength_bar(1).text == "▏    "
+  expect strength_bar(500).text == "██▌  " and strength_bar(1000).text == "█████"
+}
+
+expect Set.of(Name.all.map(badge)).size == herd.size
