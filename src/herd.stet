@@ -14,11 +14,26 @@ pub type Strength = Int where 0 <= it <= full_strength
 // The winter has left them lean.
 const spring_strength = 850
 
-pub table Activity | text: Str {
-  standing         | ""
+pub table Activity | text: Str    | is_moving: Bool {
+  standing         | ""           | false
+  walking          | "walks"      | true
+  wading           | "wades"      | true
+  balking          | "balks"      | false
+  spent            | "lies spent" | false
 }
 
-pub data Condition { strength: Strength = spring_strength, activity: Activity = :standing }
+pub data Condition {
+  strength: Strength = spring_strength,
+  activity: Activity = :standing,
+  // How long its last step will still take, and how long it has been waiting to take the next.
+  busy_ticks: Size = 0,
+  queued_ticks: Size = 0,
+}
+
+// A yak can't be more than fully rested, or less than spent.
+pub fn Condition.gain(edit self, amount: Int) {
+  @strength = (@strength + amount).clamp(0, full_strength)
+}
 
 // Both arrays are in the order of `Name.all`.
 pub type Herd { spots: [Spot; size], conditions: [Condition; size] }

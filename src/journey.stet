@@ -2,8 +2,11 @@
 import ./daylight { Tick }
 import ./grid { Direction, Spot }
 import ./herd { Herd }
+import ./instinct { Call }
 import ./pass { Pass, Seed }
+import ./route
 import ./snow { Snowfield }
+import ./walking { Guide }
 
 // How much of the loose snow the herder packs by walking into it, and by stamping on the spot.
 const boot_share = 35
@@ -16,7 +19,7 @@ const stamp_ticks = 1
 const probe_ticks = 2
 const probe_reach = 4
 
-pub type Action = walk(Direction) | stamp | probe | wait
+pub type Action = walk(Direction) | stamp | probe | wait | call
 
 pub type Journey {
   pub readonly pass: Pass,
@@ -24,6 +27,7 @@ pub type Journey {
   pub readonly herder: Spot,
   pub readonly herd: Herd,
   pub readonly tick: Tick = 0,
+  pub readonly call: Call = :follow,
   probed: Set<Spot> = Set(),
 }
 
@@ -50,6 +54,7 @@ pub fn Journey.act(edit self, action: Action) {
       @spend(probe_ticks)
     }
     :wait => @spend(1)
+    :call => @call = if @call is :follow { :stay } else { :follow }
   }
 }
 
@@ -68,5 +73,7 @@ fn Journey.spend(edit self, ticks: Int) {
   for _ in 0..ticks {
     if @is_dark() { return }
     @tick += 1
+    guide = Guide { herder: @herder, call: @call, sight: route.max_sight }
+    walking.advance(edit @herd, edit @snow, @pass, guide)
   }
 }

@@ -40,3 +40,14 @@ test "nothing can be done after dark" (action: Action) {
   journey.act(action)
   expect journey.is_dark() and journey == at_dusk
 }
+
+test "the herd stays when it's told to, and comes when it's called" {
+  var journey = Journey.new(1)
+  journey.act(:call)
+  for _ in 0..10 { journey.act(:walk(:east)) }
+  expect journey.herd.spot(:dorje) == Spot { x: 7, y: 9 }
+
+  journey.act(:call)
+  for _ in 0..15 { journey.act(:wait) }
+  expect journey.herd.spot(:dorje).paces_to(journey.herder) <= 2
+}

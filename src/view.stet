@@ -15,6 +15,7 @@ fn pressed_action() -> Action? {
   if ui.is_pressed(:left) or is_typed('a') { return :walk(:west) }
   if is_typed('t') { return :stamp }
   if is_typed('p') { return :probe }
+  if is_typed('c') { return :call }
   if is_typed(' ') { return :wait }
   none
 }
@@ -28,7 +29,7 @@ pub fn show(edit journey: Journey) {
     ui.column(width: :fixed(herd_view.width), () => herd_view.show(journey.herd))
   })
 
-  ui.label("arrows walk  p probe  t trample  space wait  q quit")
+  ui.label("arrows walk  p probe  t trample  c call  space wait  q quit")
   if pressed_action() is some(action) { journey.act(action) }
   if is_typed('q') { ui.quit() }
 }

@@ -10,10 +10,10 @@ fn screen_after(keys: Str) -> Text {
   frame.text()
 }
 
-test "the herder leaves a track" { expect screen_after("dd\x1b[C").contains("····@@") }
+test "the herder leaves a track" { expect screen_after("cdd\x1b[C").contains("····@@") }
 
 test "the map scrolls to keep the herder in view" {
-  expect screen_after("d".repeat(60)).contains("░░::::::::@@")
+  expect screen_after("c" + "d".repeat(60)).contains("░░::::::::@@")
 }
 
 test "time passes with each action" {

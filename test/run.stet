@@ -30,7 +30,7 @@ fn main() {
   terminal = Exec.stream(child, :input) else panic("it has no terminal")
   var screen = tui.Pane.new(80, 24, 0)
   wait_for(terminal, edit screen, "@@")
-  terminal.add("dd".bytes)
+  terminal.add("cdd".bytes)
   wait_for(terminal, edit screen, "··@@")
   terminal.add("q".bytes)
 

@@ -1,0 +1,100 @@
+// What a yak makes of its surroundings: where it wants to be, and how it would get there.
+import ./grid { Direction, Spot }
+import ./herd { Herd }
+import ./pass { Pass }
+import ./roster { Name, kin_of }
+import ./route { Footing, Outlook }
+import ./snow { Snowfield }
+
+// Even a yak with little strength will spend this much effort to get a pace nearer.
+const least_resolve = 14
+
+// The extra effort of shouldering past someone who's standing in the way.
+const jostling_effort = 6
+
+// A calf is content this near to its mother.
+const at_heel = 2
+
+// What the herder is asking of the herd.
+pub type Call = follow | stay
+
+// All that a yak goes by, apart from the rest of the herd.
+pub data Scene { pass: read Pass, snow: read Snowfield, herder: Spot, call: Call, sight: Size }
+
+// A yak wants to be within `comfort` paces of `target`.
+data Aim { target: Spot, comfort: Size }
+
+pub type Choice =
+  | stand
+  | step(Direction)
+  // It isn't where it wants to be, but no route is worth the effort.
+  | balk
+
+pub fn choose(name: Name, yaks: Herd, scene: Scene) -> Choice {
+  aim = aim_of(name, yaks, scene)
+  here = yaks.spot(name)
+  is_content = here.paces_to(aim.target) <= aim.comfort
+  if is_content and not is_taken(here, name, yaks, scene) { return :stand }
+
+  if route.least_tiring(outlook(name, aim, yaks, scene)).first() is some(direction) {
+    return :step(direction)
+  }
+
+  if is_content { :stand } else { :balk }
+}
+
+fn aim_of(name: Name, yaks: Herd, scene: Scene) -> Aim {
+  if name.build is :calf and kin_of(name) is some(mother) {
+    return Aim { target: yaks.spot(mother), comfort: at_heel }
+  }
+
+  match scene.call {
+    :follow => Aim { target: scene.herder, comfort: place_in_file(name, yaks, scene.herder) }
+    :stay => Aim { target: yaks.spot(name), comfort: 0 }
+  }
+}
+
+// The herd from its front to its back.
+pub fn file_order(yaks: Herd, herder: Spot) -> List<Name> {
+  Name.all.sorted_by(name => yaks.spot(name).paces_to(herder))
+}
+
+// Each yak leaves a pace for every one that's ahead of it. Otherwise those at the back would break
+// fresh snow just to crowd around the herder.
+fn place_in_file(name: Name, yaks: Herd, herder: Spot) -> Size {
+  1 + (file_order(yaks, herder).find(name) else panic("every yak is in the file"))
+}
+
+// How much effort a yak thinks that each pace nearer to its aim is worth. It falls as the yak
+// tires, which leaves the hard going to whoever is fresher.
+fn resolve(name: Name, yaks: Herd) -> Int {
+  least_resolve + name.build.boldness * yaks.condition(name).strength / herd.full_strength
+}
+
+// Whether someone else is there, and isn't about to move on.
+fn is_taken(spot: Spot, name: Name, yaks: Herd, scene: Scene) -> Bool {
+  spot == scene.herder or Name.all.any(other => {
+    other != name and yaks.spot(other) == spot and not yaks.condition(other).activity.is_moving
+  })
+}
+
+fn outlook(name: Name, aim: Aim, yaks: Herd, scene: Scene) -> Outlook {
+  here = yaks.spot(name)
+  pace_worth = resolve(name, yaks)
+  Outlook.new((east, south) => {
+    if max(east.abs(), south.abs()) > scene.sight { return none }
+    spot = try grid.spot_at(here.x + east, here.y + south)
+    if spot != here and (scene.pass.is_rock(spot) or not yaks.is_in_earshot(name, spot)) {
+      return none
+    }
+
+    effort = name.build.effort(scene.snow.at(spot).loose)
+    paces_left = max(spot.paces_to(aim.target) - aim.comfort, 0)
+    if is_taken(spot, name, yaks, scene) {
+      // Sharing a spot is as bad as being two paces further off.
+      Footing { effort: effort + jostling_effort, remaining: (paces_left + 2) * pace_worth }
+    } else {
+      Footing { effort, remaining: paces_left * pace_worth }
+    }
+  })
+}

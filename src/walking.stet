@@ -1,0 +1,76 @@
+// Carries out what the yaks choose, a tick at a time.
+import ./grid { Direction, Spot }
+import ./herd { Activity, Herd }
+import ./instinct { Call, Scene }
+import ./pass { Pass }
+import ./roster { Name }
+import ./snow { Snowfield }
+
+// A step takes one tick, and one more for each of these in its effort.
+const effort_per_tick = 16
+
+// A yak queues for this many ticks, and then squeezes past whoever is in front.
+const patience = 6
+
+// The strength that a tick of rest gives back.
+const rest_gain = 1
+
+// A yak that has lain down stays there until it has this much strength.
+const strength_to_rise = 40
+
+// Who the herd is following, and how far it can see.
+pub data Guide { herder: Spot, call: Call, sight: Size }
+
+// Gives each yak its turn, from the front of the file to the back.
+pub fn advance(edit yaks: Herd, edit snow: Snowfield, pass: Pass, guide: Guide) {
+  for name in instinct.file_order(yaks, guide.herder) {
+    condition = yaks.condition(name)
+    if condition.busy_ticks > 0 {
+      yaks.edit_condition(name, (edit it) => it.busy_ticks -= 1)
+      continue
+    }
+
+    if condition.activity is :spent and condition.strength < strength_to_rise {
+      rest(edit yaks, name, :spent)
+      continue
+    }
+
+    scene = Scene { pass, snow, herder: guide.herder, call: guide.call, sight: guide.sight }
+    match instinct.choose(name, yaks, scene) {
+      :stand => rest(edit yaks, name, :standing)
+      :balk => rest(edit yaks, name, :balking)
+      :step(direction) => try_step(edit yaks, edit snow, name, direction)
+    }
+  }
+}
+
+fn rest(edit yaks: Herd, name: Name, activity: Activity) {
+  yaks.edit_condition(name, (edit it) => {
+    it.activity = activity
+    it.queued_ticks = 0
+    it.gain(rest_gain)
+  })
+}
+
+fn try_step(edit yaks: Herd, edit snow: Snowfield, name: Name, direction: Direction) {
+  condition = yaks.condition(name)
+  next = yaks.spot(name).toward(direction) else panic("a route stays on the map")
+  effort = name.build.effort(snow.at(next).loose)
+  if effort > condition.strength { return rest(edit yaks, name, :spent) }
+
+  is_blocked = yaks.names_at(next).any(other => yaks.condition(other).activity.is_moving)
+  if is_blocked and condition.queued_ticks < patience {
+    return yaks.edit_condition(name, (edit it) => {
+      it.activity = :walking
+      it.queued_ticks += 1
+    })
+  }
+
+  snow.trample(yaks.step(name, direction), name.build.weight)
+  yaks.edit_condition(name, (edit it) => {
+    it.activity = if effort >= effort_per_tick { :wading } else { :walking }
+    it.strength -= effort
+    it.busy_ticks = effort / effort_per_tick
+    it.queued_ticks = 0
+  })
+}
