@@ -19,6 +19,8 @@ pub table Activity | text: Str    | is_moving: Bool {
   walking          | "walks"      | true
   wading           | "wades"      | true
   balking          | "balks"      | false
+  waiting          | "waits"      | false
+  turning_back     | "turns back" | true
   spent            | "lies spent" | false
 }
 

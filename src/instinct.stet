@@ -15,6 +15,9 @@ const jostling_effort = 6
 // A calf is content this near to its mother.
 const at_heel = 2
 
+// A mother waits for a calf that's this far behind.
+const lagging_distance = 4
+
 // What the herder is asking of the herd.
 pub type Call = follow | stay
 
@@ -29,9 +32,28 @@ pub type Choice =
   | step(Direction)
   // It isn't where it wants to be, but no route is worth the effort.
   | balk
+  // These two are a mother's.
+  | wait_for_calf
+  | turn_back(Direction)
 
 pub fn choose(name: Name, yaks: Herd, scene: Scene) -> Choice {
-  aim = aim_of(name, yaks, scene)
+  if kin_of(name) is some(kin) {
+    if name.build is :calf {
+      return pursue(name, Aim { target: yaks.spot(kin), comfort: at_heel }, yaks, scene)
+    }
+
+    if mind_calf(name, kin, yaks, scene) is some(choice) { return choice }
+  }
+
+  aim = match scene.call {
+    :follow => Aim { target: scene.herder, comfort: place_in_file(name, yaks, scene.herder) }
+    :stay => Aim { target: yaks.spot(name), comfort: 0 }
+  }
+
+  pursue(name, aim, yaks, scene)
+}
+
+fn pursue(name: Name, aim: Aim, yaks: Herd, scene: Scene) -> Choice {
   here = yaks.spot(name)
   is_content = here.paces_to(aim.target) <= aim.comfort
   if is_content and not is_taken(here, name, yaks, scene) { return :stand }
@@ -43,15 +65,20 @@ pub fn choose(name: Name, yaks: Herd, scene: Scene) -> Choice {
   if is_content { :stand } else { :balk }
 }
 
-fn aim_of(name: Name, yaks: Herd, scene: Scene) -> Aim {
-  if name.build is :calf and kin_of(name) is some(mother) {
-    return Aim { target: yaks.spot(mother), comfort: at_heel }
+// A mother waits for a calf that's slow, and goes all the way back to one that has stopped.
+// Returns none if she's free to follow the herder.
+fn mind_calf(mother: Name, calf: Name, yaks: Herd, scene: Scene) -> Choice? {
+  gap = yaks.spot(mother).paces_to(yaks.spot(calf))
+  calf_activity = yaks.condition(calf).activity
+  is_on_her_way = yaks.condition(mother).activity is :turning_back and gap > 1
+  if calf_activity is :balking | :spent or is_on_her_way {
+    beside_calf = Aim { target: yaks.spot(calf), comfort: 1 }
+    if pursue(mother, beside_calf, yaks, scene) is :step(direction) { return :turn_back(direction) }
   }
 
-  match scene.call {
-    :follow => Aim { target: scene.herder, comfort: place_in_file(name, yaks, scene.herder) }
-    :stay => Aim { target: yaks.spot(name), comfort: 0 }
-  }
+  // If she can't get any nearer to a calf that balks, she may yet lead it round another way.
+  is_lagging = calf_activity.is_moving and gap >= lagging_distance
+  if calf_activity is :spent or is_lagging { :wait_for_calf } else { none }
 }
 
 // The herd from its front to its back.

@@ -51,3 +51,15 @@ test "a yak's outlook has the snow, the herd and the edge of the map where they 
       == 2 + (x * 5 + y * 2).pow(2) / name.build.legs + if is_crowded { 6 } else { 0 }
   }
 }
+
+test "a mother waits for a calf that lags, and turns back for one that has stopped" {
+  var valley = Valley.new(_ => 0)
+  for direction in [Direction.south, :south, :south] { _ = valley.yaks.step(:lhamo, direction) }
+  far = Spot { x: 5, y: 17 }
+
+  valley.yaks.edit_condition(:lulu, (edit it) => it.activity = :wading)
+  expect choice(valley, :lhamo, far) == :wait_for_calf
+
+  valley.yaks.edit_condition(:lulu, (edit it) => it.activity = each(:balking, :spent))
+  expect choice(valley, :lhamo, far) == :turn_back(:north)
+}

@@ -4,9 +4,9 @@ import ./grid { Direction, Spot }
 import ./herd { Herd }
 import ./instinct { Call }
 import ./pass { Pass, Seed }
-import ./route
 import ./snow { Snowfield }
 import ./walking { Guide }
+import ./weather { Weather }
 
 // How much of the loose snow the herder packs by walking into it, and by stamping on the spot.
 const boot_share = 35
@@ -19,13 +19,17 @@ const stamp_ticks = 1
 const probe_ticks = 2
 const probe_reach = 4
 
+pub type Day = Int where it >= 1
+
 pub type Action = walk(Direction) | stamp | probe | wait | call
 
 pub type Journey {
+  pub readonly seed: Seed,
   pub readonly pass: Pass,
   pub readonly snow: Snowfield,
   pub readonly herder: Spot,
   pub readonly herd: Herd,
+  pub readonly day: Day = 1,
   pub readonly tick: Tick = 0,
   pub readonly call: Call = :follow,
   probed: Set<Spot> = Set(),
@@ -33,10 +37,12 @@ pub type Journey {
 
 pub fn Journey.new(seed: Seed) -> Journey {
   (land, cover) = pass.generate(seed)
-  Journey { pass: land, snow: cover, herder: pass.trailhead, herd: Herd.new(pass.trailhead) }
+  Journey { seed, pass: land, snow: cover, herder: pass.trailhead, herd: Herd.new(pass.trailhead) }
 }
 
 pub fn Journey.is_dark(self) -> Bool { @tick == daylight.dusk }
+
+pub fn Journey.weather(self) -> Weather { weather.on_day(@seed, @day) }
 
 pub fn Journey.is_probed(self, spot: Spot) -> Bool { @probed.has(spot) }
 
@@ -73,7 +79,9 @@ fn Journey.spend(edit self, ticks: Int) {
   for _ in 0..ticks {
     if @is_dark() { return }
     @tick += 1
-    guide = Guide { herder: @herder, call: @call, sight: route.max_sight }
+    today = @weather()
+    if @tick % weather.spell_ticks == 0 { today.work_on(edit @snow) }
+    guide = Guide { herder: @herder, call: @call, sight: today.sky.sight }
     walking.advance(edit @herd, edit @snow, @pass, guide)
   }
 }

@@ -18,12 +18,12 @@ test "the herder stays on the map, and off the rocks" {
 }
 
 test "deep snow takes longer to wade into" {
-  var journey = Journey { ..Journey.new(1), snow: Snowfield.new(spot => spot.x * 100) }
+  var journey = Journey { ..Journey.new(1), snow: Snowfield.new(spot => spot.x * 70) }
   journey.act(:walk(:east))
-  expect journey.tick == 4
+  expect journey.tick == 3
 
   journey.act(:stamp)
-  expect journey.tick == 5 and journey.snow.at(journey.herder).loose == 292
+  expect journey.tick == 4 and journey.snow.at(journey.herder).loose == 204
 }
 
 test "probing finds the depth nearby, and leaves the snow as it was" {
@@ -50,4 +50,12 @@ test "the herd stays when it's told to, and comes when it's called" {
   journey.act(:call)
   for _ in 0..15 { journey.act(:wait) }
   expect journey.herd.spot(:dorje).paces_to(journey.herder) <= 2
+}
+
+test "a track that's left alone drifts in" {
+  var journey = Journey { ..Journey.new(1), snow: Snowfield.new(_ => 600), call: :stay }
+  for action in [Action.walk(:east), :stamp, :stamp, :stamp] { journey.act(action) }
+  fresh = journey.snow.at(journey.herder).loose
+  for _ in 0..2 * daylight.ticks_per_hour { journey.act(:wait) }
+  expect journey.snow.at(journey.herder).loose > fresh + 50
 }

@@ -1,4 +1,5 @@
-// The snow that lies on the pass. Only this module can change its depth.
+// The snow that lies on the pass. Only this module can change its depth, and it has just four
+// ways to: `trample`, `add_snowfall`, `melt` and `drift`.
 import ./grid { Spot }
 
 pub type Millimeters = Size
@@ -12,10 +13,24 @@ pub data Cover { loose: Millimeters, packed: Millimeters = 0 }
 
 pub fn Cover.depth(self) -> Int { @loose + @packed }
 
-pub type Snowfield { pub readonly covers: List<Cover> } where covers.size == grid.area
+// A wind is named for where it comes from, and carries snow by `dx` and `dy`.
+pub table Wind | title: Str  | dx: Int | dy: Int {
+  north        | "north"     | 0       | 1
+  northwest    | "northwest" | 1       | 1
+  northeast    | "northeast" | -1      | 1
+  south        | "south"     | 0       | -1
+  southwest    | "southwest" | 1       | -1
+  southeast    | "southeast" | -1      | -1
+}
+
+// The winter's wind has left the surface smooth, however the ground dips beneath it. `hollows` has
+// how far the ground lies below that surface.
+pub type Snowfield { pub readonly covers: List<Cover>, hollows: List<Millimeters> }
+  where covers.size == grid.area and hollows.size == grid.area
 
 pub fn Snowfield.new(depth_at: fn(Spot) -> Millimeters) -> Snowfield {
-  Snowfield { covers: List.filled_by(grid.area, i => Cover { loose: depth_at(grid.spot_of(i)) }) }
+  hollows = List.filled_by(grid.area, i => depth_at(grid.spot_of(i)))
+  Snowfield { covers: hollows.map(depth => Cover { loose: depth }), hollows }
 }
 
 pub fn Snowfield.at(self, spot: Spot) -> Cover { @covers[spot.index()] }
@@ -31,4 +46,48 @@ pub fn Snowfield.trample(edit self, spot: Spot, share: Percent) {
   left = cover.loose * (100 - share) / 100
   cover.packed += (cover.loose - left) / packing_ratio
   cover.loose = left
+}
+
+pub fn Snowfield.add_snowfall(edit self, amount: Millimeters) {
+  // The same amount of loose snow lands everywhere.
+  claim every i in 0..grid.area {
+    @covers[i].loose == old @covers[i].loose + amount and @covers[i].packed == old @covers[i].packed
+  }
+
+  for edit cover in @covers { cover.loose += amount }
+}
+
+// The loose snow goes first.
+pub fn Snowfield.melt(edit self, amount: Millimeters) {
+  // Every spot loses the same depth, until it's bare.
+  claim every i in 0..grid.area {
+    @covers[i].depth() == max(old @covers[i].depth() - amount, 0)
+  }
+
+  for edit cover in @covers {
+    from_loose = min(amount, cover.loose)
+    cover.loose -= from_loose
+    cover.packed -= min(amount - from_loose, cover.packed)
+  }
+}
+
+// Blows loose snow into any spot whose surface is lower than the one upwind, as a track's is.
+pub fn Snowfield.drift(edit self, wind: Wind, force: Percent) {
+  // The wind only moves loose snow about. It makes none and loses none.
+  claim @covers.sum(cover => cover.loose) == (old @covers).sum(cover => cover.loose)
+  claim every i in 0..grid.area { @covers[i].packed == old @covers[i].packed }
+
+  // The surface is measured first, so that the order of the loop doesn't favor any wind.
+  surface = List.filled_by(grid.area, i => @covers[i].depth() - @hollows[i])
+  for from in 0..grid.area {
+    spot = grid.spot_of(from)
+    to = (grid.spot_at(spot.x + wind.dx, spot.y + wind.dy) else continue).index()
+    step = surface[from] - surface[to]
+    if step <= 0 { continue }
+
+    // Moving half of a step would level it.
+    moved = min(step * force / 200, @covers[from].loose)
+    @covers[from].loose -= moved
+    @covers[to].loose += moved
+  }
 }

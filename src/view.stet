@@ -23,7 +23,9 @@ fn pressed_action() -> Action? {
 // This runs again after every key, so it changes the journey only when a key was pressed.
 pub fn show(edit journey: Journey) {
   underfoot = journey.snow.at(journey.herder).loose / 10
-  ui.label("{daylight.clock_text(journey.tick)}  {underfoot} cm underfoot")
+  ui.label(
+    "{daylight.clock_text(journey.tick)}  {journey.weather().text()}  {underfoot} cm underfoot"
+  )
   ui.row(height: :fill, gap: 1, () => {
     ui.canvas((edit frame) => map_view.draw(journey, edit frame))
     ui.column(width: :fixed(herd_view.width), () => herd_view.show(journey.herd))

@@ -39,7 +39,9 @@ pub fn advance(edit yaks: Herd, edit snow: Snowfield, pass: Pass, guide: Guide) 
     match instinct.choose(name, yaks, scene) {
       :stand => rest(edit yaks, name, :standing)
       :balk => rest(edit yaks, name, :balking)
-      :step(direction) => try_step(edit yaks, edit snow, name, direction)
+      :wait_for_calf => rest(edit yaks, name, :waiting)
+      :step(direction) => try_step(edit yaks, edit snow, name, direction, :walking)
+      :turn_back(direction) => try_step(edit yaks, edit snow, name, direction, :turning_back)
     }
   }
 }
@@ -52,7 +54,13 @@ fn rest(edit yaks: Herd, name: Name, activity: Activity) {
   })
 }
 
-fn try_step(edit yaks: Herd, edit snow: Snowfield, name: Name, direction: Direction) {
+fn try_step(
+  edit yaks: Herd,
+  edit snow: Snowfield,
+  name: Name,
+  direction: Direction,
+  gait: Activity,
+) {
   condition = yaks.condition(name)
   next = yaks.spot(name).toward(direction) else panic("a route stays on the map")
   effort = name.build.effort(snow.at(next).loose)
@@ -61,14 +69,14 @@ fn try_step(edit yaks: Herd, edit snow: Snowfield, name: Name, direction: Direct
   is_blocked = yaks.names_at(next).any(other => yaks.condition(other).activity.is_moving)
   if is_blocked and condition.queued_ticks < patience {
     return yaks.edit_condition(name, (edit it) => {
-      it.activity = :walking
+      it.activity = gait
       it.queued_ticks += 1
     })
   }
 
   snow.trample(yaks.step(name, direction), name.build.weight)
   yaks.edit_condition(name, (edit it) => {
-    it.activity = if effort >= effort_per_tick { :wading } else { :walking }
+    it.activity = if gait is :walking and effort >= effort_per_tick { :wading } else { gait }
     it.strength -= effort
     it.busy_ticks = effort / effort_per_tick
     it.queued_ticks = 0

@@ -1,0 +1,55 @@
+// Each day's weather, and what it does to the snow.
+import random
+import ./daylight
+import ./pass { Seed }
+import ./route
+import ./snow { Percent, Snowfield, Wind }
+
+// `fall` and `melt` are in millimeters an hour. `force` is the share of any step in the surface
+// that the wind levels in a spell.
+pub table Sky | title: Str       | fall: Size | melt: Size | force: Percent | sight: Size {
+  still       | "Still and gray" | 0          | 0          | 0              | route.max_sight
+  thaw        | "Warm sun"       | 0          | 9          | 3              | route.max_sight
+  breezy      | "Breezy"         | 0          | 3          | 10             | route.max_sight
+  gale        | "Gale"           | 0          | 0          | 25             | 4
+  snowing     | "Snowing"        | 6          | 0          | 6              | 3
+  blizzard    | "Blizzard"       | 12         | 0          | 25             | 2
+}
+
+// The weather acts on the snow once in each spell.
+const spells_per_hour = 3
+pub const spell_ticks = daylight.ticks_per_hour / spells_per_hour
+
+pub data Weather { sky: Sky, wind: Wind }
+
+// Spring is winning: on average, more melts than falls.
+const skies: List<Sky> = [
+  :still,
+  :thaw,
+  :thaw,
+  :thaw,
+  :breezy,
+  :breezy,
+  :gale,
+  :gale,
+  :snowing,
+  :snowing,
+  :blizzard,
+]
+
+// The first day is always gentle.
+pub fn on_day(seed: Seed, day: Int) -> Weather {
+  var rng = random.stream(seed, day)
+  sky = if day == 1 { Sky.breezy } else { skies[rng.below(skies.size)] }
+  Weather { sky, wind: Wind.all[rng.below(Wind.all.size)] }
+}
+
+pub fn Weather.text(self) -> Text {
+  if @sky.force == 0 { @sky.title } else { "{@sky.title}, wind from the {@wind.title}" }
+}
+
+pub fn Weather.work_on(self, edit snow: Snowfield) {
+  if @sky.fall > 0 { snow.add_snowfall(@sky.fall / spells_per_hour) }
+  if @sky.melt > 0 { snow.melt(@sky.melt / spells_per_hour) }
+  if @sky.force > 0 { snow.drift(@wind, @sky.force) }
+}

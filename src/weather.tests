@@ -1,0 +1,16 @@
+import ./grid { Spot }
+
+test "an hour of each sky changes the depth by its fall and its melt" {
+  sky = each(Sky.all)
+  var snow = Snowfield.new(_ => 500)
+  for _ in 0..spells_per_hour { Weather { sky, wind: :north }.work_on(edit snow) }
+  expect snow.at(Spot { x: 50, y: 9 }).depth() == 500 + sky.fall - sky.melt
+}
+
+test "more melts than falls, so the pass can't be buried for good" {
+  expect skies.sum(sky => sky.melt) > skies.sum(sky => sky.fall)
+}
+
+test "a long spring has every kind of weather" {
+  expect Set.of(List.filled_by(200, day => on_day(1, day + 1).sky)).size == Sky.all.size
+}
