@@ -15,11 +15,14 @@ const jostling_effort = 6
 // A calf is content this near to its mother.
 const at_heel = 2
 
+// A yak that's called into camp comes this near.
+const gathered = 3
+
 // A mother waits for a calf that's this far behind.
 const lagging_distance = 4
 
 // What the herder is asking of the herd.
-pub type Call = follow | stay
+pub type Call = follow | stay | gather
 
 // All that a yak goes by, apart from the rest of the herd.
 pub data Scene { pass: read Pass, snow: read Snowfield, herder: Spot, call: Call, sight: Size }
@@ -39,7 +42,7 @@ pub type Choice =
 pub fn choose(name: Name, yaks: Herd, scene: Scene) -> Choice {
   if kin_of(name) is some(kin) {
     if name.build is :calf {
-      return pursue(name, Aim { target: yaks.spot(kin), comfort: at_heel }, yaks, scene)
+      return pursue(name, calf_aim(yaks.spot(kin), scene), yaks, scene)
     }
 
     if mind_calf(name, kin, yaks, scene) is some(choice) { return choice }
@@ -47,10 +50,21 @@ pub fn choose(name: Name, yaks: Herd, scene: Scene) -> Choice {
 
   aim = match scene.call {
     :follow => Aim { target: scene.herder, comfort: place_in_file(name, yaks, scene.herder) }
+    :gather => Aim { target: scene.herder, comfort: gathered }
     :stay => Aim { target: yaks.spot(name), comfort: 0 }
   }
 
   pursue(name, aim, yaks, scene)
+}
+
+// A calf follows its mother and not the herder, until she has reached camp.
+fn calf_aim(mother: Spot, scene: Scene) -> Aim {
+  is_home = scene.call is :gather and mother.paces_to(scene.herder) <= gathered
+  if is_home {
+    Aim { target: scene.herder, comfort: gathered }
+  } else {
+    Aim { target: mother, comfort: at_heel }
+  }
 }
 
 fn pursue(name: Name, aim: Aim, yaks: Herd, scene: Scene) -> Choice {
@@ -93,9 +107,10 @@ fn place_in_file(name: Name, yaks: Herd, herder: Spot) -> Size {
 }
 
 // How much effort a yak thinks that each pace nearer to its aim is worth. It falls as the yak
-// tires, which leaves the hard going to whoever is fresher.
-fn resolve(name: Name, yaks: Herd) -> Int {
-  least_resolve + name.build.boldness * yaks.condition(name).strength / herd.full_strength
+// tires, which leaves the hard going to whoever is fresher. It doubles once the tent is up.
+fn resolve(name: Name, yaks: Herd, call: Call) -> Int {
+  usual = least_resolve + name.build.boldness * yaks.condition(name).strength / herd.full_strength
+  if call is :gather { 2 * usual } else { usual }
 }
 
 // Whether someone else is there, and isn't about to move on.
@@ -107,7 +122,7 @@ fn is_taken(spot: Spot, name: Name, yaks: Herd, scene: Scene) -> Bool {
 
 fn outlook(name: Name, aim: Aim, yaks: Herd, scene: Scene) -> Outlook {
   here = yaks.spot(name)
-  pace_worth = resolve(name, yaks)
+  pace_worth = resolve(name, yaks, scene.call)
   Outlook.new((east, south) => {
     if max(east.abs(), south.abs()) > scene.sight { return none }
     spot = try grid.spot_at(here.x + east, here.y + south)

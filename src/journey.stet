@@ -1,9 +1,11 @@
 // One crossing of the pass, and what the herder can do. This module knows nothing about the screen.
+import ./camp { Ground, Tally }
 import ./daylight { Tick }
 import ./grid { Direction, Spot }
 import ./herd { Herd }
 import ./instinct { Call }
 import ./pass { Pass, Seed }
+import ./roster { Name }
 import ./snow { Snowfield }
 import ./walking { Guide }
 import ./weather { Weather }
@@ -19,9 +21,20 @@ const stamp_ticks = 1
 const probe_ticks = 2
 const probe_reach = 4
 
+// How long the herd has to come in, once the tent is up.
+const gathering_ticks = 2 * daylight.ticks_per_hour
+
 pub type Day = Int where it >= 1
 
-pub type Action = walk(Direction) | stamp | probe | wait | call
+pub type Action = walk(Direction) | stamp | probe | wait | call | make_camp | break_camp
+
+pub type Phase =
+  | walking
+  | camped
+  // The whole herd is in camp on the summer grass.
+  | arrived
+  // A night has left a yak too weak to go on.
+  | halted
 
 pub type Journey {
   pub readonly seed: Seed,
@@ -32,6 +45,7 @@ pub type Journey {
   pub readonly day: Day = 1,
   pub readonly tick: Tick = 0,
   pub readonly call: Call = :follow,
+  pub readonly phase: Phase = :walking,
   probed: Set<Spot> = Set(),
 }
 
@@ -46,9 +60,31 @@ pub fn Journey.weather(self) -> Weather { weather.on_day(@seed, @day) }
 
 pub fn Journey.is_probed(self, spot: Spot) -> Bool { @probed.has(spot) }
 
-// Nothing can be done in the dark.
+pub fn Journey.ground(self) -> Ground { camp.ground_at(@pass, @herder) }
+
+// The tent is wherever the herder is.
+pub fn Journey.count(self) -> List<Tally> { camp.count(@herd, @herder) }
+
+// What a yak would gain by morning if the day ended here and now, including the afternoon's rest.
+pub fn Journey.gain_by_morning(self, is_in_camp: Bool) -> Int {
+  rest = (daylight.dusk - @tick) * walking.rest_gain
+  rest + camp.night_gain(@ground(), @weather().sky, is_in_camp)
+}
+
+pub fn Journey.too_weak(self) -> List<Name> {
+  Name.all.filter(name => @herd.condition(name).strength == 0)
+}
+
+pub fn Journey.allows(self, action: Action) -> Bool {
+  match action {
+    :make_camp => @phase is :walking
+    :break_camp => @phase is :camped
+    else => @phase is :walking and not @is_dark()
+  }
+}
+
 pub fn Journey.act(edit self, action: Action) {
-  if @is_dark() { return }
+  if not @allows(action) { return }
   match action {
     :walk(direction) => @walk(direction)
     :stamp => {
@@ -61,6 +97,8 @@ pub fn Journey.act(edit self, action: Action) {
     }
     :wait => @spend(1)
     :call => @call = if @call is :follow { :stay } else { :follow }
+    :make_camp => @make_camp()
+    :break_camp => @break_camp()
   }
 }
 
@@ -74,14 +112,45 @@ fn Journey.walk(edit self, direction: Direction) {
   @spend(ticks)
 }
 
+fn Journey.make_camp(edit self) {
+  @call = :gather
+  for _ in 0..gathering_ticks { @advance_herd() }
+  is_across = @ground() is :pasture and @count().all(tally => tally.is_in_camp())
+  @phase = if is_across { :arrived } else { :camped }
+}
+
+// Passes the night. Every yak wakes where it was counted.
+fn Journey.break_camp(edit self) {
+  for tally in @count() {
+    gain = @gain_by_morning(tally.is_in_camp())
+    @herd.edit_condition(tally.name, (edit it) => {
+      it = herd.Condition { strength: it.strength }
+      it.gain(gain)
+    })
+  }
+
+  if not @too_weak().is_empty() {
+    @phase = :halted
+    return
+  }
+
+  spells = (daylight.dusk - @tick + weather.night_ticks) / weather.spell_ticks
+  for _ in 0..spells { @weather().work_on(edit @snow) }
+  @probed.clear()
+  (@day, @tick, @call, @phase) = (@day + 1, 0, :follow, :walking)
+}
+
 // Lets time go by, but not past dusk.
 fn Journey.spend(edit self, ticks: Int) {
   for _ in 0..ticks {
     if @is_dark() { return }
     @tick += 1
-    today = @weather()
-    if @tick % weather.spell_ticks == 0 { today.work_on(edit @snow) }
-    guide = Guide { herder: @herder, call: @call, sight: today.sky.sight }
-    walking.advance(edit @herd, edit @snow, @pass, guide)
+    if @tick % weather.spell_ticks == 0 { @weather().work_on(edit @snow) }
+    @advance_herd()
   }
+}
+
+fn Journey.advance_herd(edit self) {
+  guide = Guide { herder: @herder, call: @call, sight: @weather().sky.sight }
+  walking.advance(edit @herd, edit @snow, @pass, guide)
 }

@@ -33,12 +33,12 @@ test "probing finds the depth nearby, and leaves the snow as it was" {
   expect journey.snow == Journey.new(1).snow and journey.tick == probe_ticks
 }
 
-test "nothing can be done after dark" (action: Action) {
+test "after dark, all that can be done is to make camp" (action: Action) {
   var journey = Journey.new(1)
   for _ in 0..daylight.dusk { journey.act(:wait) }
   at_dusk = journey
   journey.act(action)
-  expect journey.is_dark() and journey == at_dusk
+  expect journey.is_dark() and (journey == at_dusk) == (action is not :make_camp)
 }
 
 test "the herd stays when it's told to, and comes when it's called" {
@@ -58,4 +58,48 @@ test "a track that's left alone drifts in" {
   fresh = journey.snow.at(journey.herder).loose
   for _ in 0..2 * daylight.ticks_per_hour { journey.act(:wait) }
   expect journey.snow.at(journey.herder).loose > fresh + 50
+}
+
+fn strengths(journey: Journey) -> List<Int> {
+  Name.all.map(name => Int(journey.herd.condition(name).strength))
+}
+
+test "the herd comes in to camp, and wakes where it was counted" {
+  var journey = Journey.new(1)
+  for _ in 0..12 { journey.act(:walk(:east)) }
+  expect journey.count().any(tally => not tally.is_in_camp())
+
+  journey.act(:make_camp)
+  evening = journey.count()
+  expect journey.phase == :camped and evening.all(tally => tally.is_in_camp())
+
+  journey.act(:break_camp)
+  expect (journey.phase, journey.day, journey.tick) == (:walking, 2, 0)
+  expect journey.count() == evening
+}
+
+test "a night in the open costs strength, and more for those who are left out" {
+  var journey = Journey { ..Journey.new(1), phase: :camped, tick: daylight.dusk }
+  journey.act(:break_camp)
+  expect strengths(journey) == [780, 780, 780, 780, 780, 780, 780, 630, 630, 630, 630, 630]
+}
+
+test "the crossing is over if a night leaves a yak with no strength" {
+  var journey = Journey { ..Journey.new(1), phase: :camped, tick: daylight.dusk }
+  strength = each(70, 71)
+  journey.herd.edit_condition(:lulu, (edit it) => it.strength = strength)
+  journey.act(:break_camp)
+  expect journey.phase == if strength == 70 { :halted } else { :walking }
+  expect journey.too_weak().has(:lulu) == (strength == 70)
+}
+
+test "the crossing is done only when the whole herd is in camp on the grass" {
+  grass = Spot { x: 155, y: 9 }
+  var alone = Journey { ..Journey.new(1), herder: grass }
+  alone.act(:make_camp)
+  expect alone.phase == :camped
+
+  var together = Journey { ..Journey.new(1), herder: grass, herd: Herd.new(grass) }
+  together.act(:make_camp)
+  expect together.phase == :arrived
 }

@@ -13,7 +13,7 @@ const effort_per_tick = 16
 const patience = 6
 
 // The strength that a tick of rest gives back.
-const rest_gain = 1
+pub const rest_gain = 1
 
 // A yak that has lain down stays there until it has this much strength.
 const strength_to_rise = 40
