@@ -2,7 +2,7 @@
 import ./camp { Ground, Tally }
 import ./daylight { Tick }
 import ./grid { Direction, Spot }
-import ./herd { Herd }
+import ./herd { Herd, Strength }
 import ./instinct { Call }
 import ./pass { Pass, Seed }
 import ./roster { Name }
@@ -71,6 +71,12 @@ pub fn Journey.gain_by_morning(self, is_in_camp: Bool) -> Int {
   rest + camp.night_gain(@ground(), @weather().sky, is_in_camp)
 }
 
+pub fn Journey.strength_by_morning(self, tally: Tally) -> Strength {
+  var condition = @herd.condition(tally.name)
+  condition.gain(@gain_by_morning(tally.is_in_camp()))
+  condition.strength
+}
+
 pub fn Journey.too_weak(self) -> List<Name> {
   Name.all.filter(name => @herd.condition(name).strength == 0)
 }
@@ -122,11 +128,8 @@ fn Journey.make_camp(edit self) {
 // Passes the night. Every yak wakes where it was counted.
 fn Journey.break_camp(edit self) {
   for tally in @count() {
-    gain = @gain_by_morning(tally.is_in_camp())
-    @herd.edit_condition(tally.name, (edit it) => {
-      it = herd.Condition { strength: it.strength }
-      it.gain(gain)
-    })
+    strength = @strength_by_morning(tally)
+    @herd.edit_condition(tally.name, (edit it) => it = herd.Condition { strength })
   }
 
   if not @too_weak().is_empty() {

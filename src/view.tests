@@ -1,13 +1,18 @@
 // A Session runs the view with no terminal.
 import ./grid { Spot }
 import ./pass
+import ./roster { Name }
 
-// Returns the text on the screen after these keys are typed.
+// Types the keys into the app, and returns the text on the screen.
+fn play(edit app: App, keys: Str, size: (Int, Int) = (80, 24)) -> Text {
+  var session = ui.Session.new(size)
+  session.send_keys(keys, uses_alt: false)
+  session.render((edit provider) => with ui.View = edit provider { show(edit app) }).text()
+}
+
 fn screen_after(keys: Str) -> Text {
-  var journey = Journey.new(1), session = ui.Session.new((80, 24))
-  session.send_keys(keys)
-  frame = session.render((edit provider) => with ui.View = edit provider { show(edit journey) })
-  frame.text()
+  var app = App { journey: Journey.new(1) }
+  play(edit app, keys)
 }
 
 test "the herder leaves a track" { expect screen_after("cdd\x1b[C").contains("····@@") }
@@ -32,4 +37,33 @@ test "probing shows the depths around the herder" {
 test "the herd is on the map and in the list" {
   expect screen_after("").contains("TaMePeLhNoDo@@")
   expect screen_after("").contains("mo Momo  ████▎")
+}
+
+test "choosing a camp says who won't reach it, and can be thought better of" {
+  expect screen_after("e").contains("All twelve will come in.")
+  expect screen_after("c{"d".repeat(60)}e").contains("Dorje, Karma")
+  expect screen_after("c{"d".repeat(60)}e").contains("reach")
+  expect screen_after("ddde\x1b") == screen_after("ddd")
+  expect screen_after("dddeddd\x1b") == screen_after("ddd")
+}
+
+test "the evening count on the screen names every yak once, and says where it is" {
+  var app = App { journey: Journey.new(1) }
+  screen = play(edit app, "c{"d".repeat(each(0, 14, 50))}e\r")
+  tent = app.journey.herder
+  for name in Name.all {
+    [line] = screen.lines().filter(line => line.contains(" {name.title} ")) else panic("{screen}")
+    spot = app.journey.herd.spot(name)
+    (east, south) = (spot.x - tent.x, spot.y - tent.y)
+    expect line.contains("{east} east") == (east > 0)
+      and line.contains("{-east} west") == (east < 0)
+    expect line.contains("{south} south") == (south > 0)
+    expect line.contains("{-south} north") == (south < 0)
+    expect line.contains("in camp") == (east.abs() + south.abs() <= 4)
+  }
+}
+
+test "Enter breaks camp for the next day" {
+  expect screen_after("e\r").contains("Tomorrow: ")
+  expect screen_after("e\r\r").contains("Day 2  06:00")
 }

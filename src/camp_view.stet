@@ -1,0 +1,111 @@
+// Draws the choice of a camp, the evening count, and the end of the crossing.
+import extra/term_ui as ui
+import extra/tui { Run, Style }
+import ./camp { Tally }
+import ./herd
+import ./herd_view
+import ./journey { Journey }
+import ./roster { Name }
+import ./weather
+
+const heading = Style { bold: true }
+const warning = Style { color: :numbered(167), bold: true }
+
+pub fn list_of(names: [Name]) -> Text {
+  titles = names.map(name => name.title)
+  last = titles.last() else return "Nobody"
+  if titles.size == 1 { last } else { "{titles[..titles.size - 1].join(", ")} and {last}" }
+}
+
+fn place_name(journey: Journey) -> Text {
+  if journey.ground() is :pasture { return "the summer grass" }
+  journey.pass.site_at(journey.herder)?.name else "a bivouac"
+}
+
+// A change in strength, as a percentage of full strength.
+fn percent_change(gain: Int) -> Text {
+  "{if gain < 0 { "-" } else { "+" }}{gain.abs() * 100 / herd.full_strength}%"
+}
+
+fn warn(text: Str) { ui.styled_text([Run { text, style: warning }]) }
+
+// Says what camping here would mean. `evening` is the journey as it would be with the tent up.
+pub fn show_prospect(evening: Journey) {
+  ui.text("This is {place_name(evening)}: {evening.ground().title}.")
+  if evening.phase is :arrived {
+    return ui.text("All twelve will come in. It's the end of the trail!")
+  }
+
+  ui.text("Those in camp will wake with {percent_change(evening.gain_by_morning(true))} strength.")
+  strays = evening.count().filter(tally => not tally.is_in_camp()).map(tally => tally.name)
+  if strays.is_empty() {
+    ui.text("All twelve will come in.")
+  } else {
+    warn("{list_of(strays)} won't reach camp.")
+  }
+
+  warn_of_weakness(evening)
+}
+
+fn warn_of_weakness(evening: Journey) {
+  failing = evening.count().filter(tally => evening.strength_by_morning(tally) == 0)
+  if failing.is_empty() { return }
+  warn("{list_of(failing.map(tally => tally.name))} will be too weak to go on.")
+}
+
+fn count_line(journey: Journey, tally: Tally) -> List<Run> {
+  strength = journey.herd.condition(tally.name).strength
+  var runs: List<Run> = [
+    herd_view.badge_run(tally.name),
+    Run { text: " {tally.name.title.pad_end(6)}" },
+    Run {
+      text: tally.whereabouts().pad_end(30),
+      style: if tally.is_in_camp() { Style {} } else { warning },
+    },
+    herd_view.strength_bar(strength),
+    Run { text: " {"{percent_of(strength)}".pad_start(3)}%" },
+  ]
+
+  if journey.phase is :camped {
+    runs.push(Run { text: ", and {percent_of(journey.strength_by_morning(tally))}% by morning" })
+  }
+
+  runs
+}
+
+// Rounds up, so that 0% always means that there's nothing left.
+fn percent_of(strength: Int) -> Int { (strength * 100).ceil_div(herd.full_strength) }
+
+pub fn show_count(journey: Journey) {
+  ui.label("Day {journey.day}: the count at {place_name(journey)}", style: heading)
+  ui.label("Distances are in paces from the tent.", style: Style { dim: true })
+  ui.label("")
+  for tally in journey.count() { ui.styled_text(count_line(journey, tally)) }
+  ui.label("")
+  match journey.phase {
+    :walking | :camped => {
+      ui.text("Tomorrow: {weather.on_day(journey.seed, journey.day + 1).text()}.")
+      warn_of_weakness(journey)
+    }
+    :arrived => ui.text(arrival(journey))
+    :halted => warn(
+      "{list_of(journey.too_weak())} can't get up this morning. You dig in and wait for help from the valley. The crossing is over."
+    )
+  }
+}
+
+fn arrival(journey: Journey) -> Text {
+  mean = Name.all.sum(name => journey.herd.condition(name).strength) / herd.size
+  "Summer grass! All twelve are over the pass in {journey.day.with_noun("day", "days")}, with {percent_of(mean)}% of their strength. {verdict(mean)}"
+}
+
+table verdict(mean_strength: Int) -> Str {
+  0..=449   => "They fold their legs and graze where they lie."
+  450..=749 => "Heads go down, and for a long time there's only the sound of chewing."
+  else      => "The calves race each other through the flowers."
+}
+
+test list_of {
+  [:ama]                => "Ama"
+  [:ama, :lulu, :dorje] => "Ama, Lulu and Dorje"
+}
