@@ -7,7 +7,7 @@ import ./snow { Percent }
 import ./weather { Sky }
 
 // A yak is in camp if it's within this many paces of the tent.
-pub const radius = 4
+pub const radius = 6
 
 // What a night alone in the dark costs, on top of the cold.
 const straying_cost = 150
@@ -15,9 +15,9 @@ const straying_cost = 150
 // `feed` is the strength that a night there gives, and `exposure` is how much of the cold gets in.
 pub table Ground | title: Str                   | feed: Int | exposure: Percent {
   open_snow      | "open snow"                  | 0         | 100
-  corral         | "walls and old hay"          | 200       | 50
-  meadow         | "grazing, but no shelter"    | 280       | 100
-  overhang       | "shelter, but little to eat" | 100       | 0
+  corral         | "walls and old hay"          | 160       | 50
+  meadow         | "grazing, but no shelter"    | 230       | 100
+  overhang       | "shelter, but little to eat" | 70        | 0
   pasture        | "all the grass they can eat" | 400       | 50
 }
 

@@ -1,8 +1,8 @@
 test "a line of the count says how to get from the tent to the yak" {
   expect Tally { name: :ama, east: 0, south: 0 }.whereabouts() == "in camp, at the tent"
-  expect Tally { name: :ama, east: 3, south: -1 }.whereabouts() == "in camp, 3 east, 1 north"
-  expect Tally { name: :ama, east: -3, south: 2 }.whereabouts() == "LEFT OUT, 3 west, 2 south"
-  expect Tally { name: :ama, east: 0, south: 5 }.whereabouts() == "LEFT OUT, 5 south"
+  expect Tally { name: :ama, east: 5, south: -1 }.whereabouts() == "in camp, 5 east, 1 north"
+  expect Tally { name: :ama, east: -4, south: 3 }.whereabouts() == "LEFT OUT, 4 west, 3 south"
+  expect Tally { name: :ama, east: 0, south: 7 }.whereabouts() == "LEFT OUT, 7 south"
 }
 
 test "a site counts out to its edge" {

@@ -1,7 +1,7 @@
 // A day's walking runs from dawn to dusk, in ticks of a few minutes each.
 
 const dawn_hour = 6
-const minutes_per_tick = 4
+const minutes_per_tick = 6
 
 pub const ticks_per_hour = 60 / minutes_per_tick
 pub const dusk = 12 * ticks_per_hour
@@ -16,6 +16,6 @@ pub fn clock_text(tick: Tick) -> Text {
 
 test clock_text {
   0    => "06:00"
-  16   => "07:04"
+  16   => "07:36"
   dusk => "18:00"
 }

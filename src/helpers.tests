@@ -1,11 +1,11 @@
 // Small scenes for the tests of how the herd behaves.
 import ./grid { Spot }
 import ./herd { Herd }
-import ./instinct { Call }
+import ./instinct { Call, Guide }
 import ./pass { Pass }
 import ./roster { Name }
 import ./snow { Millimeters, Snowfield }
-import ./walking { Guide }
+import ./walking
 
 // The herd in its usual rows, with Dorje at (7, 9) and the last two at (2, 9) and (2, 8).
 pub data Valley { pass: Pass, snow: Snowfield, yaks: Herd }
@@ -17,7 +17,7 @@ pub fn Valley.new(depth_at: fn(Spot) -> Millimeters) -> Valley {
 
 pub fn Valley.run(edit self, ticks: Int, herder: Spot, call: Call = :follow, sight: Size = 5) {
   for _ in 0..ticks {
-    walking.advance(edit @yaks, edit @snow, @pass, Guide { herder, call, sight })
+    walking.advance(edit @yaks, edit @snow, @pass, Guide { herder, footprints: [], call, sight })
   }
 }
 

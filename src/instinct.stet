@@ -24,8 +24,11 @@ const lagging_distance = 4
 // What the herder is asking of the herd.
 pub type Call = follow | stay | gather
 
+// Who the herd is following, and how far it can see. `footprints` are today's, oldest first.
+pub data Guide { herder: Spot, footprints: [Spot], call: Call, sight: Size }
+
 // All that a yak goes by, apart from the rest of the herd.
-pub data Scene { pass: read Pass, snow: read Snowfield, herder: Spot, call: Call, sight: Size }
+pub data Scene { pass: read Pass, snow: read Snowfield, guide: Guide }
 
 // A yak wants to be within `comfort` paces of `target`.
 data Aim { target: Spot, comfort: Size }
@@ -48,20 +51,36 @@ pub fn choose(name: Name, yaks: Herd, scene: Scene) -> Choice {
     if mind_calf(name, kin, yaks, scene) is some(choice) { return choice }
   }
 
-  aim = match scene.call {
-    :follow => Aim { target: scene.herder, comfort: place_in_file(name, yaks, scene.herder) }
-    :gather => Aim { target: scene.herder, comfort: gathered }
+  aim = match scene.guide.call {
+    :follow => herder_aim(name, yaks, scene.guide, place_in_file(name, yaks, scene.guide.herder))
+    :gather => herder_aim(name, yaks, scene.guide, gathered)
     :stay => Aim { target: yaks.spot(name), comfort: 0 }
   }
 
   pursue(name, aim, yaks, scene)
 }
 
+// A yak that has fallen behind, and can't see the herder, makes for the newest footprint that it
+// can see. If there's none, it goes by the herder's voice.
+fn herder_aim(name: Name, yaks: Herd, guide: Guide, comfort: Size) -> Aim {
+  here = yaks.spot(name)
+  if here.paces_to(guide.herder) > comfort and not can_see(here, guide.herder, guide.sight) {
+    newest = guide.footprints.last_where(print => can_see(here, print, guide.sight))
+    if newest is some(target) { return Aim { target, comfort: 0 } }
+  }
+
+  Aim { target: guide.herder, comfort }
+}
+
+fn can_see(from: Spot, spot: Spot, sight: Size) -> Bool {
+  (spot.x - from.x).abs() <= sight and (spot.y - from.y).abs() <= sight
+}
+
 // A calf follows its mother and not the herder, until she has reached camp.
 fn calf_aim(mother: Spot, scene: Scene) -> Aim {
-  is_home = scene.call is :gather and mother.paces_to(scene.herder) <= gathered
+  is_home = scene.guide.call is :gather and mother.paces_to(scene.guide.herder) <= gathered
   if is_home {
-    Aim { target: scene.herder, comfort: gathered }
+    Aim { target: scene.guide.herder, comfort: gathered }
   } else {
     Aim { target: mother, comfort: at_heel }
   }
@@ -115,17 +134,17 @@ fn resolve(name: Name, yaks: Herd, call: Call) -> Int {
 
 // Whether someone else is there, and isn't about to move on.
 fn is_taken(spot: Spot, name: Name, yaks: Herd, scene: Scene) -> Bool {
-  spot == scene.herder or Name.all.any(other => {
+  spot == scene.guide.herder or Name.all.any(other => {
     other != name and yaks.spot(other) == spot and not yaks.condition(other).activity.is_moving
   })
 }
 
 fn outlook(name: Name, aim: Aim, yaks: Herd, scene: Scene) -> Outlook {
   here = yaks.spot(name)
-  pace_worth = resolve(name, yaks, scene.call)
+  pace_worth = resolve(name, yaks, scene.guide.call)
   Outlook.new((east, south) => {
-    if max(east.abs(), south.abs()) > scene.sight { return none }
     spot = try grid.spot_at(here.x + east, here.y + south)
+    if not can_see(here, spot, scene.guide.sight) { return none }
     if spot != here and (scene.pass.is_rock(spot) or not yaks.is_in_earshot(name, spot)) {
       return none
     }

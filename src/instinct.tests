@@ -7,7 +7,11 @@ fn choice(
   sight: Size = 5,
   call: Call = :follow,
 ) -> Choice {
-  choose(name, valley.yaks, Scene { pass: valley.pass, snow: valley.snow, herder, call, sight })
+  choose(name, valley.yaks, Scene {
+    pass: valley.pass,
+    snow: valley.snow,
+    guide: Guide { herder, footprints: [], call, sight },
+  })
 }
 
 const ahead = Spot { x: 12, y: 9 }
@@ -39,7 +43,12 @@ test "a yak stands when it has caught up, or has been told to stay" {
 test "a yak's outlook has the snow, the herd and the edge of the map where they are" {
   valley = Valley.new(spot => spot.x * 50 + spot.y * 20)
   name = each(Name.dorje, :ama)
-  scene = Scene { pass: valley.pass, snow: valley.snow, herder: ahead, call: :follow, sight: 4 }
+  scene = Scene {
+    pass: valley.pass,
+    snow: valley.snow,
+    guide: Guide { herder: ahead, footprints: [], call: :follow, sight: 4 },
+  }
+
   squares = outlook(name, Aim { target: ahead, comfort: 0 }, valley.yaks, scene).squares
   here = valley.yaks.spot(name)
   for i, square in squares {
@@ -62,4 +71,14 @@ test "a mother waits for a calf that lags, and turns back for one that has stopp
 
   valley.yaks.edit_condition(:lulu, (edit it) => it.activity = each(:balking, :spent))
   expect choice(valley, :lhamo, far) == :turn_back(:north)
+}
+
+test "a yak that can't see the herder goes by the newest footprint that it can see" {
+  valley = Valley.new(_ => 0)
+  footprints = List.filled_by(8, i => Spot { x: 7, y: 10 + i })
+  guide = Guide { herder: Spot { x: 30, y: 9 }, footprints, call: :follow, sight: 5 }
+  expect herder_aim(:dorje, valley.yaks, guide, 1).target == Spot { x: 7, y: 14 }
+  expect herder_aim(:dorje, valley.yaks, Guide { ..guide, herder: ahead }, 1).target == ahead
+  expect herder_aim(:dorje, valley.yaks, Guide { ..guide, footprints: [] }, 1).target
+    == guide.herder
 }

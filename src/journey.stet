@@ -3,11 +3,11 @@ import ./camp { Ground, Tally }
 import ./daylight { Tick }
 import ./grid { Direction, Spot }
 import ./herd { Herd, Strength }
-import ./instinct { Call }
+import ./instinct { Call, Guide }
 import ./pass { Pass, Seed }
 import ./roster { Name }
 import ./snow { Snowfield }
-import ./walking { Guide }
+import ./walking
 import ./weather { Weather }
 
 // How much of the loose snow the herder packs by walking into it, and by stamping on the spot.
@@ -15,7 +15,7 @@ const boot_share = 35
 const stamp_share = 50
 
 // A pace takes one tick, and one more for each of these that the herder sinks.
-const wading_depth = 300
+const wading_depth = 200
 
 const stamp_ticks = 1
 const probe_ticks = 2
@@ -46,6 +46,7 @@ pub type Journey {
   pub readonly tick: Tick = 0,
   pub readonly call: Call = :follow,
   pub readonly phase: Phase = :walking,
+  footprints: List<Spot> = [],
   probed: Set<Spot> = Set(),
 }
 
@@ -65,10 +66,8 @@ pub fn Journey.ground(self) -> Ground { camp.ground_at(@pass, @herder) }
 // The tent is wherever the herder is.
 pub fn Journey.count(self) -> List<Tally> { camp.count(@herd, @herder) }
 
-// What a yak would gain by morning if the day ended here and now, including the afternoon's rest.
 pub fn Journey.gain_by_morning(self, is_in_camp: Bool) -> Int {
-  rest = (daylight.dusk - @tick) * walking.rest_gain
-  rest + camp.night_gain(@ground(), @weather().sky, is_in_camp)
+  camp.night_gain(@ground(), @weather().sky, is_in_camp)
 }
 
 pub fn Journey.strength_by_morning(self, tally: Tally) -> Strength {
@@ -114,6 +113,7 @@ fn Journey.walk(edit self, direction: Direction) {
 
   ticks = 1 + @snow.at(next).loose / wading_depth
   @herder = next
+  @footprints.push(next)
   @snow.trample(next, boot_share)
   @spend(ticks)
 }
@@ -139,6 +139,7 @@ fn Journey.break_camp(edit self) {
 
   spells = (daylight.dusk - @tick + weather.night_ticks) / weather.spell_ticks
   for _ in 0..spells { @weather().work_on(edit @snow) }
+  @footprints.clear()
   @probed.clear()
   (@day, @tick, @call, @phase) = (@day + 1, 0, :follow, :walking)
 }
@@ -154,6 +155,12 @@ fn Journey.spend(edit self, ticks: Int) {
 }
 
 fn Journey.advance_herd(edit self) {
-  guide = Guide { herder: @herder, call: @call, sight: @weather().sky.sight }
+  guide = Guide {
+    herder: @herder,
+    footprints: @footprints,
+    call: @call,
+    sight: @weather().sky.sight,
+  }
+
   walking.advance(edit @herd, edit @snow, @pass, guide)
 }

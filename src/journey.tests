@@ -18,12 +18,12 @@ test "the herder stays on the map, and off the rocks" {
 }
 
 test "deep snow takes longer to wade into" {
-  var journey = Journey { ..Journey.new(1), snow: Snowfield.new(spot => spot.x * 70) }
+  var journey = Journey { ..Journey.new(1), snow: Snowfield.new(spot => spot.x * 50) }
   journey.act(:walk(:east))
   expect journey.tick == 3
 
   journey.act(:stamp)
-  expect journey.tick == 4 and journey.snow.at(journey.herder).loose == 204
+  expect journey.tick == 4 and journey.snow.at(journey.herder).loose == 146
 }
 
 test "probing finds the depth nearby, and leaves the snow as it was" {
@@ -81,7 +81,7 @@ test "the herd comes in to camp, and wakes where it was counted" {
 test "a night in the open costs strength, and more for those who are left out" {
   var journey = Journey { ..Journey.new(1), phase: :camped, tick: daylight.dusk }
   journey.act(:break_camp)
-  expect strengths(journey) == [780, 780, 780, 780, 780, 780, 780, 630, 630, 630, 630, 630]
+  expect strengths(journey) == [780, 780, 780, 780, 780, 780, 780, 780, 780, 780, 780, 630]
 }
 
 test "the crossing is over if a night leaves a yak with no strength" {

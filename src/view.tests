@@ -23,7 +23,7 @@ test "the map scrolls to keep the herder in view" {
 
 test "time passes with each action" {
   expect screen_after("").contains("06:00")
-  expect screen_after(" tp").contains("06:16")
+  expect screen_after(" tp").contains("06:24")
 }
 
 test "probing shows the depths around the herder" {
@@ -59,11 +59,18 @@ test "the evening count on the screen names every yak once, and says where it is
       and line.contains("{-east} west") == (east < 0)
     expect line.contains("{south} south") == (south > 0)
     expect line.contains("{-south} north") == (south < 0)
-    expect line.contains("in camp") == (east.abs() + south.abs() <= 4)
+    expect line.contains("in camp") == (east.abs() + south.abs() <= 6)
   }
 }
 
 test "Enter breaks camp for the next day" {
   expect screen_after("e\r").contains("Tomorrow: ")
   expect screen_after("e\r\r").contains("Day 2  06:00")
+}
+
+test "a herd that camps in the open night after night gives out, and n starts again" {
+  var app = App { journey: Journey.new(1) }
+  while app.journey.phase is :walking and app.journey.day < 30 { _ = play(edit app, "e\r\r") }
+  expect play(edit app, "").contains("The crossing is over.")
+  expect play(edit app, "n").contains("Day 1  06:00")
 }

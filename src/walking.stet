@@ -1,7 +1,7 @@
 // Carries out what the yaks choose, a tick at a time.
-import ./grid { Direction, Spot }
+import ./grid { Direction }
 import ./herd { Activity, Herd }
-import ./instinct { Call, Scene }
+import ./instinct { Guide, Scene }
 import ./pass { Pass }
 import ./roster { Name }
 import ./snow { Snowfield }
@@ -12,14 +12,10 @@ const effort_per_tick = 16
 // A yak queues for this many ticks, and then squeezes past whoever is in front.
 const patience = 6
 
-// The strength that a tick of rest gives back.
-pub const rest_gain = 1
-
-// A yak that has lain down stays there until it has this much strength.
-const strength_to_rise = 40
-
-// Who the herd is following, and how far it can see.
-pub data Guide { herder: Spot, call: Call, sight: Size }
+// Only food gives strength back, except that a yak which has lain down gets a second wind. It
+// recovers this much in a tick, until it has enough to rise.
+const second_wind = 2
+const strength_to_rise = 60
 
 // Gives each yak its turn, from the front of the file to the back.
 pub fn advance(edit yaks: Herd, edit snow: Snowfield, pass: Pass, guide: Guide) {
@@ -35,7 +31,7 @@ pub fn advance(edit yaks: Herd, edit snow: Snowfield, pass: Pass, guide: Guide) 
       continue
     }
 
-    scene = Scene { pass, snow, herder: guide.herder, call: guide.call, sight: guide.sight }
+    scene = Scene { pass, snow, guide }
     match instinct.choose(name, yaks, scene) {
       :stand => rest(edit yaks, name, :standing)
       :balk => rest(edit yaks, name, :balking)
@@ -50,7 +46,7 @@ fn rest(edit yaks: Herd, name: Name, activity: Activity) {
   yaks.edit_condition(name, (edit it) => {
     it.activity = activity
     it.queued_ticks = 0
-    it.gain(rest_gain)
+    if activity is :spent { it.gain(second_wind) }
   })
 }
 

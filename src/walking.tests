@@ -1,3 +1,4 @@
+import ./grid { Spot }
 import ./helpers { Valley }
 
 const ahead = Spot { x: 20, y: 9 }
@@ -25,7 +26,7 @@ test "the strong pack a way that the calves can follow" {
 test "a yak that has no strength for a step lies down until it has rested" {
   var valley = Valley.new(_ => 0)
   valley.set_strength(:dorje, 1)
-  valley.run(39, Spot { x: 40, y: 9 })
+  valley.run(30, Spot { x: 40, y: 9 })
   expect valley.yaks.spot(:dorje) == Spot { x: 7, y: 9 }
   expect valley.yaks.condition(:dorje).activity == :spent
 
@@ -43,7 +44,7 @@ test "a herd that has caught up comes to rest, each on a spot of its own" {
 test "a mother won't go on without a calf that's spent" {
   var valley = Valley.new(_ => 0)
   valley.set_strength(:lulu, 0)
-  valley.run(35, ahead)
+  valley.run(28, ahead)
   expect valley.yaks.condition(:lhamo).activity == :waiting
   expect valley.yaks.spot(:lhamo).paces_to(valley.yaks.spot(:lulu)) == 1
   expect valley.yaks.spot(:dorje).x == 19

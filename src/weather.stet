@@ -9,15 +9,15 @@ import ./snow { Percent, Snowfield, Wind }
 // that the wind levels in a spell. `chill` is the strength that a night in the open costs.
 pub table Sky | title: Str       | fall: Size | melt: Size | force: Percent | sight: Size     | chill: Size {
   still       | "Still and gray" | 0          | 0          | 0              | route.max_sight | 60
-  thaw        | "Warm sun"       | 0          | 9          | 3              | route.max_sight | 40
-  breezy      | "Breezy"         | 0          | 3          | 10             | route.max_sight | 70
+  thaw        | "Warm sun"       | 0          | 10         | 3              | route.max_sight | 40
+  breezy      | "Breezy"         | 0          | 2          | 10             | route.max_sight | 70
   gale        | "Gale"           | 0          | 0          | 25             | 4               | 140
   snowing     | "Snowing"        | 6          | 0          | 6              | 3               | 110
   blizzard    | "Blizzard"       | 12         | 0          | 25             | 2               | 240
 }
 
 // The weather acts on the snow once in each spell.
-const spells_per_hour = 3
+const spells_per_hour = 2
 pub const spell_ticks = daylight.ticks_per_hour / spells_per_hour
 
 // A night changes the snow as much as this much daytime does.
