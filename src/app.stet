@@ -4,6 +4,7 @@ import ./pass { Seed }
 
 pub type Overlay =
   | nothing
+  | help
   // It holds the journey as it will be if the herder agrees to camp here.
   | camp_choice(Journey)
 

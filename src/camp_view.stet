@@ -17,26 +17,19 @@ pub fn list_of(names: [Name]) -> Text {
   if titles.size == 1 { last } else { "{titles[..titles.size - 1].join(", ")} and {last}" }
 }
 
-fn place_name(journey: Journey) -> Text {
-  if journey.ground() is :pasture { return "the summer grass" }
-  journey.pass.site_at(journey.herder)?.name else "a bivouac"
-}
-
-// A change in strength, as a percentage of full strength.
-fn percent_change(gain: Int) -> Text {
-  "{if gain < 0 { "-" } else { "+" }}{gain.abs() * 100 / herd.full_strength}%"
-}
-
 fn warn(text: Str) { ui.styled_text([Run { text, style: warning }]) }
 
 // Says what camping here would mean. `evening` is the journey as it would be with the tent up.
 pub fn show_prospect(evening: Journey) {
-  ui.text("This is {place_name(evening)}: {evening.ground().title}.")
+  ui.text("This is {evening.place_name()}: {evening.ground().title}.")
   if evening.phase is :arrived {
     return ui.text("All twelve will come in. It's the end of the trail!")
   }
 
-  ui.text("Those in camp will wake with {percent_change(evening.gain_by_morning(true))} strength.")
+  gain = evening.gain_by_morning(true)
+  ui.text(
+    "Each yak in camp will {if gain < 0 { "lose" } else { "gain" }} {percent_of(gain.abs())}% overnight."
+  )
   strays = evening.count().filter(tally => not tally.is_in_camp()).map(tally => tally.name)
   if strays.is_empty() {
     ui.text("All twelve will come in.")
@@ -77,7 +70,7 @@ fn count_line(journey: Journey, tally: Tally) -> List<Run> {
 fn percent_of(strength: Int) -> Int { (strength * 100).ceil_div(herd.full_strength) }
 
 pub fn show_count(journey: Journey) {
-  ui.label("Day {journey.day}: the count at {place_name(journey)}", style: heading)
+  ui.label("Day {journey.day}: the count at {journey.place_name()}", style: heading)
   ui.label("Distances are in paces from the tent.", style: Style { dim: true })
   ui.label("")
   for tally in journey.count() { ui.styled_text(count_line(journey, tally)) }

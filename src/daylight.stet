@@ -9,6 +9,9 @@ pub const dusk = 12 * ticks_per_hour
 // The time since dawn.
 pub type Tick = Int where 0 <= it <= dusk
 
+// Whether dusk is within two hours.
+pub fn is_late(tick: Tick) -> Bool { tick >= dusk - 2 * ticks_per_hour }
+
 pub fn clock_text(tick: Tick) -> Text {
   minutes = tick * minutes_per_tick
   "{(dawn_hour + minutes / 60).zero_pad(2)}:{(minutes % 60).zero_pad(2)}"

@@ -6,7 +6,7 @@ import ./roster { Build, Name }
 
 pub const width = 26
 
-const bar_width = 5
+const bar_width = 6
 
 // The two letters that stand for a yak on the map. A calf's are both small.
 pub fn badge(name: Name) -> Text {
@@ -22,14 +22,13 @@ pub table coat(build: Build) -> (u8, u8) {
   :calf                 => (16, 214)
 }
 
-// Each cell of the bar has eight steps, and any strength at all shows.
+// Each cell of the bar has two steps, and any strength at all shows.
 pub fn strength_bar(strength: Strength) -> Run {
-  eighths = (strength * bar_width * 8).ceil_div(herd.full_strength)
-  partial = ["", "▏", "▎", "▍", "▌", "▋", "▊", "▉"][eighths % 8]
+  halves = (strength * bar_width * 2).ceil_div(herd.full_strength)
   color: u8 = if strength >= 550 { 71 } else if strength >= 250 { 178 } else { 167 }
   Run {
-    text: ("█".repeat(eighths / 8) + partial).pad_end(bar_width),
-    style: Style { color: :numbered(color), background: :numbered(237) },
+    text: ("━".repeat(halves / 2) + "╸".repeat(halves % 2)).pad_end(bar_width),
+    style: Style { color: :numbered(color) },
   }
 }
 
@@ -54,8 +53,8 @@ pub fn show(yaks: Herd) {
 }
 
 test "a bar is empty only when there's no strength left" {
-  expect strength_bar(0).text == "     " and strength_bar(1).text == "▏    "
-  expect strength_bar(500).text == "██▌  " and strength_bar(1000).text == "█████"
+  expect strength_bar(0).text == "      " and strength_bar(1).text == "╸     "
+  expect strength_bar(500).text == "━━━   " and strength_bar(1000).text == "━━━━━━"
 }
 
 expect Set.of(Name.all.map(badge)).size == herd.size

@@ -63,6 +63,11 @@ pub fn Journey.is_probed(self, spot: Spot) -> Bool { @probed.has(spot) }
 
 pub fn Journey.ground(self) -> Ground { camp.ground_at(@pass, @herder) }
 
+pub fn Journey.place_name(self) -> Text {
+  if @ground() is :pasture { return "the summer grass" }
+  @pass.site_at(@herder)?.name else "a bivouac"
+}
+
 // The tent is wherever the herder is.
 pub fn Journey.count(self) -> List<Tally> { camp.count(@herd, @herder) }
 

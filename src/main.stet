@@ -31,7 +31,7 @@ fn run_on_screen(edit app: App) -> ui.Ending {
 
 fn main() -> u8 {
   _ = cli.read<Options>("yaks") catch e { return cli.report(e) }
-  var app = App { journey: Journey.new(random_seed()) }
+  var app = App { journey: Journey.new(random_seed()), overlay: :help }
   ending = run_on_screen(edit app) catch e {
     return io.report(1, "yaks: can't use the terminal: {e}")
   }

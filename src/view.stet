@@ -1,11 +1,11 @@
 // What the screen shows, and what each key does.
 import extra/term_ui as ui
+import extra/tui { Style }
 import ./app { App, random_seed }
 import ./camp_view
-import ./daylight
-import ./herd_view
+import ./help_view
 import ./journey { Action, Journey }
-import ./map_view
+import ./trail_view
 
 fn is_typed(letter: Char) -> Bool { ui.is_pressed(:char(letter)) }
 
@@ -24,47 +24,52 @@ fn pressed_action() -> Action? {
 
 // This runs again after every key, so it changes the app only when a key was pressed.
 pub fn show(edit app: App) {
-  if app.journey.phase is :walking { show_trail(edit app) } else { show_camp(edit app) }
+  if app.overlay is :help {
+    show_help(edit app)
+  } else if app.journey.phase is :walking {
+    show_trail(edit app)
+  } else {
+    show_camp(edit app)
+  }
+
   if is_typed('q') { ui.quit() }
 }
 
-fn show_trail(edit app: App) {
-  draw_trail(app.journey)
-  match app.overlay {
-    :nothing => {
-      if pressed_action() is some(action) { app.journey.act(action) }
-      if is_typed('e') { app.consider_camp() }
-    }
-    :camp_choice(_) => ui.dialog("camp", "Make camp here?", () => {
-      if app.overlay is :camp_choice(evening) { camp_view.show_prospect(evening) }
-      ui.label("")
-      ui.label("Enter make camp   Esc not yet")
-      if ui.is_pressed(:enter) { app.confirm_camp() }
-      if ui.is_pressed(:escape) { app.overlay = :nothing }
-      if is_typed('q') { ui.quit() }
-    })
-  }
+fn show_keys(keys: Str) { ui.label(keys, style: Style { dim: true }) }
+
+fn show_help(edit app: App) {
+  ui.scroll("help", help_view.show)
+  show_keys("Enter take the trail   q quit   (this is pass {app.journey.seed})")
+  if ui.is_pressed(:enter) or ui.is_pressed(:escape) or is_typed('?') { app.overlay = :nothing }
 }
 
-fn draw_trail(journey: Journey) {
-  underfoot = journey.snow.at(journey.herder).loose / 10
-  clock = daylight.clock_text(journey.tick)
-  ui.label("Day {journey.day}  {clock}  {journey.weather().text()}  {underfoot} cm underfoot")
-  ui.row(height: :fill, gap: 1, () => {
-    ui.canvas((edit frame) => map_view.draw(journey, edit frame))
-    ui.column(width: :fixed(herd_view.width), () => herd_view.show(journey.herd))
-  })
+fn show_trail(edit app: App) {
+  trail_view.show(app.journey)
+  if app.overlay is :camp_choice(_) { return show_camp_choice(edit app) }
 
-  ui.label("arrows walk  p probe  t trample  c call  space wait  e camp  q quit")
+  if pressed_action() is some(action) { app.journey.act(action) }
+  if is_typed('e') { app.consider_camp() }
+  if is_typed('?') { app.overlay = :help }
+}
+
+fn show_camp_choice(edit app: App) {
+  ui.dialog("camp", "Make camp here?", width: :at_most(60), children: () => {
+    if app.overlay is :camp_choice(evening) { camp_view.show_prospect(evening) }
+    ui.label("")
+    show_keys("Enter make camp   Esc not yet")
+    if ui.is_pressed(:enter) { app.confirm_camp() }
+    if ui.is_pressed(:escape) { app.overlay = :nothing }
+    if is_typed('q') { ui.quit() }
+  })
 }
 
 fn show_camp(edit app: App) {
   ui.scroll("count", () => camp_view.show_count(app.journey))
   if app.journey.phase is :camped {
-    ui.label("Enter break camp   q quit")
+    show_keys("Enter break camp   q quit")
     if ui.is_pressed(:enter) { app.journey.act(:break_camp) }
   } else {
-    ui.label("n new crossing   q quit")
+    show_keys("n new crossing   q quit")
     if is_typed('n') { app.journey = Journey.new(random_seed()) }
   }
 }

@@ -36,7 +36,7 @@ test "probing shows the depths around the herder" {
 
 test "the herd is on the map and in the list" {
   expect screen_after("").contains("TaMePeLhNoDo@@")
-  expect screen_after("").contains("mo Momo  ████▎")
+  expect screen_after("").contains("mo Momo  ━━━━━╸")
 }
 
 test "choosing a camp says who won't reach it, and can be thought better of" {
@@ -73,4 +73,29 @@ test "a herd that camps in the open night after night gives out, and n starts ag
   while app.journey.phase is :walking and app.journey.day < 30 { _ = play(edit app, "e\r\r") }
   expect play(edit app, "").contains("The crossing is over.")
   expect play(edit app, "n").contains("Day 1  06:00")
+}
+
+test "the help explains the keys, and takes no time" {
+  expect screen_after("?").contains("Probe the snow") and screen_after("?").contains("overhang")
+  expect screen_after("?p \r") == screen_after("")
+}
+
+test "the screen points to the camps ahead" {
+  expect screen_after("").contains("= Juniper Fold") and screen_after("").contains("142→ * Summer")
+  expect screen_after("c{"d".repeat(19)}").contains("You could camp at Juniper Fold")
+}
+
+test "the herder is warned of dusk, and then told to camp" {
+  var app = App { journey: Journey.new(1) }
+  for _ in 0..99 { app.journey.act(:wait) }
+  expect not play(edit app, "").contains("The light is going")
+  expect play(edit app, " ").contains("The light is going")
+  expect play(edit app, "p".repeat(10)).contains("Press e to make camp")
+}
+
+test "every screen can be drawn at any size" {
+  var app = App { journey: Journey.new(1) }
+  _ = play(edit app, each("", "?", "e", "e\r"))
+  size = each((1, 1), (20, 5), (60, 16), (400, 100))
+  expect play(edit app, "", size).lines().size <= size.1
 }

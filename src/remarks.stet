@@ -1,0 +1,77 @@
+// What the herder notices along the way.
+import ./daylight
+import ./journey { Journey }
+import ./roster { Name, kin_of }
+
+// Past this, a yak is further back than the end of a closed file.
+const straggling_distance = 15
+
+// Below this, one bad night could finish a yak.
+const flagging_strength = 250
+
+pub data Remark { text: Text, is_urgent: Bool = false }
+
+// Who can manage this many millimeters of loose snow.
+pub table going(loose: Int) -> Str {
+  0..=119   => "easy for a calf"
+  120..=249 => "easy for grown yaks"
+  250..=449 => "heavy going"
+  450..=699 => "hard even for a bull"
+  else      => "a deep drift"
+}
+
+// The most pressing come first.
+pub fn on(journey: Journey) -> List<Remark> {
+  var remarks = List<Remark>()
+  if journey.is_dark() {
+    remarks.push(Remark { text: "It's too dark to go on. Press e to make camp.", is_urgent: true })
+  } else if daylight.is_late(journey.tick) {
+    remarks.push(Remark { text: "The light is going. Find a place to camp.", is_urgent: true })
+  }
+
+  if journey.ground() is not :open_snow {
+    remarks.push(Remark {
+      text: "You could camp at {journey.place_name()}: {journey.ground().title}.",
+    })
+  }
+
+  if journey.call is :stay {
+    remarks.push(Remark { text: "The herd is waiting for your call." })
+  }
+
+  remarks.extend(Name.all.filter_map(name => about(name, journey)))
+  remarks.sorted_by(remark => not remark.is_urgent)
+}
+
+fn about(name: Name, journey: Journey) -> Remark? {
+  condition = journey.herd.condition(name)
+  paces = journey.herd.spot(name).paces_to(journey.herder)
+  if condition.activity is :spent {
+    return Remark { text: "{name.title} has lain down in the snow, spent.", is_urgent: true }
+  }
+
+  if condition.activity is :balking and paces > straggling_distance {
+    return Remark {
+      text: "{name.title} is stuck {paces} paces away. Go back and tread a way.",
+      is_urgent: true,
+    }
+  }
+
+  if condition.activity is :turning_back and kin_of(name) is some(calf) {
+    return Remark { text: "{name.title} grunts, and turns back for {calf.title}." }
+  }
+
+  if condition.activity is :balking and name.build is :calf {
+    return Remark { text: "{name.title} can't face the snow, and calls out." }
+  }
+
+  if condition.strength < flagging_strength {
+    return Remark { text: "{name.title} is flagging, and needs a good camp." }
+  }
+
+  if condition.activity is :wading and name.build is not :calf {
+    return Remark { text: "{name.title} leans into the snow, and deepens the trail." }
+  }
+
+  none
+}
