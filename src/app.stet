@@ -8,7 +8,10 @@ pub type Overlay =
   // It holds the journey as it will be if the herder agrees to camp here.
   | camp_choice(Journey)
 
-pub data App { journey: Journey, overlay: Overlay = :nothing }
+// What has become of the save that each camp asks for.
+pub type Saving = due | saved | failed(reason: Text)
+
+pub data App { journey: Journey, overlay: Overlay = :nothing, saving: Saving = :saved }
 
 // Seeds are kept short, so that a player can pass one on.
 pub fn random_seed() -> Seed { u32(Random.below(1_000_000)) }
@@ -20,5 +23,7 @@ pub fn App.consider_camp(edit self) {
 }
 
 pub fn App.confirm_camp(edit self) {
-  if replace(edit @overlay, :nothing) is :camp_choice(evening) { @journey = evening }
+  :camp_choice(evening) = replace(edit @overlay, :nothing) else return
+  @journey = evening
+  @saving = :due
 }

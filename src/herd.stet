@@ -1,5 +1,6 @@
 // Where each yak is, and how it's doing. Only this module can move one.
 import arrays
+import bytes { Bytes }
 import ./grid { Direction, Spot }
 import ./roster { Name, kin_of }
 
@@ -45,6 +46,8 @@ pub type Herd { spots: [Spot; size], conditions: [Condition; size] }
       @spots[Int(name)].paces_to(@spots[Int(kin)]) <= calling_distance
     }
   }
+
+pub Herd is Bytes
 
 // The herd starts in two rows behind the herder, with each calf beside its mother.
 pub fn Herd.new(herder: Spot) -> Herd {

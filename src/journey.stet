@@ -1,4 +1,5 @@
 // One crossing of the pass, and what the herder can do. This module knows nothing about the screen.
+import bytes { Bytes }
 import ./camp { Ground, Tally }
 import ./daylight { Tick }
 import ./grid { Direction, Spot }
@@ -49,6 +50,8 @@ pub type Journey {
   footprints: List<Spot> = [],
   probed: Set<Spot> = Set(),
 }
+
+pub Journey is Bytes { is_saved = true }
 
 pub fn Journey.new(seed: Seed) -> Journey {
   (land, cover) = pass.generate(seed)

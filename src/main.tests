@@ -1,38 +1,114 @@
-// These tests run the real main on a fake terminal. Time is simulated, so waiting takes no time.
-import sockets { FakeSignals }
-import system { FakeEnv, FakeLog, FakeStdin, FakeStdout }
-import unix { FakeTerminal }
-
-with Env = FakeEnv.new(),
-  Log = FakeLog.new(),
-  Signals = FakeSignals.new(),
-  Stdin = FakeStdin { input: [], stays_open: true },
-  Stdout, Console = FakeStdout.new(),
-  Terminal = FakeTerminal.new()
-
-test "q quits, and the terminal is put back" {
-  // If the q were lost, the program would rightly keep running.
-  run_as_written()
-  Stdin.after(1s, "\r")
-  Stdin.after(2s, "q")
-  expect main() == 0 and Terminal.mode is :normal
-  expect Stdout.out.contains("Underfoot")
+// These tests run the real main on a simulated machine, with a terminal and a disk.
+import extra/tui
+import server/scenarios {
+  HostProcess, becomes_true, main_host, read_file_bytes, run_command, start_command, write_file,
 }
 
-test "Ctrl-C isn't a success" {
-  run_as_written()
-  Stdin.after(1s, "\x03")
-  expect main() == 130
+const save_path = "/state/yaks/crossing"
+
+fn on_machine(scene: fn()) {
+  scenarios.run(main, autostart: false, settings: ["XDG_STATE_HOME=/state"], scene)
 }
 
-test "the terminal is put back after SIGTERM" {
-  run_as_written()  // If the signal were lost, the program would rightly keep running.
-  Signals.after(1s, :term)
-  _ = main()
-  expect Terminal.mode is :normal and Signals.exit_signal == :term
+fn screen(game: HostProcess) -> Text {
+  var pane = tui.Pane.new(80, 24, 0)
+  _ = pane.push(game.terminal_output().bytes)
+  pane.frame(0).text()
 }
 
-test "it says so if there's no terminal" {
-  Terminal.attached = false
-  expect main() == 1 and Log.lines.any(line => line.contains("can't use the terminal"))
+// Types the keys, and waits for the screen to show the text.
+fn press(game: HostProcess, keys: Str, expected: Str) {
+  game.type_text(keys)
+  expect becomes_true(5s, () => screen(game).contains(expected))
+}
+
+fn launch(arguments: Str, expected: Str) -> HostProcess {
+  game = start_command(arguments, has_terminal: true)
+  press(game, "", expected)
+  game
+}
+
+fn quit(game: HostProcess) {
+  game.type_text("q")
+  expect game.wait_for_exit(5s) == 0
+}
+
+test "a camp is saved at once, so a kill loses nothing" with scenarios {
+  on_machine(() => {
+    first = launch("--new --seed 1", "this is pass 1")
+    press(first, "\rddddde\r", "Saved.")
+    count = screen(first).lines().first_items(16).join("\n")
+    first.signal(:kill)
+    _ = first.wait_for_exit(5s)
+
+    second = launch("", count)
+    press(second, "\r", "Day 2  06:00")
+    quit(second)
+  })
+}
+
+test "leaving in the middle of a day saves it, however that's done" with scenarios {
+  on_machine(() => {
+    first = launch("", "Breaking Trail")
+    press(first, "\r   p", "06:30")
+    before = screen(first)
+    match each("q", "\x03", "SIGTERM") {
+      "q" => quit(first)
+      "SIGTERM" => {
+        first.signal(:term)
+        expect first.wait_for_exit(10s) is not none
+      }
+      else => {
+        first.type_text("\x03")
+        expect first.wait_for_exit(5s) == 130
+      }
+    }
+
+    quit(launch("", before))
+  })
+}
+
+test "a second copy is turned away while the first is running" with scenarios {
+  on_machine(() => {
+    first = launch("", "Breaking Trail")
+    second = start_command("--new", has_terminal: true)
+    expect second.wait_for_exit(5s) == 1 and screen(second).contains("already running")
+    quit(first)
+    quit(launch("", "Day 1"))
+  })
+}
+
+test "a damaged save is left alone, until --new replaces it" with scenarios {
+  on_machine(() => {
+    quit(launch("", "Breaking Trail"))
+    write_file(save_path, "shopping list")
+    refused = start_command("", has_terminal: true)
+    expect refused.wait_for_exit(5s) == 1 and screen(refused).contains("is damaged")
+    expect read_file_bytes(save_path) == copy "shopping list".bytes
+
+    quit(launch("--new", "Breaking Trail"))
+    quit(launch("", "Day 1"))
+  })
+}
+
+test "a full disk is reported, and the last save is kept" with scenarios {
+  on_machine(() => {
+    quit(launch("", "Breaking Trail"))
+    before = read_file_bytes(save_path)
+    game = launch("", "Day 1")
+    main_host().edit_disk(disk => disk.free_bytes = 0)
+    press(game, "e\r", "Not saved")
+    game.type_text("q")
+    expect game.wait_for_exit(5s) == 1 and game.terminal_output().contains("can't save")
+    expect before is not none and read_file_bytes(save_path) == before
+  })
+}
+
+test "it says so if there's no terminal, or the options make no sense" with scenarios {
+  on_machine(() => {
+    result = run_command("--new")
+    expect result.exit_code == 1 and result.stderr.contains("can't use the terminal")
+    expect read_file_bytes(save_path) is none
+    expect run_command(each("--seed 1", "--new --seed -1")).exit_code == 2
+  })
 }

@@ -1,4 +1,5 @@
 // The lie of the land: rocks, camp sites, and the winter's snow. A seed decides all of it.
+import bytes { Bytes }
 import random
 import shading
 import vectors { Vec2 }
@@ -37,6 +38,8 @@ const site_plans: List<(Text, Shelter, Int)> = [
 ]
 
 pub type Pass { rocks: List<Bool>, pub readonly sites: List<Site> } where rocks.size == grid.area
+
+pub Pass is Bytes
 
 // Returns a pass, and the snow that lies on it on the first morning.
 pub fn generate(seed: Seed) -> (Pass, Snowfield) {

@@ -1,5 +1,6 @@
 // The snow that lies on the pass. Only this module can change its depth, and it has just four
 // ways to: `trample`, `add_snowfall`, `melt` and `drift`.
+import bytes { Bytes }
 import ./grid { Spot }
 
 pub type Millimeters = Size
@@ -27,6 +28,8 @@ pub table Wind | title: Str  | dx: Int | dy: Int {
 // how far the ground lies below that surface.
 pub type Snowfield { pub readonly covers: List<Cover>, hollows: List<Millimeters> }
   where covers.size == grid.area and hollows.size == grid.area
+
+pub Snowfield is Bytes
 
 pub fn Snowfield.new(depth_at: fn(Spot) -> Millimeters) -> Snowfield {
   hollows = List.filled_by(grid.area, i => depth_at(grid.spot_of(i)))

@@ -65,6 +65,12 @@ fn show_camp_choice(edit app: App) {
 
 fn show_camp(edit app: App) {
   ui.scroll("count", () => camp_view.show_count(app.journey))
+  match app.saving {
+    :due => ui.label("Saving…")
+    :saved => ui.label(if app.journey.phase is :camped { "Saved." } else { "" })
+    :failed(reason) => ui.text("Not saved: {reason}")
+  }
+
   if app.journey.phase is :camped {
     show_keys("Enter break camp   q quit")
     if ui.is_pressed(:enter) { app.journey.act(:break_camp) }
