@@ -4,3 +4,10 @@ stet 55 sha384:26ddffcae810c9e652173bd82c143449b901fbec22662ef3d37be99e9c436ea6b
 limits src/main.stet
   may run nothing
   may edit $HOME/.local/state/yaks, $LOCALAPPDATA/yaks, $XDG_STATE_HOME/yaks
+
+  // Snow is laid down once, and after that only feet and the weather change it.
+  only src/pass may use src/snow.Snowfield.new
+  only src/journey, src/walking may use src/snow.Snowfield.trample
+  only src/weather may use src/snow.Snowfield.add_snowfall
+  only src/weather may use src/snow.Snowfield.melt
+  only src/weather may use src/snow.Snowfield.drift

@@ -77,9 +77,13 @@ pub fn Herd.is_in_earshot(self, name: Name, spot: Spot) -> Bool {
   spot.paces_to(@spot(kin)) <= calling_distance
 }
 
+pub fn Herd.may_step(self, name: Name, direction: Direction) -> Bool {
+  @spot(name).toward(direction) is some(next) and @is_in_earshot(name, next)
+}
+
 // Moves a yak by one pace, and returns where it is then.
 pub fn Herd.step(edit self, name: Name, direction: Direction) -> Spot {
-  require @spot(name).toward(direction) is some(next) and @is_in_earshot(name, next)
+  proved require @may_step(name, direction)
   claim (old self).spot(name).toward(direction) == result and @spot(name) == result
   claim every other: Name { other == name or @spot(other) == (old self).spot(other) }
 

@@ -43,6 +43,9 @@ pub type Choice =
   | turn_back(Direction)
 
 pub fn choose(name: Name, yaks: Herd, scene: Scene) -> Choice {
+  // No yak ever sets out to leave the map, or its calf or mother's hearing.
+  claim if result is :step(direction) | :turn_back(direction) { yaks.may_step(name, direction) }
+
   if kin_of(name) is some(kin) {
     if name.build is :calf {
       return pursue(name, calf_aim(yaks.spot(kin), scene), yaks, scene)
@@ -87,6 +90,9 @@ fn calf_aim(mother: Spot, scene: Scene) -> Aim {
 }
 
 fn pursue(name: Name, aim: Aim, yaks: Herd, scene: Scene) -> Choice {
+  claim result is not :turn_back(_)
+  claim if result is :step(direction) { yaks.may_step(name, direction) }
+
   here = yaks.spot(name)
   is_content = here.paces_to(aim.target) <= aim.comfort
   if is_content and not is_taken(here, name, yaks, scene) { return :stand }
@@ -140,6 +146,10 @@ fn is_taken(spot: Spot, name: Name, yaks: Herd, scene: Scene) -> Bool {
 }
 
 fn outlook(name: Name, aim: Aim, yaks: Herd, scene: Scene) -> Outlook {
+  claim every direction: Direction {
+    result.next_to_yak(direction) is none or yaks.may_step(name, direction)
+  }
+
   here = yaks.spot(name)
   pace_worth = resolve(name, yaks, scene.guide.call)
   Outlook.new((east, south) => {

@@ -103,3 +103,29 @@ test "the crossing is done only when the whole herd is in camp on the grass" {
   together.act(:make_camp)
   expect together.phase == :arrived
 }
+
+type Actions = List<Action> where it.size <= 30
+
+test "whatever the herder has done, a wait changes the snow only by weather and by hooves" (
+  seed: Seed,
+  day: u8,
+  actions: Actions,
+) {
+  var journey = Journey { ..Journey.new(seed), day: Int(day) + 1 }
+  for action in actions {
+    for step in [action, :walk(:east)] { journey.act(step) }
+    if not journey.allows(:wait) { continue }
+
+    before = journey
+    journey.act(:wait)
+    var weathered = copy before.snow
+    if journey.tick % weather.spell_ticks == 0 { journey.weather().work_on(edit weathered) }
+    movers = Name.all.filter(name => journey.herd.spot(name) != before.herd.spot(name))
+    trodden = movers.map(name => journey.herd.spot(name).index())
+    for i, cover in journey.snow.covers {
+      if cover != weathered.covers[i] {
+        expect trodden.has(i) and cover.depth() <= weathered.covers[i].depth()
+      }
+    }
+  }
+}

@@ -31,6 +31,11 @@ pub fn Outlook.new(judge: fn(Int, Int) -> Footing?) -> Outlook {
   }
 }
 
+// The square that's one step from the yak.
+pub spec fn Outlook.next_to_yak(self, direction: Direction) -> Footing? {
+  @squares[middle + direction.dy * side + direction.dx]
+}
+
 fn beside(square: Square, direction: Direction) -> Square? {
   match direction {
     :east => if square % side < side - 1 { square + 1 } else { none }
@@ -56,6 +61,7 @@ pub fn least_tiring(outlook: Outlook) -> List<Direction> {
 
   // The route can be walked, and no route of any length is less tiring.
   claim toil(outlook, middle, result) is not none
+  claim if result.first() is some(direction) { outlook.next_to_yak(direction) is not none }
   claim every other: List<Direction> {
     if toil(outlook, middle, result) is some(chosen)
         and toil(outlook, middle, other) is some(rival) {

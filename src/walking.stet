@@ -57,6 +57,8 @@ fn try_step(
   direction: Direction,
   gait: Activity,
 ) {
+  proved require yaks.may_step(name, direction)
+
   condition = yaks.condition(name)
   next = yaks.spot(name).toward(direction) else panic("a route stays on the map")
   effort = name.build.effort(snow.at(next).loose)
