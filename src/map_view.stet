@@ -23,6 +23,7 @@ fn Tile.style(self) -> tui.Style {
 const herder_tile = Tile { marks: "@@", ink: 231, paper: 160 }
 const rock_tile = Tile { marks: `/\`, ink: 248, paper: 240 }
 const ripple_tile = Tile { marks: "~ ", ink: 110, paper: 231 }
+const snowflake_tile = Tile { marks: " *", ink: 153, paper: 231 }
 
 fn yak_tile(name: Name) -> Tile {
   (ink, paper) = herd_view.coat(name.build)
@@ -76,6 +77,17 @@ fn untested_tile(spot: Spot, loose: Int) -> Tile {
   if is_rippled { ripple_tile } else { Tile { ..ripple_tile, marks: "  " } }
 }
 
+// Falling snow blows along with the wind, and hides the ripples.
+fn has_snowflake(journey: Journey, spot: Spot) -> Bool {
+  today = journey.weather()
+  source = Spot {
+    x: (spot.x - today.wind.dx * journey.tick).floor_mod(grid.width),
+    y: (spot.y - today.wind.dy * journey.tick).floor_mod(grid.height),
+  }
+
+  scatter(source, 40) < today.sky.fall
+}
+
 fn tile_at(journey: Journey, spot: Spot) -> Tile {
   if spot == journey.herder { return herder_tile }
 
@@ -92,6 +104,7 @@ fn tile_at(journey: Journey, spot: Spot) -> Tile {
   if cover.packed > 0 { return track_tile(cover.loose) }
   if cover.loose < thin_snow { return thin_snow_tile(spot) }
   if journey.is_probed(spot) { return probed_tile(cover.loose) }
+  if has_snowflake(journey, spot) { return snowflake_tile }
   untested_tile(spot, cover.loose)
 }
 

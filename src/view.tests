@@ -99,3 +99,10 @@ test "every screen can be drawn at any size" {
   size = each((1, 1), (20, 5), (60, 16), (400, 100))
   expect play(edit app, "", size).lines().size <= size.1
 }
+
+test "snow can be seen falling on a blizzard's day" {
+  var app = App { journey: Journey.new(3) }
+  fine = play(edit app, "")
+  stormy = play(edit app, "e\r\r")
+  expect stormy.contains("Blizzard") and stormy.count("*") > fine.count("*") + 20
+}
