@@ -1,5 +1,4 @@
 // Where each yak is, and how it's doing. Only this module can move one.
-import arrays
 import bytes { Bytes }
 import ./grid { Direction, Spot }
 import ./roster { Name, kin_of }
@@ -53,10 +52,12 @@ pub Herd is Bytes
 pub fn Herd.new(herder: Spot) -> Herd {
   require herder.x >= size / 2 and herder.y >= 1
 
-  Herd {
-    spots: arrays.filled_by(i => Spot { x: herder.x - 1 - i / 2, y: herder.y - i % 2 }),
-    conditions: [Condition {}; size],
+  var spots = [herder; size]
+  for i in 0..size {
+    spots[i] = Spot { x: herder.x - 1 - i / 2, y: herder.y - i % 2 }
   }
+
+  Herd { spots, conditions: [Condition {}; size] }
 }
 
 pub fn Herd.spot(self, name: Name) -> Spot { @spots[Int(name)] }
