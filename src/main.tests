@@ -28,6 +28,11 @@ fn launch(arguments: Str, expected: Str) -> HostProcess {
   game
 }
 
+// Whether the game has switched back from the terminal's alternate screen.
+fn has_restored_terminal(game: HostProcess) -> Bool {
+  game.terminal_output().contains("\x1b[?1049l")
+}
+
 fn quit(game: HostProcess) {
   game.type_text("q")
   expect game.wait_for_exit(5s) == 0
@@ -52,6 +57,7 @@ test "leaving in the middle of a day saves it, however that's done" with scenari
     first = launch("", "Breaking Trail")
     press(first, "\r   p", "06:30")
     before = screen(first)
+    expect not has_restored_terminal(first)
     match each("q", "\x03", "SIGTERM") {
       "q" => quit(first)
       "SIGTERM" => {
@@ -64,6 +70,7 @@ test "leaving in the middle of a day saves it, however that's done" with scenari
       }
     }
 
+    expect has_restored_terminal(first)
     quit(launch("", before))
   })
 }

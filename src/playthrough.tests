@@ -1,8 +1,12 @@
 // Whole crossings, played by two simple herders who use only the actions that a player has.
+import extra/term_ui as ui
+import ./app { App }
 import ./grid { Direction, Spot }
 import ./journey { Action, Journey }
 import ./pass { Seed }
+import ./remarks
 import ./roster { Name }
+import ./view
 
 // A careful herder goes round drifts, tramples, fetches stragglers, camps at sites and sits out
 // blizzards. A heedless
@@ -123,13 +127,41 @@ fn cross(seed: Seed, manner: Manner) -> Journey {
   journey
 }
 
+fn screen_of(journey: Journey) -> Text {
+  var app = App { journey }, session = ui.Session.new((80, 24))
+  session.render((edit provider) => with ui.View = edit provider { view.show(edit app) }).text()
+}
+
 test "a careful herder gets the whole herd across" {
   set_time_limit(120s)
   journey = cross(each(1, 2, 3, 38), :careful)
   expect journey.phase == :arrived and 4 <= journey.day <= 9
+  expect screen_of(journey).contains("All twelve are over the pass in {journey.day} days")
+  expect screen_of(journey).count("in camp") == 12
 }
 
 test "a heedless herder doesn't" {
   set_time_limit(120s)
   expect cross(each(1, 2, 3), :heedless).phase == :halted
+}
+
+test "a heedless herder is told what's going wrong behind them" {
+  set_time_limit(120s)
+  var journey = Journey.new(2), heard = ""
+  while journey.phase is :walking {
+    for direction in way_to(grass, journey, :heedless) {
+      if journey.is_dark() { break }
+      act(edit journey, :walk(direction))
+      for remark in remarks.on(journey) { heard.add(remark.text) }
+    }
+
+    act(edit journey, :make_camp)
+    act(edit journey, :break_camp)
+  }
+
+  for words in [
+    "deepens the trail", "can't face", "turns back for", "is flagging", "lain down", "is stuck",
+  ] {
+    expect heard.contains(words)
+  }
 }
