@@ -17,3 +17,24 @@
 5. The herd that I camped with is the herd that I come back to, and a save that can't be read is
    never written over unless I ask for a new crossing.
 6. A careful herder can get the whole herd across.
+
+## Other rules that a player would notice
+- A pace is one step north, south, east or west, and distances are counted in paces.
+- A day runs from 06:00 to 18:00. Halting or calling the herd takes no time, and nor does walking
+  into a rock.
+- Only loose snow is tiring, by the square of its depth. Heavier animals wade better, and pack more.
+- A route's toil is the effort of its steps, plus what the yak expects for the distance that's left.
+  A tired yak will spend less to get nearer, so it balks sooner and leaves the lead to others.
+- A yak that can't see the herder makes for the newest of today's footprints that it can see.
+- Yaks keep in file. One squeezes past another that's standing, or that has held it up for 36
+  minutes. While two share a spot, the map shows only one of them.
+- A calf follows its mother. She waits when it's four paces behind, and turns back if it stops.
+- A yak with no strength for its next step lies down, until it has 6% back. Standing restores none.
+- Ripples hint at a drift, but can mislead. Probed spots show their depth until the day ends.
+- The weather holds for a day and its night, and the first day is always breezy.
+- The wind moves snow only where the surface is uneven, as it is at a track.
+- Once the tent is up, the herd has two hours to come in, and tries twice as hard. A yak within six
+  paces is in camp. One that's left out gets no food or shelter, loses 15% more, and starts the next
+  day where it was.
+- Camping early gains nothing, and the rest of the day's weather still works on the snow.
+- Only one copy of the game can run at a time for each save folder.
