@@ -34,11 +34,11 @@ crossing is over.
   and no other route through those spots is less tiring. Working out that view from the snow, the
   rocks and the herd is only tested, and so is the choice of where it wants to go.
 - **Calves.** A mother and her calf are never more than five paces apart, and no yak ever chooses a
-  step that would part them further. That she waits or turns back is only tested.
+  step that would take it past that. That she waits or turns back is only tested.
 - **Snow.** Trampling changes only the spot underfoot, and never deepens it. Snowfall adds the same
   depth everywhere, and melting takes the same depth until the ground is bare. Drift makes and loses
-  no snow. Only those four can change a snowfield, and the compiler checks which modules call them.
-  That they happen at the right times and places is only tested.
+  no snow. The snowfield has no other methods that change it, and the compiler checks which modules
+  call those four. That they're called at the right times and places is only tested.
 - **The count** has one line for each of the twelve, with that yak's true position from the tent.
   Its wording on the screen, and who's called "in camp", are only tested.
 - **Saves.** A crossing that's turned into bytes reads back exactly as it was. Writing the file,

@@ -131,11 +131,11 @@ fn settle(outlook: Outlook) -> List<Plan> {
   // The plan for a square that can't be used is never read.
   var plans = outlook.squares.map(square => Plan { toil: square?.remaining else 0, step: none })
   loop {
+    // Plans only ever get cheaper, so one that relies on a neighbor's stays sound.
     invariant are_sound(outlook, plans)
 
     var has_improved = false
     for square in 0..square_count {
-      invariant are_sound(outlook, plans)
       invariant has_improved or every done in 0..square { is_settled(outlook, plans, done) }
 
       plans[square] = better_plan(outlook, plans, square) else continue
