@@ -4,6 +4,7 @@ import ./herd { Herd }
 import ./instinct { Call, Guide }
 import ./pass { Pass }
 import ./roster { Name }
+import ./route { Sight }
 import ./snow { Millimeters, Snowfield }
 import ./walking
 
@@ -15,7 +16,7 @@ pub fn Valley.new(depth_at: fn(Spot) -> Millimeters) -> Valley {
   Valley { pass: pass.generate(1).0, snow: Snowfield.new(depth_at), yaks: Herd.new(pass.trailhead) }
 }
 
-pub fn Valley.run(edit self, ticks: Int, herder: Spot, call: Call = :follow, sight: Size = 5) {
+pub fn Valley.run(edit self, ticks: Int, herder: Spot, call: Call = :follow, sight: Sight = 5) {
   for _ in 0..ticks {
     walking.advance(edit @yaks, edit @snow, @pass, Guide { herder, footprints: [], call, sight })
   }

@@ -1,9 +1,11 @@
 // What a yak makes of its surroundings: where it wants to be, and how it would get there.
+part route_rule
+
 import ./grid { Direction, Spot }
 import ./herd { Herd }
 import ./pass { Pass }
 import ./roster { Name, kin_of }
-import ./route { Footing, Outlook }
+import ./route { Footing, Outlook, Sight }
 import ./snow { Snowfield }
 
 // Even a yak with little strength will spend this much effort to get a pace nearer.
@@ -25,7 +27,7 @@ const lagging_distance = 4
 pub type Call = follow | stay | gather
 
 // Who the herd is following, and how far it can see. `footprints` are today's, oldest first.
-pub data Guide { herder: Spot, footprints: [Spot], call: Call, sight: Size }
+pub data Guide { herder: Spot, footprints: [Spot], call: Call, sight: Sight }
 
 // All that a yak goes by, apart from the rest of the herd.
 pub data Scene { pass: read Pass, snow: read Snowfield, guide: Guide }
@@ -75,7 +77,7 @@ fn herder_aim(name: Name, yaks: Herd, guide: Guide, comfort: Size) -> Aim {
   Aim { target: guide.herder, comfort }
 }
 
-fn can_see(from: Spot, spot: Spot, sight: Size) -> Bool {
+fn can_see(from: Spot, spot: Spot, sight: Sight) -> Bool {
   (spot.x - from.x).abs() <= sight and (spot.y - from.y).abs() <= sight
 }
 
@@ -149,6 +151,8 @@ fn outlook(name: Name, aim: Aim, yaks: Herd, scene: Scene) -> Outlook {
   claim every direction: Direction {
     result.next_to_yak(direction) is none or yaks.may_step(name, direction)
   }
+
+  claim is_true_to_life(result, name, aim, yaks, scene)
 
   here = yaks.spot(name)
   pace_worth = resolve(name, yaks, scene.guide.call)

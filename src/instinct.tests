@@ -4,14 +4,10 @@ fn choice(
   valley: Valley,
   name: Name,
   herder: Spot,
-  sight: Size = 5,
+  sight: Sight = 5,
   call: Call = :follow,
 ) -> Choice {
-  choose(name, valley.yaks, Scene {
-    pass: valley.pass,
-    snow: valley.snow,
-    guide: Guide { herder, footprints: [], call, sight },
-  })
+  choose(name, valley.yaks, scene_of(valley, herder, sight, call))
 }
 
 const ahead = Spot { x: 12, y: 9 }
@@ -58,6 +54,62 @@ test "a yak's outlook has the snow, the herd and the edge of the map where they 
     is_crowded = valley.yaks.names_at(Spot { x, y }).any(other => other != name)
     expect footing.effort
       == 2 + (x * 5 + y * 2).pow(2) / name.build.legs + if is_crowded { 6 } else { 0 }
+  }
+}
+
+fn scene_of(valley: Valley, herder: Spot, sight: Sight = 5, call: Call = :follow) -> Scene {
+  Scene {
+    pass: valley.pass,
+    snow: valley.snow,
+    guide: Guide { herder, footprints: [], call, sight },
+  }
+}
+
+test "a mother's or a calf's outlook ends at the rocks, at her sight and at earshot" {
+  var valley = Valley.new(_ => 0)
+  valley.yaks = Herd.new(Spot { x: 24, y: 4 })
+  (name, kin) = each((Name.pema, Name.puchu), (:puchu, :pema), (:metok, :momo), (:lulu, :lhamo))
+  sight = each(2, 5)
+  scene = scene_of(valley, ahead, sight)
+  (here, there) = (valley.yaks.spot(name), valley.yaks.spot(kin))
+  var rocks_in_earshot = 0
+  for i, square in outlook(name, Aim { target: ahead, comfort: 0 }, valley.yaks, scene).squares {
+    (east, south) = (i % 11 - 5, i / 11 - 5)
+    (x, y) = (here.x + east, here.y + south)
+    is_heard = y >= 0 and (x - there.x).abs() + (y - there.y).abs() <= 5
+    is_rock = is_heard and valley.pass.is_rock(Spot { x, y })
+    is_seen = east.abs() <= sight and south.abs() <= sight
+    expect (square is not none) == (is_heard and is_seen and not is_rock)
+    if is_rock { rocks_in_earshot += 1 }
+  }
+
+  expect rocks_in_earshot > 0
+}
+
+test "what a yak expects to have left goes by the distance, its strength and the call" {
+  (name, strength, call, pace_worth) = each(
+    (Name.dorje, 1000, Call.follow, 84),
+    (:dorje, 0, :follow, 14),
+    (:pema, 500, :follow, 34),
+    (:pema, 500, :gather, 68),
+    (:lulu, 800, :stay, 34),
+  )
+
+  var valley = Valley.new(_ => 300)
+  valley.set_strength(name, strength)
+  aim = Aim { target: Spot { x: 7, y: 10 }, comfort: each(0, 3) }
+  here = valley.yaks.spot(name)
+  for i, square in outlook(
+    name,
+    aim,
+    valley.yaks,
+    scene_of(valley, pass.trailhead, 5, call),
+  ).squares {
+    footing = square else continue
+    spot = Spot { x: here.x + i % 11 - 5, y: here.y + i / 11 - 5 }
+    is_shared = spot == pass.trailhead or valley.yaks.names_at(spot).any(other => other != name)
+    paces = max((spot.x - 7).abs() + (spot.y - 10).abs() - aim.comfort, 0)
+    expect footing.remaining == (paces + if is_shared { 2 } else { 0 }) * pace_worth
   }
 }
 

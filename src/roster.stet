@@ -40,7 +40,7 @@ pub table kin_of(name: Name) -> Name? {
 }
 
 // The effort of a step on firm ground.
-const firm_effort = 2
+pub const firm_effort = 2
 
 // Wading takes effort by the square of the depth, so a drift is much worse than two of half its
 // size.

@@ -1,8 +1,9 @@
 // Finds the least tiring route through the snow that a yak can see.
-import ./grid { Direction }
+import ./grid { Direction, Spot }
 
 // No yak sees further than this, to any side.
 pub const max_sight = 5
+pub type Sight = Int where 0 <= it <= max_sight
 
 const side = 2 * max_sight + 1
 pub const square_count = side * side
@@ -29,6 +30,11 @@ pub fn Outlook.new(judge: fn(Int, Int) -> Footing?) -> Outlook {
   Outlook {
     squares: List.filled_by(square_count, i => judge(i % side - max_sight, i / side - max_sight)),
   }
+}
+
+// Where a square is on the map, if it's on the map at all.
+pub spec fn place_of(square: Square, yak: Spot) -> Spot? {
+  grid.spot_at(yak.x + square % side - max_sight, yak.y + square / side - max_sight)
 }
 
 // The square that's one step from the yak.

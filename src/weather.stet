@@ -2,12 +2,12 @@
 import random
 import ./daylight
 import ./pass { Seed }
-import ./route
+import ./route { Sight }
 import ./snow { Percent, Snowfield, Wind }
 
 // `fall` and `melt` are in millimeters an hour. `force` is the share of any step in the surface
 // that the wind levels in a spell. `chill` is the strength that a night in the open costs.
-pub table Sky | title: Str       | fall: Size | melt: Size | force: Percent | sight: Size     | chill: Size {
+pub table Sky | title: Str       | fall: Size | melt: Size | force: Percent | sight: Sight    | chill: Size {
   still       | "Still and gray" | 0          | 0          | 0              | route.max_sight | 60
   thaw        | "Warm sun"       | 0          | 10         | 3              | route.max_sight | 40
   breezy      | "Breezy"         | 0          | 2          | 10             | route.max_sight | 70
