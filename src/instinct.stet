@@ -35,6 +35,8 @@ pub data Scene { pass: read Pass, snow: read Snowfield, guide: Guide }
 // A yak wants to be within `comfort` paces of `target`.
 data Aim { target: Spot, comfort: Size }
 
+fn Aim.is_met_at(self, spot: Spot) -> Bool { spot.paces_to(@target) <= @comfort }
+
 pub type Choice =
   | stand
   | step(Direction)
@@ -48,22 +50,53 @@ pub fn choose(name: Name, yaks: Herd, scene: Scene) -> Choice {
   // No yak ever sets out to leave the map, or its calf or mother's hearing.
   claim if result is :step(direction) | :turn_back(direction) { yaks.may_step(name, direction) }
 
-  if kin_of(name) is some(kin) {
-    if name.build is :calf {
-      return pursue(name, calf_aim(yaks.spot(kin), scene), yaks, scene)
-    }
-
-    if mind_calf(name, kin, yaks, scene) is some(choice) { return choice }
+  // Every step begins a least tiring route: to where it wants to be, or else back to her calf.
+  claim if result is :step(direction) {
+    begins_best_route(direction, name, aim_of(name, yaks, scene), yaks, scene)
   }
 
-  aim = match scene.guide.call {
+  claim if result is :turn_back(direction) {
+    kin_of(name) is some(calf)
+      and begins_best_route(direction, name, beside(calf, yaks), yaks, scene)
+  }
+
+  // It holds back only if it has arrived, if every route is worse than staying, or for her calf.
+  claim if result is :stand { aim_of(name, yaks, scene).is_met_at(yaks.spot(name)) }
+  claim if result is :balk {
+    is_best_route([], name, aim_of(name, yaks, scene), yaks, scene)
+  }
+
+  claim if result is :wait_for_calf { has_calf_in_trouble(name, yaks) }
+
+  // A mother never presses on while her calf is in trouble.
+  claim if has_calf_in_trouble(name, yaks) { result is :wait_for_calf | :turn_back(_) }
+
+  // However tiring the snow is, it never walks onto a rock.
+  claim if result is :step(direction) | :turn_back(direction) {
+    yaks.spot(name).toward(direction) is some(next) and not scene.pass.is_rock(next)
+  }
+
+  if name.build is not :calf and kin_of(name) is some(calf) {
+    if mind_calf(name, calf, yaks, scene) is some(choice) { return choice }
+  }
+
+  pursue(name, aim_of(name, yaks, scene), yaks, scene)
+}
+
+// Where a yak wants to be, unless she's turning back for her calf.
+fn aim_of(name: Name, yaks: Herd, scene: Scene) -> Aim {
+  if name.build is :calf and kin_of(name) is some(mother) {
+    return calf_aim(yaks.spot(mother), scene)
+  }
+
+  match scene.guide.call {
     :follow => herder_aim(name, yaks, scene.guide, place_in_file(name, yaks, scene.guide.herder))
     :gather => herder_aim(name, yaks, scene.guide, gathered)
     :stay => Aim { target: yaks.spot(name), comfort: 0 }
   }
-
-  pursue(name, aim, yaks, scene)
 }
+
+fn beside(calf: Name, yaks: Herd) -> Aim { Aim { target: yaks.spot(calf), comfort: 1 } }
 
 // A yak that has fallen behind, and can't see the herder, makes for the newest footprint that it
 // can see. If there's none, it goes by the herder's voice.
@@ -94,14 +127,19 @@ fn calf_aim(mother: Spot, scene: Scene) -> Aim {
 fn pursue(name: Name, aim: Aim, yaks: Herd, scene: Scene) -> Choice {
   claim result is not :turn_back(_)
   claim if result is :step(direction) { yaks.may_step(name, direction) }
+  claim if result is :step(direction) { begins_best_route(direction, name, aim, yaks, scene) }
+  claim if result is :stand { yaks.spot(name).paces_to(aim.target) <= aim.comfort }
+  claim if result is :balk { is_best_route([], name, aim, yaks, scene) }
 
   here = yaks.spot(name)
-  is_content = here.paces_to(aim.target) <= aim.comfort
+  is_content = aim.is_met_at(here)
   if is_content and not is_taken(here, name, yaks, scene) { return :stand }
 
-  if route.least_tiring(outlook(name, aim, yaks, scene)).first() is some(direction) {
-    return :step(direction)
-  }
+  view = outlook(name, aim, yaks, scene)
+  steps = route.least_tiring(view)
+  proof outlook_tells_toil(view, name, aim, yaks, scene)
+  prove is_best_route(steps, name, aim, yaks, scene)
+  if steps.first() is some(direction) { return :step(direction) }
 
   if is_content { :stand } else { :balk }
 }
@@ -113,7 +151,7 @@ fn mind_calf(mother: Name, calf: Name, yaks: Herd, scene: Scene) -> Choice? {
   calf_activity = yaks.condition(calf).activity
   is_on_her_way = yaks.condition(mother).activity is :turning_back and gap > 1
   if calf_activity is :balking | :spent or is_on_her_way {
-    beside_calf = Aim { target: yaks.spot(calf), comfort: 1 }
+    beside_calf = beside(calf, yaks)
     if pursue(mother, beside_calf, yaks, scene) is :step(direction) { return :turn_back(direction) }
   }
 

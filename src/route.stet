@@ -42,7 +42,7 @@ pub spec fn Outlook.next_to_yak(self, direction: Direction) -> Footing? {
   @squares[middle + direction.dy * side + direction.dx]
 }
 
-fn beside(square: Square, direction: Direction) -> Square? {
+pub fn beside(square: Square, direction: Direction) -> Square? {
   match direction {
     :east => if square % side < side - 1 { square + 1 } else { none }
     :west => if square % side > 0 { square - 1 } else { none }
@@ -53,7 +53,7 @@ fn beside(square: Square, direction: Direction) -> Square? {
 
 // How tiring a route is: the effort of each step, and then what's left where it ends. It's none if
 // the route leaves the squares that the yak can use.
-spec fn toil(outlook: Outlook, from: Square, route: [Direction]) -> Int? {
+pub spec fn toil(outlook: Outlook, from: Square, route: [Direction]) -> Int? {
   here = try outlook.squares[from]
   direction = route.first() else return here.remaining
   next = try beside(from, direction)
@@ -183,5 +183,14 @@ proof fn no_route_beats(outlook: Outlook, plans: [Plan], from: Square, route: [D
 
   if route.first() is some(direction) and beside(from, direction) is some(next) {
     no_route_beats(outlook, plans, next, route[1..])
+  }
+}
+
+// A step between squares is the same step on the map, until it goes beyond any yak's sight.
+pub proof fn squares_line_up(square: Square, direction: Direction, spot: Spot, yak: Spot) {
+  require place_of(square, yak) == spot
+  claim if beside(square, direction) is some(next) { place_of(next, yak) == spot.toward(direction) }
+  claim if beside(square, direction) is none and spot.toward(direction) is some(next) {
+    (next.x - yak.x).abs() > max_sight or (next.y - yak.y).abs() > max_sight
   }
 }

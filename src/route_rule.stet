@@ -35,6 +35,50 @@ spec fn effort_left(spot: Spot, name: Name, aim: Aim, yaks: Herd, scene: Scene) 
   (paces + detour) * resolve(name, yaks, scene.guide.call)
 }
 
+// How tiring a route over the pass is, or none if the yak can't take it.
+spec fn true_toil(
+  from: Spot,
+  steps: [Direction],
+  name: Name,
+  aim: Aim,
+  yaks: Herd,
+  scene: Scene,
+) -> Int? {
+  direction = steps.first() else return effort_left(from, name, aim, yaks, scene)
+  next = try from.toward(direction)
+  if not is_open(next, name, yaks, scene) { return none }
+  effort_to_enter(next, name, yaks, scene) + try true_toil(next, steps[1..], name, aim, yaks, scene)
+}
+
+// Whether the yak can take this route, and none of any length is less tiring.
+spec fn is_best_route(steps: [Direction], name: Name, aim: Aim, yaks: Herd, scene: Scene) -> Bool {
+  here = yaks.spot(name)
+  toil = true_toil(here, steps, name, aim, yaks, scene) else return false
+  every other: List<Direction> {
+    if true_toil(here, other, name, aim, yaks, scene) is some(rival) { toil <= rival }
+  }
+}
+
+spec fn begins_best_route(
+  direction: Direction,
+  name: Name,
+  aim: Aim,
+  yaks: Herd,
+  scene: Scene,
+) -> Bool {
+  any steps: List<Direction> {
+    steps.first() == direction and is_best_route(steps, name, aim, yaks, scene)
+  }
+}
+
+// Whether this is a mother whose calf has lain down, or is struggling along well behind her.
+spec fn has_calf_in_trouble(name: Name, yaks: Herd) -> Bool {
+  calf = kin_of(name) else return false
+  activity = yaks.condition(calf).activity
+  is_far = yaks.spot(name).paces_to(yaks.spot(calf)) >= lagging_distance
+  calf.build is :calf and (activity is :spent or activity.is_moving and is_far)
+}
+
 // Whether this is what the yak should make of a place, which is none if it's off the map.
 spec fn is_fair(
   footing: Footing?,
@@ -55,5 +99,40 @@ spec fn is_fair(
 spec fn is_true_to_life(view: Outlook, name: Name, aim: Aim, yaks: Herd, scene: Scene) -> Bool {
   every square in 0..route.square_count {
     is_fair(view.squares[square], route.place_of(square, yaks.spot(name)), name, aim, yaks, scene)
+  }
+}
+
+// Every route is just as tiring through a true outlook as it is over the pass.
+proof fn outlook_tells_toil(view: Outlook, name: Name, aim: Aim, yaks: Herd, scene: Scene) {
+  require is_true_to_life(view, name, aim, yaks, scene)
+  claim every steps: List<Direction> {
+    route.toil(view, route.middle, steps)
+      == true_toil(yaks.spot(name), steps, name, aim, yaks, scene)
+  } by {
+    toils_agree(view, route.middle, yaks.spot(name), steps, name, aim, yaks, scene)
+  }
+}
+
+proof fn toils_agree(
+  view: Outlook,
+  square: route.Square,
+  spot: Spot,
+  steps: [Direction],
+  name: Name,
+  aim: Aim,
+  yaks: Herd,
+  scene: Scene,
+) {
+  require is_true_to_life(view, name, aim, yaks, scene)
+  require route.place_of(square, yaks.spot(name)) == spot and is_open(spot, name, yaks, scene)
+  claim route.toil(view, square, steps) == true_toil(spot, steps, name, aim, yaks, scene)
+
+  if steps.first() is some(direction) {
+    route.squares_line_up(square, direction, spot, yaks.spot(name))
+    if route.beside(square, direction) is some(next_square)
+        and spot.toward(direction) is some(next)
+        and is_open(next, name, yaks, scene) {
+      toils_agree(view, next_square, next, steps[1..], name, aim, yaks, scene)
+    }
   }
 }
