@@ -163,6 +163,17 @@ fn Journey.spend(edit self, ticks: Int) {
 }
 
 fn Journey.advance_herd(edit self) {
+  // The herd goes by this journey's own snow, rocks and herder, and sees as far as today's sky
+  // allows.
+  claim before walking.advance(yaks, lying, land, given) {
+    yaks == old @herd
+      and lying == old @snow
+      and land == old @pass
+      and given.herder == old @herder
+      and given.call == old @call
+      and given.sight == (old self).weather().sky.sight
+  }
+
   guide = Guide {
     herder: @herder,
     footprints: @footprints,

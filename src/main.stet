@@ -7,10 +7,15 @@ import screen_io { ScreenIo }
 import terminal
 import extra/term_ui as ui
 import ./app { App, random_seed }
+import ./herd { Herd }
 import ./journey { Journey }
 import ./pass { Seed }
 import ./saves { Slot }
 import ./view
+import ./walking
+
+// Nothing in the game moves a yak but its own turn, whose claims say where it goes.
+claim never uses Herd.step except [walking.take_turn]
 
 // Breaks trail for twelve yaks, over a pass to summer grass. It carries on from where you left off.
 data Options {

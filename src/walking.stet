@@ -1,7 +1,7 @@
 // Carries out what the yaks choose, a tick at a time.
-import ./grid { Direction }
-import ./herd { Activity, Herd }
-import ./instinct { Guide, Scene }
+import ./grid { Direction, Spot }
+import ./herd { Activity, Condition, Herd }
+import ./instinct { Choice, Guide, Scene }
 import ./pass { Pass }
 import ./roster { Name }
 import ./snow { Snowfield }
@@ -20,25 +20,68 @@ const strength_to_rise = 60
 // Gives each yak its turn, from the front of the file to the back.
 pub fn advance(edit yaks: Herd, edit snow: Snowfield, pass: Pass, guide: Guide) {
   for name in instinct.file_order(yaks, guide.herder) {
-    condition = yaks.condition(name)
-    if condition.busy_ticks > 0 {
-      yaks.edit_condition(name, (edit it) => it.busy_ticks -= 1)
-      continue
-    }
+    take_turn(name, edit yaks, edit snow, pass, guide)
+  }
+}
 
-    if condition.activity is :spent and condition.strength < strength_to_rise {
-      rest(edit yaks, name, :spent)
-      continue
-    }
+// The spot that a yak chooses to step to, if it chooses to step at all.
+spec fn chosen_spot(name: Name, yaks: Herd, choice: Choice) -> Spot? {
+  if choice is :step(direction) | :turn_back(direction) {
+    yaks.spot(name).toward(direction)
+  } else {
+    none
+  }
+}
 
-    scene = Scene { pass, snow, guide }
-    match instinct.choose(name, yaks, scene) {
-      :stand => rest(edit yaks, name, :standing)
-      :balk => rest(edit yaks, name, :balking)
-      :wait_for_calf => rest(edit yaks, name, :waiting)
-      :step(direction) => try_step(edit yaks, edit snow, name, direction, :walking)
-      :turn_back(direction) => try_step(edit yaks, edit snow, name, direction, :turning_back)
+// Whether it has finished its last step, and isn't lying down to recover.
+spec fn is_ready(condition: Condition) -> Bool {
+  condition.busy_ticks == 0
+    and (condition.activity is not :spent or condition.strength >= strength_to_rise)
+}
+
+// Whether it has the strength to step there, and doesn't have to queue for it.
+spec fn can_enter(spot: Spot, name: Name, yaks: Herd, snow: Snowfield) -> Bool {
+  condition = yaks.condition(name)
+  centimeters = snow.at(spot).loose / 10
+  is_clear = every other in Name.all {
+    yaks.spot(other) != spot or not yaks.condition(other).activity.is_moving
+  }
+
+  roster.firm_effort + centimeters * centimeters / name.build.legs <= condition.strength
+    and (is_clear or condition.queued_ticks >= patience)
+}
+
+fn take_turn(name: Name, edit yaks: Herd, edit snow: Snowfield, pass: Pass, guide: Guide) {
+  // It takes the step that it chooses from the snow and the herd as they are now, if it can.
+  // Otherwise it stays where it is, and so does everyone else.
+  claim if instinct.choose(name, old yaks, Scene { pass, snow: old snow, guide }) returns choice {
+    if chosen_spot(name, old yaks, choice) is some(next)
+        and is_ready((old yaks).condition(name))
+        and can_enter(next, name, old yaks, old snow) {
+      yaks.spot(name) == next
+    } else {
+      yaks.spot(name) == (old yaks).spot(name)
     }
+  }
+
+  claim every other: Name { other == name or yaks.spot(other) == (old yaks).spot(other) }
+
+  condition = yaks.condition(name)
+  if condition.busy_ticks > 0 {
+    return yaks.edit_condition(name, (edit it) => it.busy_ticks -= 1)
+  }
+
+  if condition.activity is :spent and condition.strength < strength_to_rise {
+    return rest(edit yaks, name, :spent)
+  }
+
+  scene = Scene { pass, snow, guide }
+  match instinct.choose(name, yaks, scene) {
+    :stand => rest(edit yaks, name, :standing)
+    :balk => rest(edit yaks, name, :balking)
+    :wait_for_calf => rest(edit yaks, name, :waiting)
+    :step(direction) => try_step(edit yaks, edit snow, name, direction, :walking)
+    :turn_back(direction) => try_step(edit yaks, edit snow, name, direction, :turning_back)
   }
 }
 

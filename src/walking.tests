@@ -71,3 +71,31 @@ test "a mother turns back for a calf that balks, and her tracks let it through" 
   expect seen[turned - 1].1 == :balking
   expect valley.yaks.spot(:lulu).x >= 10
 }
+
+test "a yak walks the whole of a long, easy way round a drift" {
+  lane = [(7, 10), (7, 11), (8, 11), (9, 11), (10, 11), (11, 11), (11, 10)].map(((x, y)) => Spot {
+    x,
+    y,
+  })
+
+  var valley = Valley.new(spot => if lane.has(spot) { 0 } else { 2000 })
+  for spot in lane {
+    valley.run(1, Spot { x: 11, y: 9 })
+    expect valley.yaks.spot(:dorje) == spot
+  }
+}
+
+test "a yak queues behind one that's on the move for 36 minutes, and then squeezes past" {
+  var valley = Valley.new(spot => if spot.y == 9 { 0 } else { 2000 })
+  valley.yaks.edit_condition(:dorje, (edit it) => it = Condition {
+    activity: :wading,
+    busy_ticks: 20,
+  })
+
+  valley.run(6, ahead)
+  expect valley.yaks.names_at(Spot { x: 7, y: 9 }) == [:dorje]
+
+  // Karma has been queueing beside him for just as long as Norbu has behind.
+  valley.run(1, ahead)
+  expect valley.yaks.names_at(Spot { x: 7, y: 9 }) == [:dorje, :karma, :norbu]
+}
