@@ -80,17 +80,99 @@ pub fn Snowfield.drift(edit self, wind: Wind, force: Percent) {
   claim @covers.sum(cover => cover.loose) == (old @covers).sum(cover => cover.loose)
   claim every i in 0..grid.area { @covers[i].packed == old @covers[i].packed }
 
-  // The surface is measured first, so that the order of the loop doesn't favor any wind.
-  surface = List.filled_by(grid.area, i => @covers[i].depth() - @hollows[i])
+  // Each spot gives snow only to the next one downwind, and gets it only from the next one upwind.
+  claim every spot: Spot {
+    @at(spot).loose
+      == (old self).at(spot).loose
+        - (old self).carried(spot, wind.downwind_of(spot), force)
+        + (old self).carried(wind.upwind_of(spot), spot, force)
+  }
+
+  // All is measured before any snow moves, so that the order of the loop doesn't favor any wind.
+  lifted = List.filled_by(grid.area, i => @lifted_from(grid.spot_of(i), wind, force))
+  prove every spot: Spot {
+    blown_so_far(lifted, grid.area, spot) == @carried(spot, wind.downwind_of(spot), force)
+  } by {
+    prove grid.spot_of(spot.index()) == spot
+  }
+
+  prove every spot: Spot {
+    blown_so_far(lifted, grid.area, wind.upwind_of(spot))
+      == @carried(wind.upwind_of(spot), spot, force)
+  } by {
+    compass_agrees(wind, spot)
+    if wind.upwind_of(spot) is some(source) {
+      prove blown_so_far(lifted, grid.area, source)
+        == @carried(source, wind.downwind_of(source), force)
+    }
+  }
+
   for from in 0..grid.area {
+    invariant every spot: Spot {
+      @at(spot).loose
+        == (old self).at(spot).loose
+          - blown_so_far(lifted, from, spot)
+          + blown_so_far(lifted, from, wind.upwind_of(spot))
+    }
+
     spot = grid.spot_of(from)
     to = (grid.spot_at(spot.x + wind.dx, spot.y + wind.dy) else continue).index()
-    step = surface[from] - surface[to]
-    if step <= 0 { continue }
-
-    // Moving half of a step would level it.
-    moved = min(step * force / 200, @covers[from].loose)
-    @covers[from].loose -= moved
-    @covers[to].loose += moved
+    @covers[from].loose -= lifted[from]
+    @covers[to].loose += lifted[from]
   }
+}
+
+fn Snowfield.lifted_from(self, spot: Spot, wind: Wind, force: Percent) -> Millimeters {
+  claim result == @carried(spot, wind.downwind_of(spot), force)
+
+  proof compass_agrees(wind, spot)
+  from = spot.index()
+  to = (grid.spot_at(spot.x + wind.dx, spot.y + wind.dy) else return 0).index()
+  step = (@covers[from].depth() - @hollows[from]) - (@covers[to].depth() - @hollows[to])
+
+  // Moving half of a step would level it.
+  if step <= 0 { 0 } else { min(step * force / 200, @covers[from].loose) }
+}
+
+spec fn blown_so_far(lifted: [Millimeters], done: Int, place: Spot?) -> Int {
+  if place is some(spot) and spot.index() < done { lifted.get(spot.index()) else 0 } else { 0 }
+}
+
+// These two go by the compass, and not by `dx` and `dy`, so that they check those columns.
+spec fn Wind.upwind_of(self, spot: Spot) -> Spot? {
+  match self {
+    :north => spot.toward(:north)
+    :northwest => (try spot.toward(:north)).toward(:west)
+    :northeast => (try spot.toward(:north)).toward(:east)
+    :south => spot.toward(:south)
+    :southwest => (try spot.toward(:south)).toward(:west)
+    :southeast => (try spot.toward(:south)).toward(:east)
+  }
+}
+
+spec fn Wind.downwind_of(self, spot: Spot) -> Spot? {
+  match self {
+    :north => spot.toward(:south)
+    :northwest => (try spot.toward(:south)).toward(:east)
+    :northeast => (try spot.toward(:south)).toward(:west)
+    :south => spot.toward(:north)
+    :southwest => (try spot.toward(:north)).toward(:east)
+    :southeast => (try spot.toward(:north)).toward(:west)
+  }
+}
+
+// How far the top of the snow stands above the winter's smooth surface.
+spec fn Snowfield.surface(self, spot: Spot) -> Int { @at(spot).depth() - @hollows[spot.index()] }
+
+// What the wind carries between two places: nothing uphill or over the edge of the map, and never
+// more than lay loose.
+spec fn Snowfield.carried(self, from: Spot?, to: Spot?, force: Percent) -> Int {
+  (some(source), some(sink)) = (from, to) else return 0
+  min(max(@surface(source) - @surface(sink), 0) * force / 200, @at(source).loose)
+}
+
+proof fn compass_agrees(wind: Wind, spot: Spot) {
+  claim wind.downwind_of(spot) == grid.spot_at(spot.x + wind.dx, spot.y + wind.dy)
+  claim wind.upwind_of(spot) == grid.spot_at(spot.x - wind.dx, spot.y - wind.dy)
+  claim if wind.upwind_of(spot) is some(source) { wind.downwind_of(source) == spot }
 }

@@ -44,3 +44,14 @@ test "loose snow melts before packed snow" {
   expect snow.at(Spot { x: 0, y: 9 }) == Cover { loose: 0, packed: 157 }
   expect snow.at(here) == Cover { loose: 658 }
 }
+
+test "no wind carries snow further than the next spot" {
+  // Three spots in the wind's path step down: loose snow, then a hard track, then a deeper one.
+  wind = each(Wind.all)
+  track = Spot { x: here.x + wind.dx, y: here.y + wind.dy }
+  beyond = Spot { x: track.x + wind.dx, y: track.y + wind.dy }
+  var snow = Snowfield.new(spot => if spot == beyond { 800 } else { 400 })
+  for spot in [track, beyond] { snow.trample(spot, 100) }
+  snow.drift(wind, 20)
+  expect snow.at(track).loose == 30 and snow.at(beyond).loose == 0
+}
