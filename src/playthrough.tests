@@ -6,11 +6,11 @@ import ./journey { Action, Journey }
 import ./pass { Seed }
 import ./remarks
 import ./roster { Name }
+import ./snow { Millimeters }
 import ./view
 
-// A careful herder goes round drifts, tramples, fetches stragglers, camps at sites and sits out
-// blizzards. A heedless
-// one takes the shortest way until dark.
+// A careful herder goes round drifts, tramples, fetches stragglers, and camps at sites, where they
+// sit out blizzards and rest a worn herd. A heedless one takes the shortest way until dark.
 type Manner = careful | heedless
 
 // What it costs to get from each spot to the goal, as this herder sees it.
@@ -77,23 +77,29 @@ fn straggler(journey: Journey) -> Name? {
   })
 }
 
-fn tread(edit journey: Journey, direction: Direction) {
+fn tread(edit journey: Journey, direction: Direction, depth: Millimeters) {
   act(edit journey, :walk(direction))
-  while journey.snow.at(journey.herder).loose > 250 and not journey.is_dark() {
+  while journey.snow.at(journey.herder).loose > depth and not journey.is_dark() {
     act(edit journey, :stamp)
   }
 }
 
-fn lead_to(goal: Spot, edit journey: Journey) {
+fn fetch(name: Name, edit journey: Journey, depth: Millimeters) {
+  for back in way_to(journey.herd.spot(name), journey, :careful) {
+    tread(edit journey, back, depth)
+  }
+}
+
+fn lead_to(goal: Spot, edit journey: Journey, depth: Millimeters) {
   while journey.herder != goal and not journey.is_dark() {
     for direction in way_to(goal, journey, :careful) {
-      tread(edit journey, direction)
+      tread(edit journey, direction, depth)
       for _ in 0..3 {
         if is_strung_out(journey) { act(edit journey, :wait) }
       }
 
       name = straggler(journey) else continue
-      for back in way_to(journey.herd.spot(name), journey, :careful) { tread(edit journey, back) }
+      fetch(name, edit journey, depth)
       break
     }
   }
@@ -107,23 +113,74 @@ fn walk_a_day(edit journey: Journey, manner: Manner) {
     return
   }
 
-  if journey.weather().sky is :blizzard and journey.ground() is not :open_snow { return }
+  follow_plan(careful_plan(journey), edit journey)
+}
 
-  // A second site is within reach if the first one took well under half of the day.
-  while journey.tick < 50 and journey.herder != grass {
+// A herder's plan for a day: to rest, or to press on and stamp the track down to this depth.
+type Plan = rest | press_on(depth: Millimeters)
+
+// Those who won't reach a camp here, as the game says before the herder decides.
+fn strays(journey: Journey) -> List<Name> {
+  var evening = copy journey
+  evening.act(:make_camp)
+  evening.count().filter(tally => not tally.is_in_camp()).map(tally => tally.name)
+}
+
+fn careful_plan(journey: Journey) -> Plan {
+  is_worn = Name.all.any(name => journey.herd.condition(name).strength < 650)
+  wants_rest = is_worn or journey.weather().sky is :blizzard
+  can_rest = journey.ground() is not :open_snow and strays(journey).is_empty()
+  if wants_rest and can_rest { :rest } else { :press_on(250) }
+}
+
+fn follow_plan(plan: Plan, edit journey: Journey) {
+  :press_on(depth) = plan else return
+
+  // A second site is within reach if the first one took well under half of a fair day.
+  latest_start = if journey.weather().sky is :gale | :snowing | :blizzard { 30 } else { 50 }
+  while journey.tick < latest_start and journey.herder != grass {
     site = journey.pass.sites.first_where(site => site.spot.x > journey.herder.x + 2)
-    lead_to(site?.spot else grass, edit journey)
+    lead_to(site?.spot else grass, edit journey, depth)
+  }
+
+  tent = journey.herder
+  while journey.tick < 80 and strays(journey).first() is some(name) {
+    fetch(name, edit journey, depth)
+    lead_to(tent, edit journey, depth)
+    act(edit journey, :wait)
   }
 }
 
+const longest_crossing = 30
+
 fn cross(seed: Seed, manner: Manner) -> Journey {
   var journey = Journey.new(seed)
-  while journey.phase is :walking and journey.day <= 15 {
+  while journey.phase is :walking and journey.day <= longest_crossing {
     walk_a_day(edit journey, manner)
     act(edit journey, :make_camp)
     act(edit journey, :break_camp)
   }
 
+  journey
+}
+
+// Looks for a way across that departs from the careful herder's plan on at most so many days.
+fn can_cross(journey: Journey, departures: Size) -> Bool {
+  if journey.phase is not :walking or journey.day > longest_crossing {
+    return journey.phase is :arrived
+  }
+
+  usual = careful_plan(journey)
+  if can_cross(next_morning(journey, usual), departures) { return true }
+  departures > 0 and [Plan.rest, :press_on(250), :press_on(350), :press_on(180)].any(plan => {
+    plan != usual and can_cross(next_morning(journey, plan), departures - 1)
+  })
+}
+
+fn next_morning(take journey: Journey, plan: Plan) -> Journey {
+  follow_plan(plan, edit journey)
+  act(edit journey, :make_camp)
+  act(edit journey, :break_camp)
   journey
 }
 
@@ -140,7 +197,29 @@ test "a careful herder gets the whole herd across" {
   expect screen_of(journey).count("in camp") == 12
 }
 
-test "a heedless herder doesn't" {
+test "the passes that defeated a herder who never rested can all be crossed" {
+  set_time_limit(120s)
+  expect can_cross(Journey.new(each(89, 129, 166, 187, 296)), departures: 1)
+}
+
+test "a pass that's picked at random can be crossed" (seed: Seed) {
+  set_time_limit(120s)
+  start = Journey.new(seed)
+  expect can_cross(start, departures: 1) or can_cross(start, departures: 2)
+}
+
+test "the search finds no way across for a herd that has none" {
+  set_time_limit(120s)
+  var journey = Journey.new(1)
+  while journey.count().all(tally => journey.strength_by_morning(tally) > 0) {
+    journey = next_morning(journey, :rest)
+  }
+
+  while not journey.is_dark() { act(edit journey, :wait) }
+  expect journey.phase == :walking and not can_cross(journey, departures: 1)
+}
+
+test "a heedless herder doesn't get across" {
   set_time_limit(120s)
   expect cross(each(1, 2, 3), :heedless).phase == :halted
 }
