@@ -1,6 +1,7 @@
 // What a yak makes of its surroundings: where it wants to be, and how it would get there.
 part route_rule
 
+import ./camp
 import ./grid { Direction, Spot }
 import ./herd { Herd }
 import ./pass { Pass }
@@ -71,6 +72,15 @@ pub fn choose(name: Name, yaks: Herd, scene: Scene) -> Choice {
   // A mother never presses on while her calf is in trouble.
   claim if has_calf_in_trouble(name, yaks) { result is :wait_for_calf | :turn_back(_) }
 
+  // A calf never settles for the night outside a camp that its mother is in.
+  claim if name.build is :calf
+      and kin_of(name) is some(mother)
+      and scene.guide.call is :gather
+      and result is :stand {
+    yaks.spot(name).paces_to(scene.guide.herder) <= camp.radius
+      or yaks.spot(mother).paces_to(scene.guide.herder) > camp.radius
+  }
+
   // However tiring the snow is, it never walks onto a rock.
   claim if result is :step(direction) | :turn_back(direction) {
     yaks.spot(name).toward(direction) is some(next) and not scene.pass.is_rock(next)
@@ -116,7 +126,7 @@ fn can_see(from: Spot, spot: Spot, sight: Sight) -> Bool {
 
 // A calf follows its mother and not the herder, until she has reached camp.
 fn calf_aim(mother: Spot, scene: Scene) -> Aim {
-  is_home = scene.guide.call is :gather and mother.paces_to(scene.guide.herder) <= gathered
+  is_home = scene.guide.call is :gather and mother.paces_to(scene.guide.herder) <= camp.radius
   if is_home {
     Aim { target: scene.guide.herder, comfort: gathered }
   } else {

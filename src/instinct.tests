@@ -134,3 +134,11 @@ test "a yak that can't see the herder goes by the newest footprint that it can s
   expect herder_aim(:dorje, valley.yaks, Guide { ..guide, footprints: [] }, 1).target
     == guide.herder
 }
+
+test "a calf comes in to camp once its mother is there, even if she's at its very edge" {
+  // Lhamo is at (5, 9), with Lulu at heel on the side away from the tent.
+  valley = Valley.new(_ => 0)
+  expect choice(valley, :lulu, Spot { x: 5, y: 15 }, call: :gather) == :step(:south)
+  expect choice(valley, :lulu, Spot { x: 5, y: 16 }, call: :gather) == :stand
+  expect choice(valley, :lulu, Spot { x: 5, y: 15 }, call: :follow) == :stand
+}
