@@ -145,7 +145,7 @@ fn Journey.break_camp(edit self) {
     return
   }
 
-  spells = (daylight.dusk - @tick + weather.night_ticks) / weather.spell_ticks
+  spells = weather.spells_per_day - @tick / weather.spell_ticks
   for _ in 0..spells { @weather().work_on(edit @snow) }
   @footprints.clear()
   @probed.clear()

@@ -129,3 +129,85 @@ test "whatever the herder has done, a wait changes the snow only by weather and 
     }
   }
 }
+
+// Gives the herd a tick, and expects it to have trampled just where each yak stepped, by its
+// weight.
+fn replay_herd(edit journey: Journey) {
+  before = journey.herd
+  var trodden = copy journey.snow
+  journey.advance_herd()
+  for name in instinct.file_order(before, journey.herder) {
+    spot = journey.herd.spot(name)
+    if spot != before.spot(name) { trodden.trample(spot, name.build.weight) }
+  }
+
+  expect journey.snow == trodden
+}
+
+fn replay_daylight(edit journey: Journey, ticks: Int) {
+  for _ in 0..min(ticks, 120 - journey.tick) {
+    journey.tick += 1
+    if journey.tick % 5 == 0 { journey.weather().work_on(edit journey.snow) }
+    replay_herd(edit journey)
+  }
+}
+
+// A slow model of the snow after an action, which accounts for each boot, hoof and half hour.
+fn snow_after(action: Action, take journey: Journey) -> Snowfield {
+  if not journey.allows(action) { return journey.snow }
+  match action {
+    :walk(direction) => if journey.herder.toward(direction) is some(next)
+        and not journey.pass.is_rock(next) {
+      ticks = 1 + journey.snow.at(next).loose / 200
+      journey.herder = next
+      journey.footprints.push(next)
+      journey.snow.trample(next, 35)
+      replay_daylight(edit journey, ticks)
+    }
+    :stamp => {
+      journey.snow.trample(journey.herder, 50)
+      replay_daylight(edit journey, 1)
+    }
+    :probe => replay_daylight(edit journey, 2)
+    :wait => replay_daylight(edit journey, 1)
+    :call => {}
+    :make_camp => {
+      journey.call = :gather
+      for _ in 0..20 { replay_herd(edit journey) }
+    }
+    // The clock runs on to dusk, and then for the four hours that a night is worth.
+    :break_camp => for tick in journey.tick + 1..=160 {
+      if tick % 5 == 0 { journey.weather().work_on(edit journey.snow) }
+    }
+  }
+
+  journey.snow
+}
+
+type FewActions = List<Action> where it.size <= 12
+
+test "every action, camp and night changes the snow only by boots, hooves and weather" (
+  seed: Seed,
+  day: u8,
+  actions: FewActions,
+) {
+  var journey = Journey { ..Journey.new(seed), day: Int(day) + 1 }
+  for action in actions + [:make_camp, :break_camp] {
+    for step in [Action.walk(:east), action] {
+      before = journey
+      journey.act(step)
+
+      // Time stops when the crossing is over.
+      expect journey.snow
+        == if journey.phase is :halted { before.snow } else { snow_after(step, before) }
+    }
+  }
+}
+
+test "a day and its night bring the same weather, at whatever minute the herder camps" {
+  // The second day on this pass is a blizzard, which drops 12 mm an hour.
+  var journey = Journey { ..Journey.new(3), snow: Snowfield.new(_ => 0), day: 2 }
+  for _ in 0..each(0, 1, 4, 5, 63, 119, 120) { journey.act(:wait) }
+  for action in [Action.make_camp, :break_camp] { journey.act(action) }
+  expect journey.snow.at(Spot { x: 80, y: 9 }).depth() == (12 + 4) * 12
+}

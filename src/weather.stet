@@ -21,7 +21,8 @@ const spells_per_hour = 2
 pub const spell_ticks = daylight.ticks_per_hour / spells_per_hour
 
 // A night changes the snow as much as this much daytime does.
-pub const night_ticks = 4 * daylight.ticks_per_hour
+const night_ticks = 4 * daylight.ticks_per_hour
+pub const spells_per_day = (daylight.dusk + night_ticks) / spell_ticks
 
 pub data Weather { sky: Sky, wind: Wind }
 
