@@ -7,6 +7,8 @@ limits src/main.stet
 
   // Snow is laid down once, and after that only feet and the weather change it.
   only src/pass may use src/snow.Snowfield.new
+  only src/journey may use src/pass.generate
+  only src/journey may use src/weather.Weather.work_on
   only src/journey, src/walking may use src/snow.Snowfield.trample
   only src/weather may use src/snow.Snowfield.add_snowfall
   only src/weather may use src/snow.Snowfield.melt

@@ -1,4 +1,6 @@
 // One crossing of the pass, and what the herder can do. This module knows nothing about the screen.
+part snow_rule
+
 import bytes { Bytes }
 import ./camp { Ground, Tally }
 import ./daylight { Tick }
@@ -7,7 +9,7 @@ import ./herd { Herd, Strength }
 import ./instinct { Call, Guide }
 import ./pass { Pass, Seed }
 import ./roster { Name }
-import ./snow { Snowfield }
+import ./snow { Percent, Snowfield }
 import ./walking
 import ./weather { Weather }
 
@@ -50,6 +52,11 @@ pub type Journey {
   footprints: List<Spot> = [],
   probed: Set<Spot> = Set(),
 }
+  // Whatever is done, the snow gets just the spells of weather that the clock has passed, and
+  // otherwise is only trodden. So it can't be replaced, or put back as it was earlier.
+  claim every pub method { @has_natural_snow(old self) }
+
+  claim every pub method { @pass == old @pass and @seed == old @seed }
 
 pub Journey is Bytes { is_saved = true }
 
@@ -100,10 +107,7 @@ pub fn Journey.act(edit self, action: Action) {
   if not @allows(action) { return }
   match action {
     :walk(direction) => @walk(direction)
-    :stamp => {
-      @snow.trample(@herder, stamp_share)
-      @spend(stamp_ticks)
-    }
+    :stamp => @tread(stamp_share, stamp_ticks)
     :probe => {
       @probed.extend(@herder.surroundings(probe_reach))
       @spend(probe_ticks)
@@ -122,19 +126,43 @@ fn Journey.walk(edit self, direction: Direction) {
   ticks = 1 + @snow.at(next).loose / wading_depth
   @herder = next
   @footprints.push(next)
-  @snow.trample(next, boot_share)
+  @tread(boot_share, ticks)
+}
+
+// The herder packs the snow underfoot, which takes time.
+fn Journey.tread(edit self, share: Percent, ticks: Int) {
+  claim @has_natural_snow(old self)
+
+  @press_underfoot(share)
+  spec trodden = self
   @spend(ticks)
+  proof natural_changes_join(old self, trodden, self)
+}
+
+fn Journey.press_underfoot(edit self, share: Percent) {
+  claim every spot: Spot { spot == @herder or @snow.at(spot) == (old @snow).at(spot) }
+
+  @snow.trample(@herder, share)
 }
 
 fn Journey.make_camp(edit self) {
+  claim @has_natural_snow(old self)
+
   @call = :gather
-  for _ in 0..gathering_ticks { @advance_herd() }
+  for _ in 0..gathering_ticks {
+    invariant @snow.is_trodden_from(old @snow)
+
+    @advance_herd()
+  }
+
   is_across = @ground() is :pasture and @count().all(tally => tally.is_in_camp())
   @phase = if is_across { :arrived } else { :camped }
 }
 
 // Passes the night. Every yak wakes where it was counted.
 fn Journey.break_camp(edit self) {
+  claim @has_natural_snow(old self)
+
   for tally in @count() {
     strength = @strength_by_morning(tally)
     @herd.edit_condition(tally.name, (edit it) => it = herd.Condition { strength })
@@ -146,7 +174,14 @@ fn Journey.break_camp(edit self) {
   }
 
   spells = weather.spells_per_day - @tick / weather.spell_ticks
-  for _ in 0..spells { @weather().work_on(edit @snow) }
+  for done in 0..spells {
+    invariant is_weathered(old @snow, @snow, @weather(), done)
+
+    spec earlier = @snow
+    @pass_spell()
+    proof weathering_joins(old @snow, earlier, @snow, @weather(), done, 1)
+  }
+
   @footprints.clear()
   @probed.clear()
   (@day, @tick, @call, @phase) = (@day + 1, 0, :follow, :walking)
@@ -154,12 +189,34 @@ fn Journey.break_camp(edit self) {
 
 // Lets time go by, but not past dusk.
 fn Journey.spend(edit self, ticks: Int) {
+  claim @has_natural_snow(old self)
+
   for _ in 0..ticks {
+    invariant @has_natural_snow(old self)
+
     if @is_dark() { return }
-    @tick += 1
-    if @tick % weather.spell_ticks == 0 { @weather().work_on(edit @snow) }
-    @advance_herd()
+    spec earlier = self
+    @pass_tick()
+    proof natural_changes_join(old self, earlier, self)
   }
+}
+
+fn Journey.pass_tick(edit self) {
+  claim @has_natural_snow(old self)
+
+  @tick += 1
+  if @tick % weather.spell_ticks == 0 { @pass_spell() }
+  spec weathered = self
+  @advance_herd()
+  proof natural_changes_join(old self, weathered, self)
+}
+
+fn Journey.pass_spell(edit self) {
+  claim is_weathered(old @snow, @snow, @weather(), 1)
+
+  @weather().work_on(edit @snow)
+  prove after_spell(old @snow, @weather()) == @snow
+  prove is_weathered(old @snow, old @snow, @weather(), 0)
 }
 
 fn Journey.advance_herd(edit self) {
@@ -173,6 +230,8 @@ fn Journey.advance_herd(edit self) {
       and given.call == old @call
       and given.sight == (old self).weather().sky.sight
   }
+
+  claim @snow.is_trodden_from(old @snow)
 
   guide = Guide {
     herder: @herder,

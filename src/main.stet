@@ -11,11 +11,15 @@ import ./herd { Herd }
 import ./journey { Journey }
 import ./pass { Seed }
 import ./saves { Slot }
+import ./snow { Snowfield }
 import ./view
 import ./walking
 
 // Nothing in the game moves a yak but its own turn, whose claims say where it goes.
 claim never uses Herd.step except [walking.take_turn]
+
+// Only a yak's step and the herder's boots trample the snow.
+claim never uses Snowfield.trample except [walking.take_turn, Journey.press_underfoot]
 
 // Breaks trail for twelve yaks, over a pass to summer grass. It carries on from where you left off.
 data Options {

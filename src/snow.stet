@@ -38,12 +38,23 @@ pub fn Snowfield.new(depth_at: fn(Spot) -> Millimeters) -> Snowfield {
 
 pub fn Snowfield.at(self, spot: Spot) -> Cover { @covers[spot.index()] }
 
+// Whether feet alone could have made this from the earlier snow. They leave the ground as it was,
+// add no loose snow, lift no packed snow, and pack only what was loose.
+pub spec fn Snowfield.is_trodden_from(self, earlier: Snowfield) -> Bool {
+  @hollows == earlier.hollows and every i in 0..grid.area {
+    0
+      <= (@covers[i].packed - earlier.covers[i].packed) * packing_ratio
+      <= earlier.covers[i].loose - @covers[i].loose
+  }
+}
+
 // Presses a share of the loose snow at one spot into the packed layer.
 pub fn Snowfield.trample(edit self, spot: Spot, share: Percent) {
   // Trampling changes only the snow underfoot, and never makes it deeper or harder to cross.
   claim every i in 0..grid.area { i == spot.index() or @covers[i] == old @covers[i] }
   claim @at(spot).depth() <= (old self).at(spot).depth()
   claim @at(spot).loose == (old self).at(spot).loose * (100 - share) / 100
+  claim @is_trodden_from(old self)
 
   edit cover = @covers[spot.index()]
   left = cover.loose * (100 - share) / 100

@@ -19,7 +19,11 @@ const strength_to_rise = 60
 
 // Gives each yak its turn, from the front of the file to the back.
 pub fn advance(edit yaks: Herd, edit snow: Snowfield, pass: Pass, guide: Guide) {
+  claim snow.is_trodden_from(old snow)
+
   for name in instinct.file_order(yaks, guide.herder) {
+    invariant snow.is_trodden_from(old snow)
+
     take_turn(name, edit yaks, edit snow, pass, guide)
   }
 }
@@ -65,6 +69,16 @@ fn take_turn(name: Name, edit yaks: Herd, edit snow: Snowfield, pass: Pass, guid
   }
 
   claim every other: Name { other == name or yaks.spot(other) == (old yaks).spot(other) }
+
+  // It packs the spot that it steps to, by its weight, and leaves all other snow alone.
+  claim snow.is_trodden_from(old snow)
+  claim every spot: Spot {
+    if spot == yaks.spot(name) and spot != (old yaks).spot(name) {
+      snow.at(spot).loose == (old snow).at(spot).loose * (100 - name.build.weight) / 100
+    } else {
+      snow.at(spot) == (old snow).at(spot)
+    }
+  }
 
   condition = yaks.condition(name)
   if condition.busy_ticks > 0 {
