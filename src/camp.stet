@@ -63,6 +63,11 @@ pub fn Tally.whereabouts(self) -> Text {
   if @is_in_camp() { "in camp, {place}" } else { "LEFT OUT, {place}" }
 }
 
+// What "in camp" means, for claims. It doesn't use `radius`, since it's there to check that too.
+pub spec fn is_by_the_tent(yak: Spot, tent: Spot) -> Bool {
+  (yak.x - tent.x).abs() + (yak.y - tent.y).abs() <= 6
+}
+
 pub fn count(yaks: Herd, tent: Spot) -> List<Tally> {
   // It has a line for each of the twelve, and no others.
   claim result.size == 12
@@ -72,6 +77,11 @@ pub fn count(yaks: Herd, tent: Spot) -> List<Tally> {
   claim every tally in result {
     tent.x + tally.east == yaks.spot(tally.name).x
       and tent.y + tally.south == yaks.spot(tally.name).y
+  }
+
+  // A line says "in camp" just when that yak is within six paces of the tent.
+  claim every tally in result {
+    tally.is_in_camp() == is_by_the_tent(yaks.spot(tally.name), tent)
   }
 
   Name.all.map(name => {

@@ -1,5 +1,5 @@
 // One crossing of the pass, and what the herder can do. This module knows nothing about the screen.
-part snow_rule
+part camp_rule, snow_rule
 
 import bytes { Bytes }
 import ./camp { Ground, Tally }
@@ -86,6 +86,11 @@ pub fn Journey.gain_by_morning(self, is_in_camp: Bool) -> Int {
 }
 
 pub fn Journey.strength_by_morning(self, tally: Tally) -> Strength {
+  // What the count foretells is what the night brings.
+  claim if tally.is_in_camp() == @has_in_camp(tally.name) {
+    result == @strength_after_night(tally.name)
+  }
+
   var condition = @herd.condition(tally.name)
   condition.gain(@gain_by_morning(tally.is_in_camp()))
   condition.strength
@@ -104,6 +109,19 @@ pub fn Journey.allows(self, action: Action) -> Bool {
 }
 
 pub fn Journey.act(edit self, action: Action) {
+  // Making camp ends the crossing just when the tent is on the grass, with all twelve around it.
+  claim if action is :make_camp and old @phase is :walking {
+    @herder == old @herder and @phase == if @has_all_on_the_grass() { :arrived } else { :camped }
+  }
+
+  // The night goes by where each yak really is.
+  claim if action is :break_camp and old @phase is :camped { @is_morning_after(old self) }
+
+  // No crossing is won with a yak left behind, or lost while every yak has strength.
+  claim if @phase is :arrived and old @phase is not :arrived { @has_all_on_the_grass() }
+  claim if @phase is :halted and old @phase is not :halted { @has_yak_with_no_strength() }
+  claim if old @phase is :arrived | :halted { identical(self, old self) }
+
   if not @allows(action) { return }
   match action {
     :walk(direction) => @walk(direction)
@@ -162,8 +180,19 @@ fn Journey.make_camp(edit self) {
 // Passes the night. Every yak wakes where it was counted.
 fn Journey.break_camp(edit self) {
   claim @has_natural_snow(old self)
+  claim @is_morning_after(old self)
 
-  for tally in @count() {
+  for done, tally in @count() {
+    invariant every name: Name {
+      @herd.spot(name) == (old @herd).spot(name)
+        and @herd.condition(name).strength
+          == if Int(name) < done {
+            (old self).strength_after_night(name)
+          } else {
+            (old @herd).condition(name).strength
+          }
+    }
+
     strength = @strength_by_morning(tally)
     @herd.edit_condition(tally.name, (edit it) => it = herd.Condition { strength })
   }

@@ -104,6 +104,21 @@ test "the crossing is done only when the whole herd is in camp on the grass" {
   expect together.phase == :arrived
 }
 
+test "the ending turns on one pace: of the last yak, or of the tent" {
+  // Ama is last, at (144, 8), and she's too busy wading to come any nearer.
+  (tent, phase) = each(
+    (Spot { x: 150, y: 8 }, Phase.arrived),
+    (Spot { x: 150, y: 9 }, Phase.camped),
+    (Spot { x: 149, y: 8 }, Phase.camped),
+  )
+
+  var journey = Journey { ..Journey.new(1), herder: tent, herd: Herd.new(Spot { x: 150, y: 9 }) }
+  journey.herd.edit_condition(:ama, (edit it) => it.busy_ticks = gathering_ticks)
+  journey.act(:make_camp)
+  expect journey.phase == phase
+  expect journey.count().all(tally => tally.is_in_camp() == (tally.name != :ama or tent.y == 8))
+}
+
 type Actions = List<Action> where it.size <= 30
 
 test "whatever the herder has done, a wait changes the snow only by weather and by hooves" (

@@ -1,0 +1,37 @@
+// What a camp decides, in terms of where the yaks are and not of the count. Only claims use this.
+part of journey
+
+spec fn Journey.has_in_camp(self, name: Name) -> Bool {
+  camp.is_by_the_tent(@herd.spot(name), @herder)
+}
+
+spec fn Journey.has_all_on_the_grass(self) -> Bool {
+  @herder.x >= pass.pasture_column and every name in Name.all { @has_in_camp(name) }
+}
+
+spec fn Journey.has_yak_with_no_strength(self) -> Bool {
+  any name in Name.all { @herd.condition(name).strength == 0 }
+}
+
+// A yak in camp gets its food and shelter. One that's left out gets neither, and loses 15% more.
+spec fn Journey.strength_after_night(self, name: Name) -> Int {
+  chill = @weather().sky.chill
+  gain = if @has_in_camp(name) {
+    @ground().feed - chill * @ground().exposure / 100
+  } else {
+    -chill - herd.full_strength * 15 / 100
+  }
+
+  min(max(@herd.condition(name).strength + gain, 0), herd.full_strength)
+}
+
+// Whether each yak woke where it was, with what the night left it, and the crossing goes on unless
+// that was nothing.
+spec fn Journey.is_morning_after(self, evening: Journey) -> Bool {
+  @herder == evening.herder
+    and @phase == (if @has_yak_with_no_strength() { :halted } else { :walking })
+    and every name: Name {
+      @herd.spot(name) == evening.herd.spot(name)
+        and @herd.condition(name).strength == evening.strength_after_night(name)
+    }
+}
