@@ -167,11 +167,7 @@ fn Journey.make_camp(edit self) {
   claim @has_natural_snow(old self)
 
   @call = :gather
-  for _ in 0..gathering_ticks {
-    invariant @snow.is_trodden_from(old @snow)
-
-    @advance_herd()
-  }
+  for _ in 0..gathering_ticks { @advance_herd() }
 
   is_across = @ground() is :pasture and @count().all(tally => tally.is_in_camp())
   @phase = if is_across { :arrived } else { :camped }
@@ -204,6 +200,7 @@ fn Journey.break_camp(edit self) {
 
   spells = weather.spells_per_day - @tick / weather.spell_ticks
   for done in 0..spells {
+    // Each spell is joined on to those that are done.
     invariant is_weathered(old @snow, @snow, @weather(), done)
 
     spec earlier = @snow
@@ -221,6 +218,7 @@ fn Journey.spend(edit self, ticks: Int) {
   claim @has_natural_snow(old self)
 
   for _ in 0..ticks {
+    // Each tick is joined on to those that are done.
     invariant @has_natural_snow(old self)
 
     if @is_dark() { return }
@@ -244,7 +242,6 @@ fn Journey.pass_spell(edit self) {
   claim is_weathered(old @snow, @snow, @weather(), 1)
 
   @weather().work_on(edit @snow)
-  prove after_spell(old @snow, @weather()) == @snow
   prove is_weathered(old @snow, old @snow, @weather(), 0)
 }
 

@@ -185,12 +185,3 @@ proof fn no_route_beats(outlook: Outlook, plans: [Plan], from: Square, route: [D
     no_route_beats(outlook, plans, next, route[1..])
   }
 }
-
-// A step between squares is the same step on the map, until it goes beyond any yak's sight.
-pub proof fn squares_line_up(square: Square, direction: Direction, spot: Spot, yak: Spot) {
-  require place_of(square, yak) == spot
-  claim if beside(square, direction) is some(next) { place_of(next, yak) == spot.toward(direction) }
-  claim if beside(square, direction) is none and spot.toward(direction) is some(next) {
-    (next.x - yak.x).abs() > max_sight or (next.y - yak.y).abs() > max_sight
-  }
-}

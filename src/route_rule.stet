@@ -128,7 +128,6 @@ proof fn toils_agree(
   claim route.toil(view, square, steps) == true_toil(spot, steps, name, aim, yaks, scene)
 
   if steps.first() is some(direction) {
-    route.squares_line_up(square, direction, spot, yaks.spot(name))
     if route.beside(square, direction) is some(next_square)
         and spot.toward(direction) is some(next)
         and is_open(next, name, yaks, scene) {

@@ -103,19 +103,11 @@ pub fn Snowfield.drift(edit self, wind: Wind, force: Percent) {
   lifted = List.filled_by(grid.area, i => @lifted_from(grid.spot_of(i), wind, force))
   prove every spot: Spot {
     blown_so_far(lifted, grid.area, spot) == @carried(spot, wind.downwind_of(spot), force)
-  } by {
-    prove grid.spot_of(spot.index()) == spot
   }
 
   prove every spot: Spot {
     blown_so_far(lifted, grid.area, wind.upwind_of(spot))
       == @carried(wind.upwind_of(spot), spot, force)
-  } by {
-    compass_agrees(wind, spot)
-    if wind.upwind_of(spot) is some(source) {
-      prove blown_so_far(lifted, grid.area, source)
-        == @carried(source, wind.downwind_of(source), force)
-    }
   }
 
   for from in 0..grid.area {
@@ -136,7 +128,6 @@ pub fn Snowfield.drift(edit self, wind: Wind, force: Percent) {
 fn Snowfield.lifted_from(self, spot: Spot, wind: Wind, force: Percent) -> Millimeters {
   claim result == @carried(spot, wind.downwind_of(spot), force)
 
-  proof compass_agrees(wind, spot)
   from = spot.index()
   to = (grid.spot_at(spot.x + wind.dx, spot.y + wind.dy) else return 0).index()
   step = (@covers[from].depth() - @hollows[from]) - (@covers[to].depth() - @hollows[to])
@@ -180,10 +171,4 @@ spec fn Snowfield.surface(self, spot: Spot) -> Int { @at(spot).depth() - @hollow
 spec fn Snowfield.carried(self, from: Spot?, to: Spot?, force: Percent) -> Int {
   (some(source), some(sink)) = (from, to) else return 0
   min(max(@surface(source) - @surface(sink), 0) * force / 200, @at(source).loose)
-}
-
-proof fn compass_agrees(wind: Wind, spot: Spot) {
-  claim wind.downwind_of(spot) == grid.spot_at(spot.x + wind.dx, spot.y + wind.dy)
-  claim wind.upwind_of(spot) == grid.spot_at(spot.x - wind.dx, spot.y - wind.dy)
-  claim if wind.upwind_of(spot) is some(source) { wind.downwind_of(source) == spot }
 }

@@ -67,9 +67,5 @@ proof fn weathering_joins(
     } by {
       weathering_joins(start, middle, earlier, today, spells, more - 1)
     }
-  } else {
-    prove every worked: Snowfield {
-      if middle.is_trodden_from(worked) { now.is_trodden_from(worked) }
-    }
   }
 }

@@ -22,8 +22,6 @@ pub fn advance(edit yaks: Herd, edit snow: Snowfield, pass: Pass, guide: Guide) 
   claim snow.is_trodden_from(old snow)
 
   for name in instinct.file_order(yaks, guide.herder) {
-    invariant snow.is_trodden_from(old snow)
-
     take_turn(name, edit yaks, edit snow, pass, guide)
   }
 }
