@@ -8,6 +8,8 @@
 - **What does a yak "see"?** The true depth of the snow in a square around itself, which is smaller
   while snow falls. Rocks don't block its view. Beyond that square it only knows how far it has
   left to go.
+- **Must a careful herder always win?** The spec doesn't say. Every pass should have a way across,
+  but a run of bad weather can still defeat a sensible plan.
 
 ## Rules that must always hold
 1. Each yak takes the least tiring route that it can see.
@@ -29,12 +31,15 @@
 - Yaks keep in file. One squeezes past another that's standing, or that has held it up for 36
   minutes. While two share a spot, the map shows only one of them.
 - A calf follows its mother. She waits when it's four paces behind, and turns back if it stops.
+  Once the tent is up and she's in camp, it makes for the tent itself.
 - A yak with no strength for its next step lies down, until it has 6% back. Standing restores none.
 - Ripples hint at a drift, but can mislead. Probed spots show their depth until the day ends.
 - The weather holds for a day and its night, and the first day is always breezy.
-- The wind moves snow only where the surface is uneven, as it is at a track.
+- The wind moves snow only where the surface is uneven, as it is at a track, and none blows off the
+  edge of the map.
 - Once the tent is up, the herd has two hours to come in, and tries twice as hard. A yak within six
   paces is in camp. One that's left out gets no food or shelter, loses 15% more, and starts the next
   day where it was.
+- For the ending, it's the tent that has to be on the grass. A yak in camp may still be short of it.
 - Camping early gains nothing, and the rest of the day's weather still works on the snow.
 - Only one copy of the game can run at a time for each save folder.

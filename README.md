@@ -30,24 +30,45 @@ across when all twelve are in camp on the grass. If a night leaves any of them w
 crossing is over.
 
 ## What's proved
-- **Routes.** Given what a yak makes of each spot in view, the route that it picks can be walked,
-  and no other route through those spots is less tiring. Working out that view from the snow, the
-  rocks and the herd is only tested, and so is the choice of where it wants to go.
-- **Calves.** A mother and her calf are never more than five paces apart, and no yak ever chooses a
-  step that would take it past that. That she waits or turns back is only tested.
-- **Snow.** Trampling changes only the spot underfoot, and never deepens it. Snowfall adds the same
-  depth everywhere, and melting takes the same depth until the ground is bare. Drift makes and loses
-  no snow. The snowfield has no other methods that change it, and the compiler checks which modules
-  call those four. That they're called at the right times and places is only tested.
-- **The count** has one line for each of the twelve, with that yak's true position from the tent.
-  Its wording on the screen, and who's called "in camp", are only tested.
+The proofs are about calls that return. None says that the game can't panic or hang: indexes and
+arithmetic that the compiler couldn't prove safe are checked as it runs.
+
+- **Routes.** Each step that a yak takes is the first of a least tiring route over the real snow,
+  among all those that keep off the rocks, within today's sight and in earshot of its calf or
+  mother. It takes that step unless it's still busy, too weak or queueing, and nothing else moves
+  it. It stands only where it wants to be, and balks only if no route beats staying put. Where it
+  wants to be, what a pace nearer is worth to it, and that each yak gets one turn in a tick are only
+  tested.
+- **Calves.** A mother and her calf are never more than five paces apart. She waits or turns back
+  whenever it has lain down or is on the move four paces away, and it never chooses to stand outside
+  a camp that she's in. That she turns back for a calf that balks is only tested.
+- **Snow.** Trampling changes only the spot underfoot, and never deepens it, and only the herder and
+  a stepping yak do it. Snowfall adds the same depth everywhere, and melting takes the same depth
+  until the ground is bare. Drift moves loose snow just one spot downwind, onto a lower surface, and
+  makes and loses none. In every action, making camp and the night included, the snow gets one spell
+  of that day's weather for each half hour that has passed (a night counts as four hours), and
+  otherwise is only trodden down. So no action can swap in other snow. The compiler checks that only
+  the weather calls for snowfall, melting and drift. How much of each a spell brings, and when the
+  herder tramples, are only tested.
+- **The count** has one line for each of the twelve, with that yak's true position from the tent,
+  and has it in camp just when it's within six paces. The night feeds and shelters just those yaks,
+  and leaves each where it was, with the strength that the count foretold. You're across just when
+  you camp on the grass with all twelve in camp, and the crossing is lost just when a night leaves
+  one with no strength. The wording on the screen, and which kind of site a tent is on, are only
+  tested.
 - **Saves.** A crossing that's turned into bytes reads back exactly as it was. Writing the file,
   refusing a damaged one and keeping out a second copy of the game are only tested.
 
 ## What's only tested
-Everything else, including the screens, the weather, the nights and the making of a pass. Two simple
-herders play whole crossings on a few passes: the careful one gets across, and the heedless one
-doesn't. Nothing shows that every pass can be crossed.
+Everything else, including the screens, the choice of each day's weather and the making of a pass.
+The interface replaces the whole crossing when you load one, confirm a camp or start anew, and that
+it does so with the right one is only tested.
+
+**That a pass can be crossed** isn't proved. A scripted careful herder, who knows every depth, plays
+whole crossings. Where that herder loses, a search tries another plan on one or two of the days. The
+tests do that on random passes and on the hardest known ones, and see that a heedless herder loses.
+In a single run over passes 0 to 19,999, the careful herder lost 187, and the search found a way
+over every one of those. The search has hindsight, which a player doesn't.
 
 ## The code
 | In src/ | What's there |
@@ -57,5 +78,6 @@ doesn't. Nothing shows that every pass can be crossed.
 | roster, herd | The twelve yaks, and where they are |
 | route, instinct, walking | How a yak finds a route, chooses, and moves |
 | camp, journey | The count and the night, and the herder's actions |
+| `*_rule` | The terms that the claims about routes, snow and camps use |
 | app, view, remarks, `*_view` | The keys and the screens |
 | main, saves | The terminal and the saved file |
