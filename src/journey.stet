@@ -117,9 +117,15 @@ pub fn Journey.act(edit self, action: Action) {
   // The night goes by where each yak really is.
   claim if action is :break_camp and old @phase is :camped { @is_morning_after(old self) }
 
-  // No crossing is won with a yak left behind, or lost while every yak has strength.
-  claim if @phase is :arrived and old @phase is not :arrived { @has_all_on_the_grass() }
-  claim if @phase is :halted and old @phase is not :halted { @has_yak_with_no_strength() }
+  // No crossing is won with a yak left behind, lost while all have strength, or ended on the trail.
+  claim if @phase is :arrived and old @phase is not :arrived {
+    action is :make_camp and @has_all_on_the_grass()
+  }
+
+  claim if @phase is :halted and old @phase is not :halted {
+    action is :break_camp and @has_yak_with_no_strength()
+  }
+
   claim if old @phase is :arrived | :halted { identical(self, old self) }
 
   if not @allows(action) { return }

@@ -17,6 +17,8 @@ import ./walking
 
 // Nothing in the game moves a yak but its own turn, whose claims say where it goes.
 claim never uses Herd.step except [walking.take_turn]
+claim never uses Herd.new except [Journey.new]
+claim never uses walking.advance except [Journey.advance_herd]
 
 // Only a yak's step and the herder's boots trample the snow.
 claim never uses Snowfield.trample except [walking.take_turn, Journey.press_underfoot]

@@ -20,6 +20,7 @@ const strength_to_rise = 60
 // Gives each yak its turn, from the front of the file to the back.
 pub fn advance(edit yaks: Herd, edit snow: Snowfield, pass: Pass, guide: Guide) {
   claim snow.is_trodden_from(old snow)
+  claim before take_turn(_, _, _, land, given) { land == pass and given == guide }
 
   for name in instinct.file_order(yaks, guide.herder) {
     take_turn(name, edit yaks, edit snow, pass, guide)
