@@ -21,3 +21,16 @@ test "a save that's cut short or has a byte changed is refused" (position: u16, 
   if flipped is some(bits) { saved[index] ^= bits } else { saved.truncate(index) }
   expect (decode(saved) is none) == (flipped != 0)
 }
+
+// The built game wrote this, when its saves had the layout in saved/0001.
+const first_layout: [u8] = embed "samples/first-layout.crossing"
+
+test "a real save in the first layout is still read, and can be played on" {
+  var loaded = decode(first_layout) else panic("it was refused")
+  expect (loaded.seed, loaded.day, loaded.tick, loaded.call) == (3, 2, 6, :stay)
+  expect loaded.herder.x == 15 and loaded.herd.spot(:ama).x == 14
+  expect loaded.is_probed(loaded.herder) and loaded.snow.at(loaded.herder).loose / 10 == 11
+
+  loaded.act(:make_camp)
+  expect loaded.phase == :camped and loaded.count().all(tally => tally.is_in_camp())
+}
