@@ -249,3 +249,38 @@ test "a heedless herder is told what's going wrong behind them" {
     expect heard.contains(words)
   }
 }
+
+// Takes so many paces of the shortest way on each day, and stops short of the last day's camp.
+fn march(seed: Seed, paces_by_day: [Size]) -> Journey {
+  var journey = Journey.new(seed)
+  for done, paces in paces_by_day {
+    if done > 0 { journey = next_morning(journey, :rest) }
+    way = way_to(grass, journey, :heedless)
+    for direction in way.first_items(paces) { act(edit journey, :walk(direction)) }
+  }
+
+  journey
+}
+
+test "no yak paces back and forth all day while the herder waits" {
+  // On the first pass it was Pema and her calf, in the file, and on the second Ama by herself.
+  var journey = each(march(6, [20]), march(25, [40]))
+  while journey.tick < 100 { act(edit journey, :wait) }
+  settled = journey.herd
+  while not journey.is_dark() { act(edit journey, :wait) }
+  for name in Name.all {
+    expect journey.herd.condition(name).strength == settled.condition(name).strength
+  }
+}
+
+test "a yak that's getting nowhere far behind stops, and the herder keeps being told" {
+  (start, name) = each((march(289, [40, 20]), Name.pema), (march(234, [40, 20]), Name.tashi))
+  var journey = start
+  while not journey.is_dark() {
+    before = journey.herd.spot(name)
+    act(edit journey, :stamp)
+    if journey.tick < 100 { continue }
+    expect journey.herd.spot(name) == before
+    expect remarks.on(journey).any(remark => remark.text.contains("{name.title} is stuck"))
+  }
+}
