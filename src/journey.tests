@@ -1,3 +1,5 @@
+import random
+
 test "the herder tramples the snow that they walk into" {
   var journey = Journey.new(1)
   ahead = Spot { x: 9, y: 9 }
@@ -225,4 +227,42 @@ test "a day and its night bring the same weather, at whatever minute the herder 
   for _ in 0..each(0, 1, 4, 5, 63, 119, 120) { journey.act(:wait) }
   for action in [Action.make_camp, :break_camp] { journey.act(action) }
   expect journey.snow.at(Spot { x: 80, y: 9 }).depth() == (12 + 4) * 12
+}
+
+// Walks mostly eastward, with a few paces aside and back.
+fn wander(edit journey: Journey, edit rng: random.Rng) {
+  for _ in 0..rng.below(50) {
+    journey.act(:walk(if rng.below(3) > 0 { :east } else { Direction.all[rng.below(4)] }))
+  }
+}
+
+// Leaves the herd to itself with the clock stopped, until a tick changes nothing about it.
+fn once_settled(take journey: Journey) -> Journey? {
+  for _ in 0..5 * daylight.dusk {
+    before = journey.herd
+    journey.advance_herd()
+    if journey.herd == before { return journey }
+  }
+
+  none
+}
+
+test "wherever the herder stops, the herd comes to rest, and whoever is left behind is balking" (
+  seed: Seed,
+  call: Call,
+) {
+  set_time_limit(120s)
+  var journey = Journey.new(seed), rng = random.new(seed)
+  while journey.phase is :walking and journey.day <= 3 {
+    wander(edit journey, edit rng)
+    settled = once_settled(Journey { ..journey, call }) else panic("the herd never came to rest")
+    for name in Name.all {
+      family = [name, roster.kin_of(name) else name]
+      if family.all(yak => settled.herd.spot(yak).paces_to(settled.herder) > herd.size) {
+        expect call is :stay or family.any(yak => settled.herd.condition(yak).activity is :balking)
+      }
+    }
+
+    for action in [Action.make_camp, :break_camp] { journey.act(action) }
+  }
 }
