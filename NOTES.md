@@ -19,6 +19,7 @@
 5. The herd that I camped with is the herd that I come back to, and a save that can't be read is
    never written over unless I ask for a new crossing.
 6. A careful herder can get the whole herd across.
+7. When the herder stops, the herd comes to rest. No yak wears itself out by pacing to and fro.
 
 ## Other rules that a player would notice
 - A pace is one step north, south, east or west, and distances are counted in paces.
@@ -32,6 +33,9 @@
   minutes. While two share a spot, the map shows only one of them.
 - A calf follows its mother. She waits when it's four paces behind, and turns back if it stops.
   Once the tent is up and she's in camp, it makes for the tent itself.
+- A yak that keeps coming back to the same step gives it up after two more tries, and balks. A
+  mother turns back once more than that, so she ends up by her calf. It tries again when the herder
+  treads, or a yak takes a new step, within 15 paces, and at a call, a camp or dawn.
 - A yak with no strength for its next step lies down, until it has 6% back. Standing restores none.
 - Ripples hint at a drift, but can mislead. Probed spots show their depth until the day ends.
 - The weather holds for a day and its night, and the first day is always breezy.

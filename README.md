@@ -35,10 +35,10 @@ arithmetic that the compiler couldn't prove safe are checked as it runs.
 
 - **Routes.** Each step that a yak takes is the first of a least tiring route over the real snow,
   among all those that keep off the rocks, within today's sight and in earshot of its calf or
-  mother. It takes that step unless it's still busy, too weak or queueing, and nothing else can make
-  it step. It stands only where it wants to be, and balks only if no route beats staying put. Where
-  it wants to be, what a pace nearer is worth to it, and that each yak gets one turn in a tick are
-  only tested.
+  mother. It takes that step unless it's still busy, too weak, queueing or out of tries at it, and
+  nothing else can make it step. It chooses to stand only where it wants to be, and to balk only if
+  no route beats staying put. Where it wants to be, what a pace nearer is worth to it, how its tries
+  are counted, that the herd comes to rest and that each yak gets one turn in a tick are only tested.
 - **Calves.** A mother and her calf are never more than five paces apart. She waits or turns back
   whenever it has lain down or is on the move four paces away, and it never chooses to stand outside
   a camp that she's in. That she turns back for a calf that balks is only tested.

@@ -8,6 +8,9 @@ pub const size = 12
 // A mother and her calf can hear each other this many paces apart.
 pub const calling_distance = 5
 
+// Past this, a yak is further back than the end of a closed file.
+pub const straggling_distance = 15
+
 pub const full_strength = 1000
 pub type Strength = Int where 0 <= it <= full_strength
 
@@ -37,8 +40,15 @@ pub fn Condition.gain(edit self, amount: Int) {
   @strength = (@strength + amount).clamp(0, full_strength)
 }
 
-// Both arrays are in the order of `Name.all`.
-pub type Herd { spots: [Spot; size], conditions: [Condition; size] }
+data Stride { name: Name, from: Spot, direction: Direction }
+
+pub type Herd {
+  // Both arrays are in the order of `Name.all`.
+  spots: [Spot; size],
+  conditions: [Condition; size],
+  // Each step that the herd remembers taking, and how often since that yak last took heart.
+  tries: Map<Stride, Int> = Map(),
+}
   // No mother is ever out of earshot of her calf.
   claim every name in Name.all {
     if kin_of(name) is some(kin) {
@@ -88,6 +98,24 @@ pub fn Herd.step(edit self, name: Name, direction: Direction) -> Spot {
   claim (old self).spot(name).toward(direction) == result and @spot(name) == result
   claim every other: Name { other == name or @spot(other) == (old self).spot(other) }
 
-  @spots[Int(name)] = @spot(name).toward(direction) else panic("that's off the map")
+  stride = Stride { name, from: @spot(name), direction }
+  if not @tries.has(stride) { @hearten_near(stride.from) }
+  @tries.increment(stride)
+
+  @spots[Int(name)] = stride.from.toward(direction) else panic("that's off the map")
   @spot(name)
 }
+
+// How often a yak has stepped this way from where it is, only to find itself back here.
+pub fn Herd.times_tried(self, name: Name, direction: Direction) -> Int {
+  @tries.get(Stride { name, from: @spot(name), direction }) else 0
+}
+
+// New tracks may have opened a way, so the yaks around them will try their old steps again.
+pub fn Herd.hearten_near(edit self, tracks: Spot) {
+  for stride, edit times in @tries {
+    if @spots[Int(stride.name)].paces_to(tracks) <= straggling_distance { times = 0 }
+  }
+}
+
+pub fn Herd.forget_tries(edit self) { @tries.clear() }

@@ -15,3 +15,21 @@ test "a mother and her calf may be five paces apart, but not six" {
   expect not herd.is_in_earshot(:puchu, Spot { x: 3, y: 7 })
   expect herd.is_in_earshot(:dorje, Spot { x: 100, y: 0 })
 }
+
+fn there_and_back(edit herd: Herd, name: Name) {
+  for direction in [Direction.south, :north] { _ = herd.step(name, direction) }
+}
+
+test "a yak counts its tries at a step, until there are new tracks within fifteen paces" {
+  var herd = Herd.new(start)
+
+  // The first time round makes new tracks itself.
+  for _ in 0..3 { there_and_back(edit herd, :dorje) }
+  expect herd.times_tried(:dorje, :south) == 2 and herd.times_tried(:dorje, :east) == 0
+
+  herd.hearten_near(Spot { x: 23, y: 9 })
+  expect herd.times_tried(:dorje, :south) == 2
+
+  each(herd.hearten_near(Spot { x: 22, y: 9 }), there_and_back(edit herd, :ama))
+  expect herd.times_tried(:dorje, :south) == 0
+}

@@ -137,10 +137,16 @@ pub fn Journey.act(edit self, action: Action) {
       @spend(probe_ticks)
     }
     :wait => @spend(1)
-    :call => @call = if @call is :follow { :stay } else { :follow }
+    :call => @call_out(if @call is :follow { :stay } else { :follow })
     :make_camp => @make_camp()
     :break_camp => @break_camp()
   }
+}
+
+// A new call gives every yak something new to try for.
+fn Journey.call_out(edit self, call: Call) {
+  @call = call
+  @herd.forget_tries()
 }
 
 fn Journey.walk(edit self, direction: Direction) {
@@ -158,6 +164,7 @@ fn Journey.tread(edit self, share: Percent, ticks: Int) {
   claim @has_natural_snow(old self)
 
   @press_underfoot(share)
+  @herd.hearten_near(@herder)
   spec trodden = self
   @spend(ticks)
   proof natural_changes_join(old self, trodden, self)
@@ -172,7 +179,7 @@ fn Journey.press_underfoot(edit self, share: Percent) {
 fn Journey.make_camp(edit self) {
   claim @has_natural_snow(old self)
 
-  @call = :gather
+  @call_out(:gather)
   for _ in 0..gathering_ticks { @advance_herd() }
 
   is_across = @ground() is :pasture and @count().all(tally => tally.is_in_camp())
@@ -216,7 +223,8 @@ fn Journey.break_camp(edit self) {
 
   @footprints.clear()
   @probed.clear()
-  (@day, @tick, @call, @phase) = (@day + 1, 0, :follow, :walking)
+  @call_out(:follow)
+  (@day, @tick, @phase) = (@day + 1, 0, :walking)
 }
 
 // Lets time go by, but not past dusk.

@@ -266,3 +266,25 @@ test "wherever the herder stops, the herd comes to rest, and whoever is left beh
     for action in [Action.make_camp, :break_camp] { journey.act(action) }
   }
 }
+
+test "a yak that has given up tries again for the herder's boots, a call, a camp or a new day" {
+  var journey = Journey { ..Journey.new(1), herder: Spot { x: 11, y: 9 } }
+  journey.snow = Snowfield.new(spot => if spot.y == 9 { 0 } else { 2000 })
+  for _ in 0..3 {
+    for direction in [Direction.east, :west] { _ = journey.herd.step(:dorje, direction) }
+  }
+
+  // The others are kept busy, since their tracks would hearten him too.
+  for name in Name.all[1..] {
+    journey.herd.edit_condition(name, (edit it) => it.busy_ticks = 99)
+  }
+
+  journey.act(:wait)
+  expect journey.herd.spot(:dorje).x == 7 and journey.herd.condition(:dorje).activity == :balking
+
+  action = each(Action.stamp, :walk(:east), :call, :make_camp, :break_camp)
+  if action is :call { journey.call = :stay }
+  if action is :break_camp { journey.phase = :camped }
+  for step in [action, :wait] { journey.act(step) }
+  expect journey.herd.spot(:dorje).x > 7
+}

@@ -271,6 +271,8 @@ test "no yak paces back and forth all day while the herder waits" {
   for name in Name.all {
     expect journey.herd.condition(name).strength == settled.condition(name).strength
   }
+
+  expect journey.herd.spot(:pema).paces_to(journey.herd.spot(:puchu)) <= 2
 }
 
 test "a yak that's getting nowhere far behind stops, and the herder keeps being told" {

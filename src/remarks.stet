@@ -1,10 +1,8 @@
 // What the herder notices along the way.
 import ./daylight
+import ./herd
 import ./journey { Journey }
 import ./roster { Name, kin_of }
-
-// Past this, a yak is further back than the end of a closed file.
-const straggling_distance = 15
 
 // Below this, one bad night could finish a yak.
 const flagging_strength = 250
@@ -50,7 +48,7 @@ fn about(name: Name, journey: Journey) -> Remark? {
     return Remark { text: "{name.title} has lain down in the snow, spent.", is_urgent: true }
   }
 
-  if condition.activity is :balking and paces > straggling_distance {
+  if condition.activity is :balking and paces > herd.straggling_distance {
     return Remark {
       text: "{name.title} is stuck {paces} paces away. Go back and tread a way.",
       is_urgent: true,

@@ -12,6 +12,9 @@ const effort_per_tick = 16
 // A yak queues for this many ticks, and then squeezes past whoever is in front.
 const patience = 6
 
+// A yak gives up on a step that has brought it back to the same spot this many times.
+const max_tries = 2
+
 // Only food gives strength back, except that a yak which has lain down gets a second wind. It
 // recovers this much in a tick, until it has enough to rise.
 const second_wind = 2
@@ -42,6 +45,15 @@ spec fn is_ready(condition: Condition) -> Bool {
     and (condition.activity is not :spent or condition.strength >= strength_to_rise)
 }
 
+// Whether it has tried that step twice to no avail, or three times if it's back toward her calf.
+spec fn has_given_up(name: Name, yaks: Herd, choice: Choice) -> Bool {
+  match choice {
+    :step(direction) => yaks.times_tried(name, direction) >= 2
+    :turn_back(direction) => yaks.times_tried(name, direction) >= 3
+    else => false
+  }
+}
+
 // Whether it has the strength to step there, and doesn't have to queue for it.
 spec fn can_enter(spot: Spot, name: Name, yaks: Herd, snow: Snowfield) -> Bool {
   condition = yaks.condition(name)
@@ -60,6 +72,7 @@ fn take_turn(name: Name, edit yaks: Herd, edit snow: Snowfield, pass: Pass, guid
   claim if instinct.choose(name, old yaks, Scene { pass, snow: old snow, guide }) returns choice {
     if chosen_spot(name, old yaks, choice) is some(next)
         and is_ready((old yaks).condition(name))
+        and not has_given_up(name, old yaks, choice)
         and can_enter(next, name, old yaks, old snow) {
       yaks.spot(name) == next
     } else {
@@ -114,6 +127,10 @@ fn try_step(
   gait: Activity,
 ) {
   proved require yaks.may_step(name, direction)
+
+  // A mother turns back once more than she leads on, so that she ends up by her calf.
+  allowed = if gait is :turning_back { max_tries + 1 } else { max_tries }
+  if yaks.times_tried(name, direction) >= allowed { return rest(edit yaks, name, :balking) }
 
   condition = yaks.condition(name)
   next = yaks.spot(name).toward(direction) else panic("a route stays on the map")
