@@ -106,3 +106,11 @@ test "snow can be seen falling on a blizzard's day" {
   stormy = play(edit app, "e\r\r")
   expect stormy.contains("Blizzard") and stormy.count("*") > fine.count("*") + 20
 }
+
+test "probing shows how deep a track has drifted in" {
+  var app = App { journey: Journey.new(21) }
+  _ = play(edit app, "c{"d".repeat(70)}e\r\re\r\r")
+  behind = app.journey.snow.at(app.journey.herder.toward(:west) else panic("it's on the map"))
+  expect behind.packed > 0 and behind.loose / 100 == 8
+  expect play(edit app, "cp").contains(" 8@@")
+}
