@@ -37,7 +37,8 @@
   mother turns back once more than that, so she ends up by her calf. It tries again when the herder
   treads, or a yak takes a new step, within 15 paces, and at a call, a camp or dawn.
 - A yak with no strength for its next step lies down, until it has 6% back. Standing restores none.
-- Ripples hint at a drift, but can mislead. Probed spots show their depth until the day ends.
+- Ripples hint at a drift, but can mislead. Until the day ends, a probed spot shows its depth
+  whenever it has 15 cm or more of loose snow, even on a track, at a site or on the grass.
 - The weather holds for a day and its night, and the first day is always breezy.
 - The wind moves snow only where the surface is uneven, as it is at a track, and none blows off the
   edge of the map.

@@ -88,12 +88,8 @@ fn has_snowflake(journey: Journey, spot: Spot) -> Bool {
   scatter(source, 40) < today.sky.fall
 }
 
-fn tile_at(journey: Journey, spot: Spot) -> Tile {
-  if spot == journey.herder { return herder_tile }
-
-  // Where two are squeezing past each other, the one later in the list shows.
-  if journey.herd.names_at(spot).last() is some(name) { return yak_tile(name) }
-  if journey.pass.is_rock(spot) { return rock_tile }
+// A camp site, the summer grass or a track.
+fn landmark_tile(journey: Journey, spot: Spot) -> Tile? {
   if journey.pass.site_at(spot) is some(site) {
     return if spot == site.spot { flag_tile } else { shelter_tile(site.shelter) }
   }
@@ -101,11 +97,28 @@ fn tile_at(journey: Journey, spot: Spot) -> Tile {
   if pass.is_pasture(spot) { return pasture_tile(spot) }
 
   cover = journey.snow.at(spot)
-  if cover.packed > 0 { return track_tile(cover.loose) }
-  if cover.loose < thin_snow { return thin_snow_tile(spot) }
-  if journey.is_probed(spot) { return probed_tile(cover.loose) }
+  if cover.packed > 0 { track_tile(cover.loose) } else { none }
+}
+
+fn tile_at(journey: Journey, spot: Spot) -> Tile {
+  if spot == journey.herder { return herder_tile }
+
+  // Where two are squeezing past each other, the one later in the list shows.
+  if journey.herd.names_at(spot).last() is some(name) { return yak_tile(name) }
+  if journey.pass.is_rock(spot) { return rock_tile }
+
+  loose = journey.snow.at(spot).loose
+  landmark = landmark_tile(journey, spot)
+  if journey.is_probed(spot) and loose >= thin_snow {
+    // A landmark keeps its color, behind the depth in black.
+    depth = probed_tile(loose)
+    return if landmark is some(tile) { Tile { ..tile, marks: depth.marks, ink: 16 } } else { depth }
+  }
+
+  if landmark is some(tile) { return tile }
+  if loose < thin_snow { return thin_snow_tile(spot) }
   if has_snowflake(journey, spot) { return snowflake_tile }
-  untested_tile(spot, cover.loose)
+  untested_tile(spot, loose)
 }
 
 // The first of `shown` columns or rows, such that `focus` is as near the middle as the map allows.
