@@ -39,9 +39,10 @@ arithmetic that the compiler couldn't prove safe are checked as it runs.
   nothing else can make it step. It chooses to stand only where it wants to be, and to balk only if
   no route beats staying put. Where it wants to be, what a pace nearer is worth to it, how its tries
   are counted, that the herd comes to rest and that each yak gets one turn in a tick are only tested.
-- **Calves.** A mother and her calf are never more than five paces apart. She waits or turns back
-  whenever it has lain down or is on the move four paces away, and it never chooses to stand outside
-  a camp that she's in. That she turns back for a calf that balks is only tested.
+- **Calves.** A mother and her calf are never more than five paces apart. When it balks or lies
+  down she chooses to turn back, unless she's beside it or no route to it beats staying put. She
+  never presses on while it has lain down or is on the move four paces away, and it never chooses to
+  stand outside a camp that she's in.
 - **Snow.** Trampling changes only the spot underfoot, and never deepens it, and only the herder and
   a stepping yak do it. Snowfall adds the same depth everywhere, and melting takes the same depth
   until the ground is bare. Drift moves loose snow just one spot downwind, onto a lower surface, and

@@ -56,6 +56,18 @@ pub type Herd {
     }
   }
 
+// The same, in terms that share nothing with the code, so that a slip in the roster or in a
+// distance can't loosen it.
+claim every herd: Herd {
+  is_within_five_paces(herd.spot(:lhamo), herd.spot(:lulu))
+    and is_within_five_paces(herd.spot(:pema), herd.spot(:puchu))
+    and is_within_five_paces(herd.spot(:metok), herd.spot(:momo))
+}
+
+spec fn is_within_five_paces(a: Spot, b: Spot) -> Bool {
+  (a.x - b.x).abs() + (a.y - b.y).abs() <= 5
+}
+
 pub Herd is Bytes
 
 // The herd starts in two rows behind the herder, with each calf beside its mother.

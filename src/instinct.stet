@@ -58,7 +58,7 @@ pub fn choose(name: Name, yaks: Herd, scene: Scene) -> Choice {
 
   claim if result is :turn_back(direction) {
     kin_of(name) is some(calf)
-      and begins_best_route(direction, name, beside(calf, yaks), yaks, scene)
+      and begins_best_route(direction, name, side_of(calf, yaks), yaks, scene)
   }
 
   // It holds back only if it has arrived, if every route is worse than staying, or for her calf.
@@ -72,13 +72,23 @@ pub fn choose(name: Name, yaks: Herd, scene: Scene) -> Choice {
   // A mother never presses on while her calf is in trouble.
   claim if has_calf_in_trouble(name, yaks) { result is :wait_for_calf | :turn_back(_) }
 
+  // She goes back for a calf that has stopped, unless she's beside it or no route to it beats
+  // staying put.
+  claim if kin_of(name) is some(calf)
+      and calf.build is :calf
+      and yaks.condition(calf).activity is :balking | :spent
+      and result is not :turn_back(_) {
+    yaks.spot(name).paces_to(yaks.spot(calf)) <= 1
+      or is_best_route([], name, side_of(calf, yaks), yaks, scene)
+  }
+
   // A calf never settles for the night outside a camp that its mother is in.
   claim if name.build is :calf
       and kin_of(name) is some(mother)
       and scene.guide.call is :gather
       and result is :stand {
-    yaks.spot(name).paces_to(scene.guide.herder) <= camp.radius
-      or yaks.spot(mother).paces_to(scene.guide.herder) > camp.radius
+    camp.is_by_the_tent(yaks.spot(name), scene.guide.herder)
+      or not camp.is_by_the_tent(yaks.spot(mother), scene.guide.herder)
   }
 
   // However tiring the snow is, it never walks onto a rock.

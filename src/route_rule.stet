@@ -75,9 +75,12 @@ spec fn begins_best_route(
 spec fn has_calf_in_trouble(name: Name, yaks: Herd) -> Bool {
   calf = kin_of(name) else return false
   activity = yaks.condition(calf).activity
-  is_far = yaks.spot(name).paces_to(yaks.spot(calf)) >= lagging_distance
+  is_far = yaks.spot(name).paces_to(yaks.spot(calf)) >= 4
   calf.build is :calf and (activity is :spent or activity.is_moving and is_far)
 }
+
+// Where a mother is going when she turns back.
+spec fn side_of(calf: Name, yaks: Herd) -> Aim { Aim { target: yaks.spot(calf), comfort: 1 } }
 
 // Whether this is what the yak should make of a place, which is none if it's off the map.
 spec fn is_fair(
