@@ -37,8 +37,9 @@ arithmetic that the compiler couldn't prove safe are checked as it runs.
   among all those that keep off the rocks, within today's sight and in earshot of its calf or
   mother. It takes that step unless it's still busy, too weak, queueing or out of tries at it, and
   nothing else can make it step. It chooses to stand only where it wants to be, and to balk only if
-  no route beats staying put. Where it wants to be, what a pace nearer is worth to it, how its tries
-  are counted, that the herd comes to rest and that each yak gets one turn in a tick are only tested.
+  no route beats staying put. Each time the herd is advanced, every yak gets one turn. Where it
+  wants to be, what a pace nearer is worth to it, how its tries are counted, that the herd is
+  advanced once in a tick and that it comes to rest are only tested.
 - **Calves.** A mother and her calf are never more than five paces apart. When it balks or lies
   down she chooses to turn back, unless she's beside it or no route to it beats staying put. She
   never presses on while it has lain down or is on the move four paces away, and it never chooses to
@@ -49,7 +50,8 @@ arithmetic that the compiler couldn't prove safe are checked as it runs.
   makes and loses none. In every action, making camp and the night included, the snow gets one spell
   of that day's weather for each half hour that has passed (a night counts as four hours), and
   otherwise is only trodden down. So no action can swap in other snow. The compiler checks that only
-  the weather calls for snowfall, melting and drift. How much of each a spell brings, and when the
+  the weather calls for snowfall, melting and drift. A spell brings half an hour of its sky's fall
+  and melt, and one blow of the day's wind. That a thawing spell does nothing besides, and when the
   herder tramples, are only tested.
 - **The count** has one line for each of the twelve, with that yak's true position from the tent,
   and has it in camp just when it's within six paces. The night feeds and shelters just those yaks,

@@ -28,6 +28,8 @@ pub table Wind | title: Str  | dx: Int | dy: Int {
 // how far the ground lies below that surface.
 pub type Snowfield { pub readonly covers: List<Cover>, hollows: List<Millimeters> }
   where covers.size == grid.area and hollows.size == grid.area
+  // Nothing reshapes the ground, which would change where the wind puts snow.
+  claim every pub method { @hollows == old @hollows }
 
 pub Snowfield is Bytes
 
@@ -76,6 +78,11 @@ pub fn Snowfield.melt(edit self, amount: Millimeters) {
   // Every spot loses the same depth, until it's bare.
   claim every i in 0..grid.area {
     @covers[i].depth() == max(old @covers[i].depth() - amount, 0)
+  }
+
+  // A thaw never turns a packed track back into loose snow, nor packs any.
+  claim every i in 0..grid.area {
+    @covers[i].loose <= old @covers[i].loose and @covers[i].packed <= old @covers[i].packed
   }
 
   for edit cover in @covers {

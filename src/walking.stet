@@ -25,6 +25,10 @@ pub fn advance(edit yaks: Herd, edit snow: Snowfield, pass: Pass, guide: Guide) 
   claim snow.is_trodden_from(old snow)
   claim before take_turn(_, _, _, land, given) { land == pass and given == guide }
 
+  // Every yak gets one turn, and no more.
+  claim every yak in Name.all { take_turn(name: yak) called }
+  claim take_turn.calls.size == 12
+
   for name in instinct.file_order(yaks, guide.herder) {
     take_turn(name, edit yaks, edit snow, pass, guide)
   }

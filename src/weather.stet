@@ -1,6 +1,7 @@
 // Each day's weather, and what it does to the snow.
 import random
 import ./daylight
+import ./grid
 import ./pass { Seed }
 import ./route { Sight }
 import ./snow { Percent, Snowfield, Wind }
@@ -53,6 +54,22 @@ pub fn Weather.text(self) -> Text {
 }
 
 pub fn Weather.work_on(self, edit snow: Snowfield) {
+  // The journey's claims take this function as what a spell is, so these say what it may do: half
+  // an hour of the sky's fall and melt, and one blow of the day's wind.
+  claim before Snowfield.add_snowfall(_, amount) { 2 * amount == @sky.fall }
+  claim before Snowfield.melt(_, amount) { 2 * amount == @sky.melt }
+  claim before Snowfield.drift(_, wind, force) { wind == @wind and force == @sky.force }
+  claim Snowfield.add_snowfall.calls.size == min(@sky.fall, 1)
+  claim Snowfield.melt.calls.size == min(@sky.melt, 1)
+  claim Snowfield.drift.calls.size == min(@sky.force, 1)
+
+  // Unless there's a thaw, no track loses its packed floor, and only what falls is added.
+  claim if @sky.melt == 0 {
+    snow.covers.sum(cover => cover.loose)
+        == (old snow).covers.sum(cover => cover.loose) + grid.area * @sky.fall / 2
+      and every i in 0..grid.area { snow.covers[i].packed == (old snow).covers[i].packed }
+  }
+
   if @sky.fall > 0 { snow.add_snowfall(@sky.fall / spells_per_hour) }
   if @sky.melt > 0 { snow.melt(@sky.melt / spells_per_hour) }
   if @sky.force > 0 { snow.drift(@wind, @sky.force) }
