@@ -114,3 +114,30 @@ test "probing shows how deep a track has drifted in" {
   expect behind.packed > 0 and behind.loose / 100 == 8
   expect play(edit app, "cp").contains(" 8@@")
 }
+
+// Keys that leave no dialog open, and what they should do to a crossing that's on the trail.
+const moves: List<(Text, List<Action>)> = [
+  ("ddd", [:walk(:east), :walk(:east), :walk(:east)]),
+  ("w\x1b[A", [:walk(:north), :walk(:north)]),
+  ("s\x1b[B", [:walk(:south), :walk(:south)]),
+  ("a\x1b[D", [:walk(:west), :walk(:west)]),
+  ("t", [:stamp]),
+  ("p", [:probe]),
+  ("c", [:call]),
+  (" ", [:wait]),
+  ("n\r", []),
+  ("?den\r", []),
+  ("edn\x1b", []),
+  ("edt\rdne\r", [:make_camp, :break_camp]),
+]
+
+test "the interface changes a crossing only as the keys ask" (seed: pass.Seed, choices: [u8; 12]) {
+  var app = App { journey: Journey.new(seed) }, model = Journey.new(seed)
+  for choice in choices {
+    if model.phase is not :walking { break }
+    (keys, actions) = moves[choice % moves.size]
+    _ = play(edit app, keys)
+    for action in actions { model.act(action) }
+    expect app.journey == model and app.overlay is :nothing
+  }
+}
