@@ -6,10 +6,16 @@
 - **Is a "chosen camp" one of a few sites, or anywhere?** Anywhere. Marked sites give a better
   night. If darkness falls first, the only place left to choose is where the herder stands.
 - **What does a yak "see"?** The true depth of the snow in a square around itself, which is smaller
-  while snow falls. Rocks don't block its view. Beyond that square it only knows how far it has
-  left to go.
+  in a gale and while snow falls. Rocks don't block its view. Beyond that square it only knows how
+  far it has left to go.
 - **Must a careful herder always win?** The spec doesn't say. Every pass should have a way across,
-  but a run of bad weather can still defeat a sensible plan.
+  but a run of bad weather can still defeat a sensible plan. Nor does a heedless herder always lose.
+- **May a yak walk out of camp once the tent is up?** Today it may. One at the camp's edge can take
+  an easier way round to the tent, and be outside when its two hours end. That's rare, and the camp
+  dialog foretells it. The alternative is to keep it in camp, even off its least tiring route.
+- **Must a mother turn back through any snow?** Today a pace toward her calf is worth no more to her
+  than one toward the herder, so a tired one may stop short of it, though in earshot. The
+  alternative is that she wades back whatever it costs her.
 
 ## Rules that must always hold
 1. Each yak takes the least tiring route that it can see.
@@ -24,7 +30,7 @@
 ## Other rules that a player would notice
 - A pace is one step north, south, east or west, and distances are counted in paces.
 - A day runs from 06:00 to 18:00. Halting or calling the herd takes no time, and nor does walking
-  into a rock.
+  into a rock. The herd's two hours to come in to camp aren't on the clock either.
 - Only loose snow is tiring, by the square of its depth. Heavier animals wade better, and pack more.
 - A route's toil is the effort of its steps, plus what the yak expects for the distance that's left.
   A tired yak will spend less to get nearer, so it balks sooner and leaves the lead to others.
@@ -36,7 +42,8 @@
 - A yak that keeps coming back to the same step gives it up after two more tries, and balks. A
   mother turns back once more than that, so she ends up by her calf. It tries again when the herder
   treads, or a yak takes a new step, within 15 paces, and at a call, a camp or dawn.
-- A yak with no strength for its next step lies down, until it has 6% back. Standing restores none.
+- A yak with no strength for its next step lies down, until it has at least 6%, and enough for that
+  step. Standing restores none.
 - Ripples hint at a drift, but can mislead. Until the day ends, a probed spot shows its depth
   whenever it has 15 cm or more of loose snow, even on a track, at a site or on the grass.
 - The weather holds for a day and its night, and the first day is always breezy.

@@ -40,10 +40,10 @@ arithmetic that the compiler couldn't prove safe are checked as it runs.
   no route beats staying put. Each time the herd is advanced, every yak gets one turn. Where it
   wants to be, what a pace nearer is worth to it, how its tries are counted, that the herd is
   advanced once in a tick and that it comes to rest are only tested.
-- **Calves.** A mother and her calf are never more than five paces apart. When it balks or lies
-  down she chooses to turn back, unless she's beside it or no route to it beats staying put. She
-  never presses on while it has lain down or is on the move four paces away, and it never chooses to
-  stand outside a camp that she's in.
+- **Calves.** A mother and her calf are never more than five paces apart. When it balks or lies down
+  she chooses to turn back, unless she's beside it or no route to it beats staying put. She never
+  presses on while it has lain down or is on the move four paces away, and it never chooses to stand
+  outside a camp that she's in.
 - **Snow.** Trampling changes only the spot underfoot, and never deepens it, and only the herder and
   a stepping yak do it. Snowfall adds the same depth everywhere, and melting takes the same depth
   until the ground is bare. Drift moves loose snow just one spot downwind, onto a lower surface, and
@@ -69,9 +69,9 @@ it does so with the right one is only tested.
 
 **That a pass can be crossed** isn't proved. A scripted careful herder, who knows every depth, plays
 whole crossings. Where that herder loses, a search tries another plan on one or two of the days. The
-tests do that on random passes and on the hardest known ones, and see that a heedless herder loses.
-In a single run over passes 0 to 19,999, the careful herder lost 187, and the search found a way
-over every one of those. The search has hindsight, which a player doesn't.
+tests do that on random passes and on the hardest known ones, and see that a heedless herder loses
+three chosen ones. In a single run over passes 0 to 19,999, the careful herder lost 165, and the
+search found a way over every one of those. The search has hindsight, which a player doesn't.
 
 ## The code
 | In src/ | What's there |
