@@ -40,8 +40,8 @@
 - A calf follows its mother. She waits when it's four paces behind, and turns back if it stops.
   Once the tent is up and she's in camp, it makes for the tent itself.
 - A yak that keeps coming back to the same step gives it up after two more tries, and balks. A
-  mother turns back once more than that, so she ends up by her calf. It tries again when the herder
-  treads, or a yak takes a new step, within 15 paces, and at a call, a camp or dawn.
+  mother turns back once more than that, so that her last move is toward her calf. A yak tries again
+  when the herder treads, or a yak takes a new step, within 15 paces, and at a call, camp or dawn.
 - A yak with no strength for its next step lies down, until it has at least 6%, and enough for that
   step. Standing restores none.
 - Ripples hint at a drift, but can mislead. Until the day ends, a probed spot shows its depth

@@ -51,8 +51,8 @@ arithmetic that the compiler couldn't prove safe are checked as it runs.
   of that day's weather for each half hour that has passed (a night counts as four hours), and
   otherwise is only trodden down. So no action can swap in other snow. The compiler checks that only
   the weather calls for snowfall, melting and drift. A spell brings half an hour of its sky's fall
-  and melt, and one blow of the day's wind. That a thawing spell does nothing besides, and when the
-  herder tramples, are only tested.
+  and melt, and one blow of the day's wind. That it does nothing besides, and when the herder
+  tramples, are only tested.
 - **The count** has one line for each of the twelve, with that yak's true position from the tent,
   and has it in camp just when it's within six paces. The night feeds and shelters just those yaks,
   and leaves each where it was, with the strength that the count foretold. You're across just when

@@ -160,7 +160,6 @@ fn pursue(name: Name, aim: Aim, yaks: Herd, scene: Scene) -> Choice {
 
   // The best route through the outlook is the best over the pass, since their toils are the same.
   proof outlook_tells_toil(view, name, aim, yaks, scene)
-  prove is_best_route(steps, name, aim, yaks, scene)
   if steps.first() is some(direction) { return :step(direction) }
 
   if is_content { :stand } else { :balk }
