@@ -1,21 +1,7 @@
 # Notes
 
 ## Open questions about the spec
-- **Can the crossing be lost?** The spec doesn't say. No animal ever dies or vanishes, but the
-  crossing ends if a night leaves one of them with no strength.
-- **Is a "chosen camp" one of a few sites, or anywhere?** Anywhere. Marked sites give a better
-  night. If darkness falls first, the only place left to choose is where the herder stands.
-- **What does a yak "see"?** The true depth of the snow in a square around itself, which is smaller
-  in a gale and while snow falls. Rocks don't block its view. Beyond that square it only knows how
-  far it has left to go.
-- **Must a careful herder always win?** The spec doesn't say. Every pass should have a way across,
-  but a run of bad weather can still defeat a sensible plan. Nor does a heedless herder always lose.
-- **May a yak walk out of camp once the tent is up?** Today it may. One at the camp's edge can take
-  an easier way round to the tent, and be outside when its two hours end. That's rare, and the camp
-  dialog foretells it. The alternative is to keep it in camp, even off its least tiring route.
-- **Must a mother turn back through any snow?** Today a pace toward her calf is worth no more to her
-  than one toward the herder, so a tired one may stop short of it, though in earshot. The
-  alternative is that she wades back whatever it costs her.
+None.
 
 ## Rules that must always hold
 1. Each yak takes the least tiring route that it can see.
@@ -29,9 +15,15 @@
 
 ## Other rules that a player would notice
 - A pace is one step north, south, east or west, and distances are counted in paces.
+- A crossing can be lost. No animal ever dies or vanishes, but it ends if a night leaves one of them
+  with no strength.
+- Every pass has a way across, though a run of bad weather can defeat a sensible plan. Nor does a
+  heedless herder always lose.
 - A day runs from 06:00 to 18:00. Halting or calling the herd takes no time, and nor does walking
   into a rock. The herd's two hours to come in to camp aren't on the clock either.
 - Only loose snow is tiring, by the square of its depth. Heavier animals wade better, and pack more.
+- A yak sees the true depth of the snow in a square around itself, which is smaller in a gale and
+  while snow falls. Rocks don't block its view. Beyond that it only knows how far it has left to go.
 - A route's toil is the effort of its steps, plus what the yak expects for the distance that's left.
   A tired yak will spend less to get nearer, so it balks sooner and leaves the lead to others.
 - A yak that can't see the herder makes for the newest of today's footprints that it can see.
@@ -39,6 +31,8 @@
   minutes. While two share a spot, the map shows only one of them.
 - A calf follows its mother. She waits when it's four paces behind, and turns back if it stops.
   Once the tent is up and she's in camp, it makes for the tent itself.
+- A pace toward her calf is worth no more to a mother than one toward the herder, so a tired one may
+  stop short of it, within earshot.
 - A yak that keeps coming back to the same step gives it up after two more tries, and balks. A
   mother turns back once more than that, so that her last move is toward her calf. A yak tries again
   when the herder treads, or a yak takes a new step, within 15 paces, and at a call, camp or dawn.
@@ -49,9 +43,13 @@
 - The weather holds for a day and its night, and the first day is always breezy.
 - The wind moves snow only where the surface is uneven, as it is at a track, and none blows off the
   edge of the map.
+- A camp can be anywhere, and marked sites give a better night. If darkness falls first, the only
+  place left to choose is where the herder stands.
 - Once the tent is up, the herd has two hours to come in, and tries twice as hard. A yak within six
   paces is in camp. One that's left out gets no food or shelter, loses 15% more, and starts the next
   day where it was.
+- A yak at the camp's edge may walk out of it on its least tiring route to the tent, and be outside
+  when the two hours end. The camp dialog foretells it.
 - For the ending, it's the tent that has to be on the grass. A yak in camp may still be short of it.
 - Camping early gains nothing, and the rest of the day's weather still works on the snow.
 - Only one copy of the game can run at a time for each save folder.
