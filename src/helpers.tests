@@ -1,4 +1,6 @@
-// Small scenes for the tests of how the herd behaves.
+// Small scenes for the tests of how the herd behaves, and a way to play with no terminal.
+import extra/term_ui as ui
+import ./app { App }
 import ./grid { Spot }
 import ./herd { Herd }
 import ./instinct { Call, Guide }
@@ -6,6 +8,7 @@ import ./pass { Pass }
 import ./roster { Name }
 import ./route { Sight }
 import ./snow { Millimeters, Snowfield }
+import ./view
 import ./walking
 
 // The herd in its usual rows, with Dorje at (7, 9) and the last two at (2, 9) and (2, 8).
@@ -24,4 +27,20 @@ pub fn Valley.run(edit self, ticks: Int, herder: Spot, call: Call = :follow, sig
 
 pub fn Valley.set_strength(edit self, name: Name, strength: herd.Strength) {
   @yaks.edit_condition(name, (edit it) => it.strength = strength)
+}
+
+// Types the keys into the app, and returns the text on the screen.
+pub fn play(edit app: App, keys: Str, size: (Int, Int) = (80, 24)) -> Text {
+  var session = ui.Session.new(size)
+  session.send_keys(keys, uses_alt: false)
+  session.render((edit provider) => with ui.View = edit provider { view.show(edit app) }).text()
+}
+
+// The keys for each move of a written game, in which `_` is Space and `|` is a camp and its night.
+pub fn moves_of(game: Str) -> List<Text> {
+  game.char_list().map(letter => match letter {
+    '_' => " "
+    '|' => "e\r\r"
+    else => "{letter}"
+  })
 }

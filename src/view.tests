@@ -1,14 +1,8 @@
 // A Session runs the view with no terminal.
 import ./grid { Spot }
+import ./helpers { play }
 import ./pass
 import ./roster { Name }
-
-// Types the keys into the app, and returns the text on the screen.
-fn play(edit app: App, keys: Str, size: (Int, Int) = (80, 24)) -> Text {
-  var session = ui.Session.new(size)
-  session.send_keys(keys, uses_alt: false)
-  session.render((edit provider) => with ui.View = edit provider { show(edit app) }).text()
-}
 
 fn screen_after(keys: Str) -> Text {
   var app = App { journey: Journey.new(1) }
