@@ -44,3 +44,11 @@ pub fn moves_of(game: Str) -> List<Text> {
     else => "{letter}"
   })
 }
+
+// The map is under the header and the profile, and four lines follow it.
+pub fn expect_map_rows(screen: Str, rows: Size) {
+  lines = screen.lines()
+  expect lines[2..2 + rows].any(line => line.contains("@@"))
+  expect lines[2 + rows].starts_with("Underfoot")
+  expect lines[5 + rows].starts_with("arrows walk")
+}

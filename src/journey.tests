@@ -1,4 +1,6 @@
 import random
+import ./app { App }
+import ./helpers { expect_map_rows, play }
 
 test "the herder tramples the snow that they walk into" {
   var journey = Journey.new(1)
@@ -287,4 +289,19 @@ test "a yak that has given up tries again for the herder's boots, a call, a camp
   if action is :break_camp { journey.phase = :camped }
   for step in [action, :wait] { journey.act(step) }
   expect journey.herd.spot(:dorje).x > 7
+}
+
+type Columns = Int where 40 <= it <= 130
+type Rows = Int where 7 <= it <= 45
+
+test "the map's height depends on the terminal alone, wherever and whenever the herder is" (
+  seed: Seed,
+  herder: Spot,
+  tick: Tick,
+  call: Call,
+  columns: Columns,
+  rows: Rows,
+) {
+  var app = App { journey: Journey { ..Journey.new(seed), herder, tick, call } }
+  expect_map_rows(play(edit app, "", (columns, rows)), min(rows - 6, 18))
 }

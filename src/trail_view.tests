@@ -1,13 +1,5 @@
 import ./app { App }
-import ./helpers { moves_of, play }
-
-// The map is under the header and the profile, and four lines follow it.
-fn expect_map_rows(screen: Str, rows: Size) {
-  lines = screen.lines()
-  expect lines[2..2 + rows].any(line => line.contains("@@"))
-  expect lines[2 + rows].starts_with("Underfoot")
-  expect lines[5 + rows].starts_with("arrows walk")
-}
+import ./helpers { expect_map_rows, moves_of, play }
 
 const over_pass_75 = [
   "dddddddddddddddwwwwdddddddddssddddsd_dssssssdddtdtddd",
