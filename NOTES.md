@@ -52,4 +52,6 @@ None.
   when the two hours end. The camp dialog foretells it.
 - For the ending, it's the tent that has to be on the grass. A yak in camp may still be short of it.
 - Camping early gains nothing, and the rest of the day's weather still works on the snow.
+- The map has all 18 rows wherever they fit, and else six fewer than the terminal has. Nothing but
+  the terminal changes its height.
 - Only one copy of the game can run at a time for each save folder.

@@ -19,7 +19,11 @@ pub fn show(journey: Journey) {
   show_header(journey)
   ui.canvas(height: :fixed(1), draw: (edit frame) => draw_profile(journey, edit frame))
   ui.row(height: :at_most(grid.height), gap: 1, () => {
-    ui.canvas(height: :fill, draw: (edit frame) => map_view.draw(journey, edit frame))
+    // The map asks for all of its rows, or it would be only as tall as the lists beside it.
+    ui.canvas(
+      height: :at_most(grid.height),
+      draw: (edit frame) => map_view.draw(journey, edit frame),
+    )
     ui.column(width: :fixed(herd_view.width), () => {
       herd_view.show(journey.herd)
       show_camps_ahead(journey)
