@@ -1,6 +1,6 @@
 import random
 import ./app { App }
-import ./helpers { expect_map_rows, play }
+import ./helpers { expect_map_rows, moves_of, play }
 
 test "the herder tramples the snow that they walk into" {
   var journey = Journey.new(1)
@@ -304,4 +304,118 @@ test "the map's height depends on the terminal alone, wherever and whenever the 
 ) {
   var app = App { journey: Journey { ..Journey.new(seed), herder, tick, call } }
   expect_map_rows(play(edit app, "", (columns, rows)), min(rows - 6, 18))
+}
+
+// How often each yak has entered each spot.
+type Entries = Map<(Name, Spot), Int>
+
+// Acts, and counts the yaks' steps. An action can take many ticks, so it's replayed one at a time.
+fn act_and_count(edit journey: Journey, action: Action, edit entries: Entries) {
+  if not journey.allows(action) { return }
+
+  // At dusk no time can pass, which leaves just the herder's part of the action.
+  var replay = Journey { ..journey, tick: daylight.dusk }
+  if action is :walk(direction) { replay.walk(direction) }
+  if action is :stamp { replay.tread(stamp_share, stamp_ticks) }
+  replay.tick = journey.tick
+
+  journey.act(action)
+  while replay.tick < journey.tick {
+    before = replay.herd
+    replay.pass_tick()
+    for name in Name.all {
+      spot = replay.herd.spot(name)
+      if spot != before.spot(name) { entries.increment((name, spot)) }
+    }
+  }
+
+  expect replay.herd == journey.herd
+}
+
+fn most_entries(entries: Entries) -> Int { entries.values().max() else 0 }
+
+table action_of(letter: Char) -> Action {
+  'w'  => :walk(:north)
+  'a'  => :walk(:west)
+  's'  => :walk(:south)
+  'd'  => :walk(:east)
+  't'  => :stamp
+  else => :wait
+}
+
+// Plays a written game, and returns it with the count of steps on its last day.
+fn played(seed: Seed, game: Str) -> (Journey, Entries) {
+  var journey = Journey.new(seed), entries = Entries()
+  for letter in game.chars {
+    if letter == '|' {
+      for action in [Action.make_camp, :break_camp] { journey.act(action) }
+      entries.clear()
+    } else {
+      act_and_count(edit journey, action_of(letter), edit entries)
+    }
+  }
+
+  (journey, entries)
+}
+
+test "the herd settles while the herder tramples, as it does while they wait" {
+  letter = each('t', '_')
+  var (journey, entries) = played(10, "d".repeat(15))
+  while not journey.is_dark() {
+    steps = entries.values().sum()
+    act_and_count(edit journey, action_of(letter), edit entries)
+    expect journey.tick <= 9 * daylight.ticks_per_hour or entries.values().sum() == steps
+  }
+
+  expect most_entries(entries) <= 12
+  expect journey.herd.condition(:pema).strength > 800
+}
+
+// Metok gets nowhere from 11:12 on.
+const leaving_metok = "wwddddddtdtdddwddwwdddwddsssstssddsdddd___d___"
+const on_without_metok = "d___d___dt___dt___dt___d___d___d___d___"
+
+test "a yak that gets nowhere stops while the herder leads on" {
+  (journey, entries) = played(45, leaving_metok + on_without_metok)
+  expect daylight.clock_text(journey.tick) == "17:48"
+  expect most_entries(entries) <= 12
+}
+
+test "the herder keeps being told of a yak that's stuck, while leading on" {
+  var app = App { journey: Journey.new(45) }
+  for keys in moves_of(leaving_metok + on_without_metok) {
+    screen = play(edit app, keys)
+    if app.journey.tick < 8 * daylight.ticks_per_hour { continue }
+    expect screen.lines().any(line => line.contains("Me Metok") and line.contains("balks"))
+    expect screen.contains("Metok is stuck")
+  }
+}
+
+test "a yak that has given up follows a herder who goes back for it" {
+  var app = App { journey: played(45, leaving_metok + "aaaaaawawwwwaaawaass" + "wwdddddsssssd").0 }
+  expect play(edit app, "e").contains("All twelve will come in.")
+}
+
+test "a mother doesn't lead on and turn back all day while the herder leads on" {
+  (seed, days) = each(
+    (
+      u32(5),
+      [
+        "dddddddddddddddddsddddddtdtdddddddtdtdtstdtdds",
+        "dddddddddtdtddddddddddddddd___ddddddddddddtdttdtttdtttdtttdttdttdtddddwwwww",
+        "dtdtdttdttwtwtwwwdddtdtt___dtt___dtt___dtt___dtt___dtt___dtt___d___d___d___d___d___d___d___d___d___d___d___w___",
+      ],
+    ),
+    (
+      65,
+      [
+        "ddddddddddddddddddssssddddddddddtdttdttdtdttdttdtdtdtdww",
+        "ddddddtdtdtdtdtdtdtdddssddddddddtdttdttdttdttdttdttdttdttddwwwwwwwwww",
+        "dttdttdttdttdttdttdtdtddd___d___dt___dtt___dtt___dtt___wt___w___w___w___w___",
+      ],
+    ),
+  )
+
+  (journey, entries) = played(seed, days.join("|"))
+  expect journey.day == 3 and most_entries(entries) <= 12
 }
