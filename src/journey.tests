@@ -419,3 +419,40 @@ test "a mother doesn't lead on and turn back all day while the herder leads on" 
   (journey, entries) = played(seed, days.join("|"))
   expect journey.day == 3 and most_entries(entries) <= 12
 }
+
+// A few paces on, with a step aside now and then, and then a spell of work on the spot.
+fn stint(journey: Journey, edit rng: random.Rng) -> List<Action> {
+  aside = Action.walk(if rng.below(grid.height) < journey.herder.y { :north } else { :south })
+  work = [Action.stamp, :probe, :wait][rng.below(3)]
+  List.filled(rng.below(15), Action.walk(:east)) + [aside] + List.filled(rng.below(30), work)
+}
+
+test "however the herder works and leads on, no yak keeps coming back to one spot" (seed: Seed) {
+  set_time_limit(120s)
+  var journey = Journey.new(seed), rng = random.new(seed)
+  while journey.phase is :walking and journey.day <= 3 {
+    var entries = Entries()
+    while not journey.is_dark() {
+      for action in stint(journey, edit rng) {
+        // A yak that the herder goes back for is meant to try again.
+        if action is :walk(direction) and journey.herder.toward(direction) is some(next) {
+          entries.retain(((name, _), _) => {
+            spot = journey.herd.spot(name)
+            spot.paces_to(next) > min(spot.paces_to(journey.herder), 5)
+          })
+        }
+
+        act_and_count(edit journey, action, edit entries)
+        expect most_entries(entries) <= 12
+      }
+    }
+
+    for action in [Action.make_camp, :break_camp] { journey.act(action) }
+  }
+}
+
+test "the herd doesn't pace with a herder who treads to and fro, and then follows them on" {
+  (journey, entries) = played(each(1, 10, 45), "d".repeat(12) + "ad".repeat(30) + "d".repeat(8))
+  expect most_entries(entries) <= 12
+  expect Name.all.all(name => journey.herd.spot(name).paces_to(journey.herder) <= 15)
+}
