@@ -10,8 +10,9 @@ None.
 4. The evening count names all twelve animals, once each, and says truly where each one is.
 5. The herd that I camped with is the herd that I come back to, and a save that can't be read is
    never written over unless I ask for a new crossing.
-6. A careful herder can get the whole herd across.
-7. When the herder stops, the herd comes to rest. No yak wears itself out by pacing to and fro.
+6. A careful herder can get the whole herd across, and can fetch a yak that has given up.
+7. No yak wears itself out by pacing to and fro, whether the herder stands, tramples or leads on.
+   One that's getting nowhere soon stops, and when the herder stops, the herd comes to rest.
 
 ## Other rules that a player would notice
 - A pace is one step north, south, east or west, and distances are counted in paces.
@@ -33,9 +34,12 @@ None.
   Once the tent is up and she's in camp, it makes for the tent itself.
 - A pace toward her calf is worth no more to a mother than one toward the herder, so a tired one may
   stop short of it, within earshot.
-- A yak that keeps coming back to the same step gives it up after two more tries, and balks. A
-  mother turns back once more than that, so that her last move is toward her calf. A yak tries again
-  when the herder treads, or a yak takes a new step, within 15 paces, and at a call, camp or dawn.
+- A yak that keeps coming back to the same step gives it up after two more tries, and balks. It
+  tries again when the herder walks, or a yak takes a new step, within five paces, but it won't
+  enter one spot more than eight times. Trampling on the spot doesn't make it try again. A mother
+  turns back once more than either limit, so that her last move is toward her calf.
+- A yak starts both counts afresh when the herder walks toward it within five paces, and at a call,
+  camp or dawn. The herder's step counts for nothing on a spot that has four of today's footprints.
 - A yak with no strength for its next step lies down, until it has at least 6%, and enough for that
   step. Standing restores none.
 - Ripples hint at a drift, but can mislead. Until the day ends, a probed spot shows its depth

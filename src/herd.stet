@@ -11,6 +11,9 @@ pub const calling_distance = 5
 // Past this, a yak is further back than the end of a closed file.
 pub const straggling_distance = 15
 
+// A yak takes heart from what happens within this many paces of it.
+const heeding_distance = 5
+
 pub const full_strength = 1000
 pub type Strength = Int where 0 <= it <= full_strength
 
@@ -41,6 +44,7 @@ pub fn Condition.gain(edit self, amount: Int) {
 }
 
 data Stride { name: Name, from: Spot, direction: Direction }
+data Visit { name: Name, spot: Spot }
 
 pub type Herd {
   // Both arrays are in the order of `Name.all`.
@@ -48,6 +52,9 @@ pub type Herd {
   conditions: [Condition; size],
   // Each step that the herd remembers taking, and how often since that yak last took heart.
   tries: Map<Stride, Int> = Map(),
+  // How often each yak has entered a spot. Taking heart doesn't clear this, so that a herd going
+  // by can't keep a yak trying for ever.
+  visits: Map<Visit, Int> = Map(),
 }
   // No mother is ever out of earshot of her calf.
   claim every name in Name.all {
@@ -115,6 +122,7 @@ pub fn Herd.step(edit self, name: Name, direction: Direction) -> Spot {
   @tries.increment(stride)
 
   @spots[Int(name)] = stride.from.toward(direction) else panic("that's off the map")
+  @visits.increment(Visit { name, spot: @spot(name) })
   @spot(name)
 }
 
@@ -123,11 +131,31 @@ pub fn Herd.times_tried(self, name: Name, direction: Direction) -> Int {
   @tries.get(Stride { name, from: @spot(name), direction }) else 0
 }
 
+// How often a yak has entered a spot, since the last call or since the herder came back for it.
+pub fn Herd.times_entered(self, name: Name, spot: Spot) -> Int {
+  @visits.get(Visit { name, spot }) else 0
+}
+
 // New tracks may have opened a way, so the yaks around them will try their old steps again.
-pub fn Herd.hearten_near(edit self, tracks: Spot) {
+fn Herd.hearten_near(edit self, tracks: Spot) {
   for stride, edit times in @tries {
-    if @spots[Int(stride.name)].paces_to(tracks) <= straggling_distance { times = 0 }
+    if @spots[Int(stride.name)].paces_to(tracks) <= heeding_distance { times = 0 }
   }
 }
 
-pub fn Herd.forget_tries(edit self) { @tries.clear() }
+// The herder's tracks hearten the yaks around them, and those that the herder is walking up to
+// start afresh.
+pub fn Herd.heed_herder(edit self, from: Spot, to: Spot) {
+  @hearten_near(to)
+  fetched = Name.all.filter(name => {
+    paces = @spot(name).paces_to(to)
+    paces <= heeding_distance and paces < @spot(name).paces_to(from)
+  })
+
+  @visits.retain((visit, _) => not fetched.has(visit.name))
+}
+
+pub fn Herd.forget_tries(edit self) {
+  @tries.clear()
+  @visits.clear()
+}

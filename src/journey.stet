@@ -20,6 +20,10 @@ const stamp_share = 50
 // A pace takes one tick, and one more for each of these that the herder sinks.
 const wading_depth = 200
 
+// Once a spot has this many of today's footprints, another is no news to the herd. That leaves
+// enough to go back twice the same way, but a herder who treads to and fro can't keep a yak pacing.
+const stale_footprints = 4
+
 const stamp_ticks = 1
 const probe_ticks = 2
 const probe_reach = 4
@@ -154,6 +158,8 @@ fn Journey.walk(edit self, direction: Direction) {
   if @pass.is_rock(next) { return }
 
   ticks = 1 + @snow.at(next).loose / wading_depth
+  is_news = @footprints.count(print => print == next) < stale_footprints
+  if is_news { @herd.heed_herder(@herder, next) }
   @herder = next
   @footprints.push(next)
   @tread(boot_share, ticks)
@@ -164,7 +170,6 @@ fn Journey.tread(edit self, share: Percent, ticks: Int) {
   claim @has_natural_snow(old self)
 
   @press_underfoot(share)
-  @herd.hearten_near(@herder)
   spec trodden = self
   @spend(ticks)
   proof natural_changes_join(old self, trodden, self)

@@ -269,10 +269,12 @@ test "wherever the herder stops, the herd comes to rest, and whoever is left beh
   }
 }
 
-test "a yak that has given up tries again for the herder's boots, a call, a camp or a new day" {
+// Dorje is at (7, 9), on a clear lane, and has been a pace east and back so many times. The herder
+// is four paces ahead of him.
+fn after_pacing(rounds: Size) -> Journey {
   var journey = Journey { ..Journey.new(1), herder: Spot { x: 11, y: 9 } }
   journey.snow = Snowfield.new(spot => if spot.y == 9 { 0 } else { 2000 })
-  for _ in 0..3 {
+  for _ in 0..rounds {
     for direction in [Direction.east, :west] { _ = journey.herd.step(:dorje, direction) }
   }
 
@@ -283,12 +285,36 @@ test "a yak that has given up tries again for the herder's boots, a call, a camp
 
   journey.act(:wait)
   expect journey.herd.spot(:dorje).x == 7 and journey.herd.condition(:dorje).activity == :balking
+  journey
+}
 
-  action = each(Action.stamp, :walk(:east), :call, :make_camp, :break_camp)
+test "a yak that has given up tries again when the herder comes back, calls, camps or breaks camp" {
+  var journey = after_pacing(each(3, 8))
+  action = each(Action.walk(:west), :call, :make_camp, :break_camp)
   if action is :call { journey.call = :stay }
   if action is :break_camp { journey.phase = :camped }
   for step in [action, :wait] { journey.act(step) }
   expect journey.herd.spot(:dorje).x > 7
+}
+
+test "a yak that has given up isn't moved by work on the spot" {
+  var journey = after_pacing(3)
+  for action in [Action.stamp, :probe, :wait] { journey.act(action) }
+  expect journey.herd.spot(:dorje).x == 7 and journey.herd.condition(:dorje).activity == :balking
+}
+
+test "a yak tries again as the herder leads on nearby, unless it has entered that spot 8 times" {
+  rounds = each(3, 7, 8)
+  var journey = after_pacing(rounds)
+  journey.act(:walk(:east))
+  expect (journey.herd.spot(:dorje).x > 7) == (rounds < 8)
+}
+
+test "the herder's step is no news on a spot that has four of today's footprints" {
+  prints = each(3, 4)
+  var journey = Journey { ..after_pacing(3), footprints: List.filled(prints, Spot { x: 10, y: 9 }) }
+  journey.act(:walk(:west))
+  expect (journey.herd.spot(:dorje).x > 7) == (prints < 4)
 }
 
 type Columns = Int where 40 <= it <= 130
@@ -369,6 +395,11 @@ test "the herd settles while the herder tramples, as it does while they wait" {
 
   expect most_entries(entries) <= 12
   expect journey.herd.condition(:pema).strength > 800
+}
+
+test "a mother who gave up while the herder trampled comes along when they lead on" {
+  (journey, _) = played(10, "d".repeat(15) + "t".repeat(40) + "d".repeat(12) + "_".repeat(10))
+  expect Name.all.all(name => journey.herd.spot(name).paces_to(journey.herder) <= 15)
 }
 
 // Metok gets nowhere from 11:12 on.

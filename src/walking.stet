@@ -15,6 +15,9 @@ const patience = 6
 // A yak gives up on a step that has brought it back to the same spot this many times.
 const max_tries = 2
 
+// However often it takes heart, it won't enter one spot more often than this.
+const max_visits = 8
+
 // Only food gives strength back, except that a yak which has lain down gets a second wind. It
 // recovers this much in a tick, until it has enough to rise.
 const second_wind = 2
@@ -49,11 +52,13 @@ spec fn is_ready(condition: Condition) -> Bool {
     and (condition.activity is not :spent or condition.strength >= strength_to_rise)
 }
 
-// Whether it has tried that step twice to no avail, or three times if it's back toward her calf.
-spec fn has_given_up(name: Name, yaks: Herd, choice: Choice) -> Bool {
+// Whether it has tried that step twice to no avail, or entered that spot eight times. It's once
+// more of each if she's going back toward her calf.
+spec fn has_given_up(name: Name, yaks: Herd, choice: Choice, next: Spot) -> Bool {
+  visits = yaks.times_entered(name, next)
   match choice {
-    :step(direction) => yaks.times_tried(name, direction) >= 2
-    :turn_back(direction) => yaks.times_tried(name, direction) >= 3
+    :step(direction) => yaks.times_tried(name, direction) >= 2 or visits >= 8
+    :turn_back(direction) => yaks.times_tried(name, direction) >= 3 or visits >= 9
     else => false
   }
 }
@@ -76,7 +81,7 @@ fn take_turn(name: Name, edit yaks: Herd, edit snow: Snowfield, pass: Pass, guid
   claim if instinct.choose(name, old yaks, Scene { pass, snow: old snow, guide }) returns choice {
     if chosen_spot(name, old yaks, choice) is some(next)
         and is_ready((old yaks).condition(name))
-        and not has_given_up(name, old yaks, choice)
+        and not has_given_up(name, old yaks, choice, next)
         and can_enter(next, name, old yaks, old snow) {
       yaks.spot(name) == next
     } else {
@@ -132,12 +137,15 @@ fn try_step(
 ) {
   proved require yaks.may_step(name, direction)
 
+  next = yaks.spot(name).toward(direction) else panic("a route stays on the map")
+
   // A mother turns back once more than she leads on, so that she ends up by her calf.
-  allowed = if gait is :turning_back { max_tries + 1 } else { max_tries }
-  if yaks.times_tried(name, direction) >= allowed { return rest(edit yaks, name, :balking) }
+  extra = if gait is :turning_back { 1 } else { 0 }
+  is_futile = yaks.times_tried(name, direction) >= max_tries + extra
+    or yaks.times_entered(name, next) >= max_visits + extra
+  if is_futile { return rest(edit yaks, name, :balking) }
 
   condition = yaks.condition(name)
-  next = yaks.spot(name).toward(direction) else panic("a route stays on the map")
   effort = name.build.effort(snow.at(next).loose)
   if effort > condition.strength { return rest(edit yaks, name, :spent) }
 
