@@ -40,6 +40,10 @@ arithmetic that the compiler couldn't prove safe are checked as it runs.
   no route beats staying put. Each time the herd is advanced, every yak gets one turn. Where it
   wants to be, what a pace nearer is worth to it, how its tries are counted, that the herd is
   advanced once in a tick and that it comes to rest are only tested.
+- **Pacing.** No yak enters one spot more than nine times between fresh starts. Waiting, probing
+  and trampling never give it one, and nor does a pace that takes you no nearer to it. That a yak
+  usually stops sooner, that it's then listed and named as stuck, and that it follows when you go
+  back for it are only tested.
 - **Calves.** A mother and her calf are never more than five paces apart. When it balks or lies down
   she chooses to turn back, unless she's beside it or no route to it beats staying put. She never
   presses on while it has lain down or is on the move four paces away, and it never chooses to stand

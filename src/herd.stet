@@ -117,12 +117,16 @@ pub fn Herd.step(edit self, name: Name, direction: Direction) -> Spot {
   claim (old self).spot(name).toward(direction) == result and @spot(name) == result
   claim every other: Name { other == name or @spot(other) == (old self).spot(other) }
 
+  // The step is counted, and no earlier visit is forgotten.
+  claim @times_entered(name, result) == (old self).times_entered(name, result) + 1
+  claim @remembers_visits_of(old self)
+
   stride = Stride { name, from: @spot(name), direction }
   if not @tries.has(stride) { @hearten_near(stride.from) }
   @tries.increment(stride)
 
   @spots[Int(name)] = stride.from.toward(direction) else panic("that's off the map")
-  @visits.increment(Visit { name, spot: @spot(name) })
+  @visits.get_or_insert(Visit { name, spot: @spot(name) }, 0) += 1
   @spot(name)
 }
 
@@ -136,6 +140,12 @@ pub fn Herd.times_entered(self, name: Name, spot: Spot) -> Int {
   @visits.get(Visit { name, spot }) else 0
 }
 
+pub spec fn Herd.remembers_visits_of(self, earlier: Herd) -> Bool {
+  every name: Name, spot: Spot {
+    @times_entered(name, spot) >= earlier.times_entered(name, spot)
+  }
+}
+
 // New tracks may have opened a way, so the yaks around them will try their old steps again.
 fn Herd.hearten_near(edit self, tracks: Spot) {
   for stride, edit times in @tries {
@@ -146,13 +156,18 @@ fn Herd.hearten_near(edit self, tracks: Spot) {
 // The herder's tracks hearten the yaks around them, and those that the herder is walking up to
 // start afresh.
 pub fn Herd.heed_herder(edit self, from: Spot, to: Spot) {
-  @hearten_near(to)
-  fetched = Name.all.filter(name => {
+  // Leading on, or walking further off, lets no yak start afresh. Coming back for one always does.
+  claim every name: Name, spot: Spot {
     paces = @spot(name).paces_to(to)
-    paces <= heeding_distance and paces < @spot(name).paces_to(from)
-  })
+    is_fetched = paces <= 5 and paces < @spot(name).paces_to(from)
+    @times_entered(name, spot) == if is_fetched { 0 } else { (old self).times_entered(name, spot) }
+  }
 
-  @visits.retain((visit, _) => not fetched.has(visit.name))
+  @hearten_near(to)
+  @visits.retain((visit, _) => {
+    yak = @spots[Int(visit.name)]
+    yak.paces_to(to) > heeding_distance or yak.paces_to(to) >= yak.paces_to(from)
+  })
 }
 
 pub fn Herd.forget_tries(edit self) {

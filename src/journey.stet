@@ -132,6 +132,18 @@ pub fn Journey.act(edit self, action: Action) {
 
   claim if old @phase is :arrived | :halted { identical(self, old self) }
 
+  // No work on the spot lets a yak forget where it has been.
+  claim if action is :stamp | :probe | :wait { @herd.remembers_visits_of(old @herd) }
+
+  // Nor does a pace, unless it takes the herder nearer to that yak.
+  claim if action is :walk(_) {
+    every name: Name, spot: Spot {
+      yak = (old @herd).spot(name)
+      yak.paces_to(@herder) < yak.paces_to(old @herder)
+        or @herd.times_entered(name, spot) >= (old @herd).times_entered(name, spot)
+    }
+  }
+
   if not @allows(action) { return }
   match action {
     :walk(direction) => @walk(direction)
@@ -168,6 +180,7 @@ fn Journey.walk(edit self, direction: Direction) {
 // The herder packs the snow underfoot, which takes time.
 fn Journey.tread(edit self, share: Percent, ticks: Int) {
   claim @has_natural_snow(old self)
+  claim @herd.remembers_visits_of(old @herd)
 
   @press_underfoot(share)
   spec trodden = self
@@ -235,6 +248,7 @@ fn Journey.break_camp(edit self) {
 // Lets time go by, but not past dusk.
 fn Journey.spend(edit self, ticks: Int) {
   claim @has_natural_snow(old self)
+  claim @herd.remembers_visits_of(old @herd)
 
   for _ in 0..ticks {
     // Each tick is joined on to those that are done.
@@ -249,6 +263,7 @@ fn Journey.spend(edit self, ticks: Int) {
 
 fn Journey.pass_tick(edit self) {
   claim @has_natural_snow(old self)
+  claim @herd.remembers_visits_of(old @herd)
 
   @tick += 1
   if @tick % weather.spell_ticks == 0 { @pass_spell() }
@@ -277,6 +292,7 @@ fn Journey.advance_herd(edit self) {
   }
 
   claim @snow.is_trodden_from(old @snow)
+  claim @herd.remembers_visits_of(old @herd)
 
   guide = Guide {
     herder: @herder,

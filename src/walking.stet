@@ -26,6 +26,7 @@ const strength_to_rise = 60
 // Gives each yak its turn, from the front of the file to the back.
 pub fn advance(edit yaks: Herd, edit snow: Snowfield, pass: Pass, guide: Guide) {
   claim snow.is_trodden_from(old snow)
+  claim yaks.remembers_visits_of(old yaks)
   claim before take_turn(_, _, _, land, given) { land == pass and given == guide }
 
   // Every yak gets one turn, and no more.
@@ -90,6 +91,12 @@ fn take_turn(name: Name, edit yaks: Herd, edit snow: Snowfield, pass: Pass, guid
   }
 
   claim every other: Name { other == name or yaks.spot(other) == (old yaks).spot(other) }
+
+  // It can't pace for long: every step counts as a visit, and none is its tenth to that spot.
+  claim yaks.remembers_visits_of(old yaks)
+  claim if yaks.spot(name) != (old yaks).spot(name) {
+    (old yaks).times_entered(name, yaks.spot(name)) < yaks.times_entered(name, yaks.spot(name)) <= 9
+  }
 
   // It packs the spot that it steps to, by its weight, and leaves all other snow alone.
   claim snow.is_trodden_from(old snow)
