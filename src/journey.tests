@@ -487,3 +487,19 @@ test "the herd doesn't pace with a herder who treads to and fro, and then follow
   expect most_entries(entries) <= 12
   expect Name.all.all(name => journey.herd.spot(name).paces_to(journey.herder) <= 15)
 }
+
+// The herd is at the trailhead, far behind the herder, and these yaks balk.
+fn screen_with_stuck(names: [Name], tick: Tick) -> Text {
+  var app = App { journey: Journey { ..Journey.new(1), herder: Spot { x: 35, y: 9 }, tick } }
+  for name in names {
+    app.journey.herd.edit_condition(name, (edit it) => it.activity = :balking)
+  }
+
+  play(edit app, "")
+}
+
+test "a stuck yak is still named once the light is going, though another is stuck too" {
+  expect screen_with_stuck([:lhamo, :metok], 99).contains("Metok is stuck 32 paces away. Go back")
+  expect screen_with_stuck([:lhamo, :metok], 100)
+    .contains("Lhamo is stuck 30 paces away. Metok is stuck too.")
+}
