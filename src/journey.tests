@@ -503,3 +503,22 @@ test "a stuck yak is still named once the light is going, though another is stuc
   expect screen_with_stuck([:lhamo, :metok], 100)
     .contains("Lhamo is stuck 30 paces away. Metok is stuck too.")
 }
+
+test "the screen names just the yaks that are stuck, whatever else there is to say" (
+  activities: [herd.Activity; 12],
+  column: grid.Column,
+  tick: Tick,
+) {
+  var app = App { journey: Journey { ..Journey.new(1), herder: Spot { x: column, y: 9 }, tick } }
+  for i, name in Name.all {
+    app.journey.herd.edit_condition(name, (edit it) => it.activity = activities[i])
+  }
+
+  remarks = play(edit app, "", (160, 24)).lines()[21..23].join(" ")
+  warnings = remarks.split('.').filter(sentence => sentence.contains(" stuck "))
+  for i, name in Name.all {
+    is_far = app.journey.herd.spot(name).paces_to(app.journey.herder) > 15
+    expect warnings.any(warning => warning.contains(name.title))
+      == (is_far and activities[i] is :balking)
+  }
+}
