@@ -40,6 +40,8 @@ None.
   turns back once more than either limit, so that her last move is toward her calf.
 - A yak starts both counts afresh when the herder walks toward it within five paces, and at a call,
   camp or dawn. The herder's step counts for nothing on a spot that has four of today's footprints.
+- A yak that balks more than 15 paces from the herder is named as stuck for as long as it does. Two
+  remarks show at a time, and the second also names any other stuck yaks, as far as its line goes.
 - A yak with no strength for its next step lies down, until it has at least 6%, and enough for that
   step. Standing restores none.
 - Ripples hint at a drift, but can mislead. Until the day ends, a probed spot shows its depth

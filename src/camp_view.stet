@@ -11,12 +11,6 @@ import ./weather
 const heading = Style { bold: true }
 const warning = Style { color: :numbered(167), bold: true }
 
-pub fn list_of(names: [Name]) -> Text {
-  titles = names.map(name => name.title)
-  last = titles.last() else return "Nobody"
-  if titles.size == 1 { last } else { "{titles[..titles.size - 1].join(", ")} and {last}" }
-}
-
 fn warn(text: Str) { ui.styled_text([Run { text, style: warning }]) }
 
 // Says what camping here would mean. `evening` is the journey as it would be with the tent up.
@@ -34,7 +28,7 @@ pub fn show_prospect(evening: Journey) {
   if strays.is_empty() {
     ui.text("All twelve will come in.")
   } else {
-    warn("{list_of(strays)} won't reach camp.")
+    warn("{roster.list_of(strays)} won't reach camp.")
   }
 
   warn_of_weakness(evening)
@@ -43,7 +37,7 @@ pub fn show_prospect(evening: Journey) {
 fn warn_of_weakness(evening: Journey) {
   failing = evening.count().filter(tally => evening.strength_by_morning(tally) == 0)
   if failing.is_empty() { return }
-  warn("{list_of(failing.map(tally => tally.name))} will be too weak to go on.")
+  warn("{roster.list_of(failing.map(tally => tally.name))} will be too weak to go on.")
 }
 
 fn count_line(journey: Journey, tally: Tally) -> List<Run> {
@@ -82,7 +76,7 @@ pub fn show_count(journey: Journey) {
     }
     :arrived => ui.text(arrival(journey))
     :halted => warn(
-      "{list_of(journey.too_weak())} can't get up this morning. You dig in and wait for help from the valley. The crossing is over."
+      "{roster.list_of(journey.too_weak())} can't get up this morning. You dig in and wait for help from the valley. The crossing is over."
     )
   }
 }
@@ -96,9 +90,4 @@ table verdict(mean_strength: Int) -> Str {
   0..=449   => "They fold their legs and graze where they lie."
   450..=749 => "Heads go down, and for a long time there's only the sound of chewing."
   else      => "The calves race each other through the flowers."
-}
-
-test list_of {
-  [:ama]                => "Ama"
-  [:ama, :lulu, :dorje] => "Ama, Lulu and Dorje"
 }

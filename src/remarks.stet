@@ -7,7 +7,10 @@ import ./roster { Name, kin_of }
 // Below this, one bad night could finish a yak.
 const flagging_strength = 250
 
-pub data Remark { text: Text, is_urgent: Bool = false }
+const fetching_advice = " Go back and tread a way."
+
+// `stuck` is the yak that it says is stuck, if it says that.
+pub data Remark { text: Text, is_urgent: Bool = false, stuck: Name? = none }
 
 // Who can manage this many millimeters of loose snow.
 pub table going(loose: Int) -> Str {
@@ -41,6 +44,22 @@ pub fn on(journey: Journey) -> List<Remark> {
   remarks.sorted_by(remark => not remark.is_urgent)
 }
 
+// As many remarks as there are rows for. The last one also names any stuck yak that's crowded out.
+pub fn in_rows(journey: Journey, rows: Size) -> List<Remark> {
+  var remarks = on(journey)
+  if remarks.size <= rows { return remarks }
+
+  unnamed = remarks.split_off(rows).filter_map(remark => remark.stuck)
+  if not unnamed.is_empty() {
+    verb = if unnamed.size == 1 { "is" } else { "are" }
+    edit last = remarks[rows - 1]
+    last.text =
+      "{last.text.trim_suffix(fetching_advice)} {roster.list_of(unnamed)} {verb} stuck too."
+  }
+
+  remarks
+}
+
 fn about(name: Name, journey: Journey) -> Remark? {
   condition = journey.herd.condition(name)
   paces = journey.herd.spot(name).paces_to(journey.herder)
@@ -50,8 +69,9 @@ fn about(name: Name, journey: Journey) -> Remark? {
 
   if condition.activity is :balking and paces > herd.straggling_distance {
     return Remark {
-      text: "{name.title} is stuck {paces} paces away. Go back and tread a way.",
+      text: "{name.title} is stuck {paces} paces away.{fetching_advice}",
       is_urgent: true,
+      stuck: name,
     }
   }
 

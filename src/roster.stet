@@ -59,3 +59,14 @@ test "snow that a bull strides through is a struggle for a calf" {
   expect Build.bull.effort(0) == 2 and Build.calf.effort(0) == 2
   expect Build.bull.effort(300) == 12 and Build.calf.effort(300) == 77
 }
+
+pub fn list_of(names: [Name]) -> Text {
+  titles = names.map(name => name.title)
+  last = titles.last() else return "Nobody"
+  if titles.size == 1 { last } else { "{titles[..titles.size - 1].join(", ")} and {last}" }
+}
+
+test list_of {
+  [:ama]                => "Ama"
+  [:ama, :lulu, :dorje] => "Ama, Lulu and Dorje"
+}
