@@ -27,7 +27,8 @@ leave, in `$XDG_STATE_HOME/yaks`, or else `~/.local/state/yaks`.
 Time passes only when you act. Wading drains a yak's strength, and a night at a marked site gives it
 back. Trampling spares the herd, but it uses up daylight, and the next site may be far. You're
 across when all twelve are in camp on the grass. If a night leaves any of them with no strength, the
-crossing is over.
+crossing is over. A yak that's getting nowhere stops and balks. Go back and tread a way for it, or
+call the herd again.
 
 ## What's proved
 The proofs are about calls that return. None says that the game can't panic or hang: indexes and
@@ -40,10 +41,9 @@ arithmetic that the compiler couldn't prove safe are checked as it runs.
   no route beats staying put. Each time the herd is advanced, every yak gets one turn. Where it
   wants to be, what a pace nearer is worth to it, how its tries are counted, that the herd is
   advanced once in a tick and that it comes to rest are only tested.
-- **Pacing.** No yak enters one spot more than nine times between fresh starts. Waiting, probing
-  and trampling never give it one, and nor does a pace that takes you no nearer to it. That a yak
-  usually stops sooner, that it's then listed and named as stuck, and that it follows when you go
-  back for it are only tested.
+- **Pacing.** No yak enters one spot more than nine times, for as long as you only wait, probe,
+  trample or take paces that bring you no nearer to it. That it usually stops sooner, that it's then
+  listed and named as stuck, and that it follows when you go back for it are only tested.
 - **Calves.** A mother and her calf are never more than five paces apart. When it balks or lies down
   she chooses to turn back, unless she's beside it or no route to it beats staying put. She never
   presses on while it has lain down or is on the move four paces away, and it never chooses to stand
@@ -74,7 +74,7 @@ it does so with the right one is only tested.
 **That a pass can be crossed** isn't proved. A scripted careful herder, who knows every depth, plays
 whole crossings. Where that herder loses, a search tries another plan on one or two of the days. The
 tests do that on random passes and on the hardest known ones, and see that a heedless herder loses
-three chosen ones. In a single run over passes 0 to 19,999, the careful herder lost 165, and the
+three chosen ones. In a single run over passes 0 to 19,999, the careful herder lost 155, and the
 search found a way over every one of those. The search has hindsight, which a player doesn't.
 
 ## The code
