@@ -1,7 +1,10 @@
 # Notes
 
 ## Open questions about the spec
-None.
+1. While they take turns, may a leader who was left out of camp take the lead straight back at dawn?
+   For now he may, with no remark, if he's still the strongest of the four that can be chosen.
+2. Percentages are rounded up, as in the evening count, so a yak with 24.1% to 24.9% is listed as
+   "25%" and as flagging. Should they be rounded down instead? For now they aren't.
 
 ## Rules that must always hold
 1. Each yak takes the least tiring route that it can see.
@@ -13,6 +16,11 @@ None.
 6. A careful herder can get the whole herd across, and can fetch a yak that has given up.
 7. No yak wears itself out by pacing to and fro, whether the herder stands, tramples or leads on.
    One that's getting nowhere soon stops, and when the herder stops, the herd comes to rest.
+8. No other grown yak takes a step toward the herder that leaves it nearer than the leader is,
+   unless she's turning back for her calf, the leader balks, or the tent is up.
+9. With nobody chosen to lead, a crossing goes step for step as it did before there were leaders.
+
+Rules 1, 2 and 7 hold whoever leads.
 
 ## Other rules that a player would notice
 - A pace is one step north, south, east or west, and distances are counted in paces.
@@ -20,16 +28,35 @@ None.
   with no strength.
 - Every pass has a way across, though a run of bad weather can defeat a sensible plan. Nor does a
   heedless herder always lose.
-- A day runs from 06:00 to 18:00. Halting or calling the herd takes no time, and nor does walking
-  into a rock. The herd's two hours to come in to camp aren't on the clock either.
+- A day runs from 06:00 to 18:00. Halting or calling the herd takes no time, and nor does choosing
+  who leads, or walking into a rock. The herd's two hours to come in to camp aren't on the clock
+  either.
 - Only loose snow is tiring, by the square of its depth. Heavier animals wade better, and pack more.
 - A yak sees the true depth of the snow in a square around itself, which is smaller in a gale and
   while snow falls. Rocks don't block its view. Beyond that it only knows how far it has left to go.
 - A route's toil is the effort of its steps, plus what the yak expects for the distance that's left.
-  A tired yak will spend less to get nearer, so it balks sooner and leaves the lead to others.
+  A tired yak will spend less to get nearer, so it balks sooner and lets others go by.
 - A yak that can't see the herder makes for the newest of today's footprints that it can see.
 - Yaks keep in file. One squeezes past another that's standing, or that has held it up for 36
   minutes. While two share a spot, the map shows only one of them.
+- A leader can be chosen whenever the herd can be called, and that doesn't end a halt. It can be any
+  grown yak that isn't lying down, flagging (under 25%) or more than 15 paces from the herder. The
+  choice lasts through nights and quitting, and a new crossing starts with nobody chosen.
+- The leader has the first place in the file, and the others follow by their distance from the
+  herder. It's no bolder, and a mother still minds her calf first. Once the tent is up, who leads
+  makes no difference.
+- A yak that's held back by the leader "waits", which uses up no try. It may draw level, or step
+  away from the herder. If it has given up on that step or is too weak for it, it still balks or
+  lies down. Calves are never held back.
+- The lead is looked at after every six minutes of the day, and at dawn, but not while the herd
+  comes in to camp. A leader gives it up if it's lying down, flagging or stuck, or at dawn if it was
+  left out of camp. Nobody leads then, unless they're taking turns.
+- When they take turns, the lead goes to the strongest of Dorje, Karma, Norbu and Gyalo that can be
+  chosen, and on a tie to the earlier of those. It does so when turns are chosen, when there's no
+  leader, and when he's stronger than the leader by a tenth of full strength or more.
+- A change of leader that the herder didn't make is remarked on for half an hour, or until the next
+  change, choice or night. That comes after urgent remarks and before the rest. If urgent ones fill
+  both rows, it's added to the first.
 - A calf follows its mother. She waits when it's four paces behind, and turns back if it stops.
   Once the tent is up and she's in camp, it makes for the tent itself.
 - A pace toward her calf is worth no more to a mother than one toward the herder, so a tired one may
@@ -39,7 +66,8 @@ None.
   enter one spot more than eight times. Trampling on the spot doesn't make it try again. A mother
   turns back once more than either limit, so that her last move is toward her calf.
 - A yak starts both counts afresh when the herder walks toward it within five paces, and at a call,
-  camp or dawn. The herder's step counts for nothing on a spot that has four of today's footprints.
+  a choice of who leads, camp or dawn, but not when the lead changes by itself. The herder's step
+  counts for nothing on a spot that has four of today's footprints.
 - A yak that balks more than 15 paces from the herder is named as stuck for as long as it does. Two
   remarks show at a time, and the second also names any other stuck yaks, as far as its line goes.
 - A yak with no strength for its next step lies down, until it has at least 6%, and enough for that
