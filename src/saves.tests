@@ -47,3 +47,13 @@ test "a real save in the second layout is still read, and a yak that had given u
     expect loaded.herd.spot(:metok).x == 20 and loaded.herd.condition(:metok).activity == :balking
   }
 }
+
+// And this, in the layout of saved/0003, which had no leader.
+const third_layout: [u8] = embed "samples/third-layout.crossing"
+
+test "a real save in the third layout is read as the same crossing, played afresh" {
+  var played = Journey.new(21)
+  for _ in 0..15 { played.act(:walk(:east)) }
+  for _ in 0..3 { played.act(:walk(:south)) }
+  expect decode(third_layout) == played
+}
