@@ -12,7 +12,7 @@ import ./view
 import ./walking
 
 // The herd in its usual rows, with Dorje at (7, 9) and the last two at (2, 9) and (2, 8).
-pub data Valley { pass: Pass, snow: Snowfield, yaks: Herd }
+pub data Valley { pass: Pass, snow: Snowfield, yaks: Herd, leader: Name? = none }
 
 // There are no rocks in the first twelve columns.
 pub fn Valley.new(depth_at: fn(Spot) -> Millimeters) -> Valley {
@@ -20,9 +20,8 @@ pub fn Valley.new(depth_at: fn(Spot) -> Millimeters) -> Valley {
 }
 
 pub fn Valley.run(edit self, ticks: Int, herder: Spot, call: Call = :follow, sight: Sight = 5) {
-  for _ in 0..ticks {
-    walking.advance(edit @yaks, edit @snow, @pass, Guide { herder, footprints: [], call, sight })
-  }
+  guide = Guide { herder, footprints: [], call, sight, leader: @leader }
+  for _ in 0..ticks { walking.advance(edit @yaks, edit @snow, @pass, guide) }
 }
 
 pub fn Valley.set_strength(edit self, name: Name, strength: herd.Strength) {

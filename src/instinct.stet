@@ -28,7 +28,7 @@ const lagging_distance = 4
 pub type Call = follow | stay | gather
 
 // Who the herd is following, and how far it can see. `footprints` are today's, oldest first.
-pub data Guide { herder: Spot, footprints: [Spot], call: Call, sight: Sight }
+pub data Guide { herder: Spot, footprints: [Spot], call: Call, sight: Sight, leader: Name? = none }
 
 // All that a yak goes by, apart from the rest of the herd.
 pub data Scene { pass: read Pass, snow: read Snowfield, guide: Guide }
@@ -110,7 +110,7 @@ fn aim_of(name: Name, yaks: Herd, scene: Scene) -> Aim {
   }
 
   match scene.guide.call {
-    :follow => herder_aim(name, yaks, scene.guide, place_in_file(name, yaks, scene.guide.herder))
+    :follow => herder_aim(name, yaks, scene.guide, place_in_file(name, yaks, scene.guide))
     :gather => herder_aim(name, yaks, scene.guide, gathered)
     :stay => Aim { target: yaks.spot(name), comfort: 0 }
   }
@@ -181,15 +181,15 @@ fn mind_calf(mother: Name, calf: Name, yaks: Herd, scene: Scene) -> Choice? {
   if calf_activity is :spent or is_lagging { :wait_for_calf } else { none }
 }
 
-// The herd from its front to its back.
-pub fn file_order(yaks: Herd, herder: Spot) -> List<Name> {
-  Name.all.sorted_by(name => yaks.spot(name).paces_to(herder))
+// The herd from its front to its back. A leader is first, wherever it stands.
+pub fn file_order(yaks: Herd, guide: Guide) -> List<Name> {
+  Name.all.sorted_by(name => (guide.leader != name, yaks.spot(name).paces_to(guide.herder)))
 }
 
 // Each yak leaves a pace for every one that's ahead of it. Otherwise those at the back would break
 // fresh snow just to crowd around the herder.
-fn place_in_file(name: Name, yaks: Herd, herder: Spot) -> Size {
-  1 + (file_order(yaks, herder).find(name) else panic("every yak is in the file"))
+fn place_in_file(name: Name, yaks: Herd, guide: Guide) -> Size {
+  1 + (file_order(yaks, guide).find(name) else panic("every yak is in the file"))
 }
 
 // How much effort a yak thinks that each pace nearer to its aim is worth. It falls as the yak

@@ -155,7 +155,8 @@ fn replay_herd(edit journey: Journey) {
   before = journey.herd
   var trodden = copy journey.snow
   journey.advance_herd()
-  for name in instinct.file_order(before, journey.herder) {
+  guide = Guide { herder: journey.herder, footprints: [], call: journey.call, sight: 5 }
+  for name in instinct.file_order(before, guide) {
     spot = journey.herd.spot(name)
     if spot != before.spot(name) { trodden.trample(spot, name.build.weight) }
   }

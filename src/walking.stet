@@ -33,7 +33,7 @@ pub fn advance(edit yaks: Herd, edit snow: Snowfield, pass: Pass, guide: Guide) 
   claim every yak in Name.all { take_turn(name: yak) called }
   claim take_turn.calls.size == 12
 
-  for name in instinct.file_order(yaks, guide.herder) {
+  for name in instinct.file_order(yaks, guide) {
     take_turn(name, edit yaks, edit snow, pass, guide)
   }
 }
@@ -122,8 +122,8 @@ fn take_turn(name: Name, edit yaks: Herd, edit snow: Snowfield, pass: Pass, guid
     :stand => rest(edit yaks, name, :standing)
     :balk => rest(edit yaks, name, :balking)
     :wait_for_calf => rest(edit yaks, name, :waiting)
-    :step(direction) => try_step(edit yaks, edit snow, name, direction, :walking)
-    :turn_back(direction) => try_step(edit yaks, edit snow, name, direction, :turning_back)
+    :step(direction) => try_step(edit yaks, edit snow, name, direction, :walking, guide)
+    :turn_back(direction) => try_step(edit yaks, edit snow, name, direction, :turning_back, guide)
   }
 }
 
@@ -135,12 +135,26 @@ fn rest(edit yaks: Herd, name: Name, activity: Activity) {
   })
 }
 
+// Whether stepping there would take a grown yak toward the herder, and in front of the leader. A
+// leader that balks holds nobody back, so that another may open the way.
+fn would_overtake(name: Name, next: Spot, yaks: Herd, guide: Guide) -> Bool {
+  leader = guide.leader else return false
+  if name == leader or name.build is :calf or yaks.condition(leader).activity is :balking {
+    return false
+  }
+
+  paces = next.paces_to(guide.herder)
+  paces < yaks.spot(name).paces_to(guide.herder)
+    and paces < yaks.spot(leader).paces_to(guide.herder)
+}
+
 fn try_step(
   edit yaks: Herd,
   edit snow: Snowfield,
   name: Name,
   direction: Direction,
   gait: Activity,
+  guide: Guide,
 ) {
   proved require yaks.may_step(name, direction)
 
@@ -155,6 +169,10 @@ fn try_step(
   condition = yaks.condition(name)
   effort = name.build.effort(snow.at(next).loose)
   if effort > condition.strength { return rest(edit yaks, name, :spent) }
+
+  if gait is :walking and would_overtake(name, next, yaks, guide) {
+    return rest(edit yaks, name, :waiting)
+  }
 
   is_blocked = yaks.names_at(next).any(other => yaks.condition(other).activity.is_moving)
   if is_blocked and condition.queued_ticks < patience {

@@ -99,3 +99,77 @@ test "a yak queues behind one that's on the move for 36 minutes, and then squeez
   valley.run(1, ahead)
   expect valley.yaks.names_at(Spot { x: 7, y: 9 }) == [:dorje, :karma, :norbu]
 }
+
+fn paces_back(valley: Valley, name: Name) -> Int { valley.yaks.spot(name).paces_to(ahead) }
+
+test "a leader comes up from the back, and the others keep their order behind it" {
+  var valley = Valley { ..Valley.new(_ => 0), leader: :ama }
+  valley.run(60, ahead)
+  expect paces_back(valley, :ama) == 1 and paces_back(valley, :dorje) == 2
+  expect Name.all.all(name => valley.yaks.condition(name).activity is :standing)
+}
+
+test "a yak waits until it can draw level with the leader, and that uses up no try" {
+  // Dorje is 13 paces from the herder, and Ama 19.
+  var valley = Valley { ..Valley.new(_ => 0), leader: :ama }
+  while paces_back(valley, :ama) > 12 {
+    expect valley.yaks.spot(:dorje) == Spot { x: 7, y: 9 }
+    expect valley.yaks.times_tried(:dorje, :east) == 0 and spent(valley, :dorje) == 0
+    valley.run(1, ahead)
+    expect (valley.yaks.condition(:dorje).activity is :waiting) == (paces_back(valley, :ama) > 12)
+  }
+
+  expect paces_back(valley, :dorje) == 12
+}
+
+// Ama leads, but she's at the very back and too busy to come up.
+fn with_slow_leader(depth_at: fn(Spot) -> snow.Millimeters) -> Valley {
+  var valley = Valley { ..Valley.new(depth_at), leader: :ama }
+  valley.yaks.edit_condition(:ama, (edit it) => it.busy_ticks = 99)
+  valley
+}
+
+test "a yak that's in front of the leader may still step away from the herder" {
+  var valley = with_slow_leader(spot => if spot.y == 10 and spot.x >= 7 { 0 } else { 2000 })
+  valley.run(5, ahead)
+  expect valley.yaks.spot(:dorje) == Spot { x: 7, y: 10 }
+  expect valley.yaks.condition(:dorje).activity == :waiting
+}
+
+test "the leader holds back neither a calf nor a mother who turns back for one" {
+  (first, follower) = each((Name.lhamo, Name.lulu), (:lulu, :lhamo))
+  var valley = with_slow_leader(_ => 0)
+  for _ in 0..4 { _ = valley.yaks.step(first, :east) }
+  if first is :lulu {
+    valley.yaks.edit_condition(:lulu, (edit it) => it = Condition { strength: 0, activity: :spent })
+  }
+
+  before = paces_back(valley, follower)
+  valley.run(3, ahead)
+  expect paces_back(valley, follower) < before
+}
+
+test "a leader is no bolder, and while it balks another opens the way" {
+  var valley = Valley { ..Valley.new(spot => if spot.x >= 8 { 600 } else { 0 }), leader: :ama }
+  while valley.yaks.condition(:ama).activity is not :balking {
+    expect Name.all.all(name => valley.yaks.spot(name).x < 8)
+    valley.run(1, ahead)
+  }
+
+  valley.run(1, ahead)
+  expect valley.yaks.spot(:dorje).x == 8
+
+  valley.run(10, ahead)
+  expect valley.yaks.spot(:ama).x >= 8
+}
+
+test "a mother who leads won't go on without her calf, and the herd waits with her" {
+  var valley = Valley { ..Valley.new(_ => 0), leader: :lhamo }
+  valley.yaks.edit_condition(:lulu, (edit it) => it = Condition { strength: 0, activity: :spent })
+  valley.run(28, ahead)
+  expect valley.yaks.spot(:lhamo).paces_to(valley.yaks.spot(:lulu)) == 1
+  expect paces_back(valley, :lhamo) == 15 and valley.yaks.spot(:dorje) == Spot { x: 7, y: 9 }
+
+  valley.run(60, ahead)
+  expect paces_back(valley, :lhamo) == 1
+}
