@@ -17,6 +17,9 @@ const heeding_distance = 5
 pub const full_strength = 1000
 pub type Strength = Int where 0 <= it <= full_strength
 
+// Below this, one bad night could finish a yak.
+pub const flagging_strength = 250
+
 // The winter has left them lean.
 const spring_strength = 850
 
@@ -99,6 +102,10 @@ pub fn Herd.edit_condition(edit self, name: Name, change: fn(edit Condition)) {
 
 pub fn Herd.names_at(self, spot: Spot) -> List<Name> {
   Name.all.filter(name => @spot(name) == spot)
+}
+
+pub fn Herd.is_stuck(self, name: Name, herder: Spot) -> Bool {
+  @condition(name).activity is :balking and @spot(name).paces_to(herder) > straggling_distance
 }
 
 // Whether this yak could still hear its calf or its mother from there.

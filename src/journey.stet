@@ -7,6 +7,7 @@ import ./daylight { Tick }
 import ./grid { Direction, Spot }
 import ./herd { Herd, Strength }
 import ./instinct { Call, Guide }
+import ./lead { Lead, Pick }
 import ./pass { Pass, Seed }
 import ./roster { Name }
 import ./snow { Percent, Snowfield }
@@ -33,7 +34,15 @@ const gathering_ticks = 2 * daylight.ticks_per_hour
 
 pub type Day = Int where it >= 1
 
-pub type Action = walk(Direction) | stamp | probe | wait | call | make_camp | break_camp
+pub type Action =
+  | walk(Direction)
+  | stamp
+  | probe
+  | wait
+  | call
+  | choose(Pick)
+  | make_camp
+  | break_camp
 
 pub type Phase =
   | walking
@@ -55,6 +64,7 @@ pub type Journey {
   pub readonly phase: Phase = :walking,
   footprints: List<Spot> = [],
   probed: Set<Spot> = Set(),
+  pub readonly lead: Lead = Lead.new(),
 }
   // Whatever is done, the snow gets just the spells of weather that the clock has passed, and
   // otherwise is only trodden. So it can't be replaced, or put back as it was earlier.
@@ -108,6 +118,7 @@ pub fn Journey.allows(self, action: Action) -> Bool {
   match action {
     :make_camp => @phase is :walking
     :break_camp => @phase is :camped
+    :choose(pick) => @allows(:call) and pick.is_open(@herd, @herder)
     else => @phase is :walking and not @is_dark()
   }
 }
@@ -154,6 +165,10 @@ pub fn Journey.act(edit self, action: Action) {
     }
     :wait => @spend(1)
     :call => @call_out(if @call is :follow { :stay } else { :follow })
+    :choose(pick) => {
+      @lead.choose(pick)
+      @herd.forget_tries()
+    }
     :make_camp => @make_camp()
     :break_camp => @break_camp()
   }
@@ -243,6 +258,7 @@ fn Journey.break_camp(edit self) {
   @probed.clear()
   @call_out(:follow)
   (@day, @tick, @phase) = (@day + 1, 0, :walking)
+  @lead.review(@herd, @herder, is_dawn: true)
 }
 
 // Lets time go by, but not past dusk.
@@ -269,6 +285,7 @@ fn Journey.pass_tick(edit self) {
   if @tick % weather.spell_ticks == 0 { @pass_spell() }
   spec weathered = self
   @advance_herd()
+  @lead.review(@herd, @herder, is_dawn: false)
   proof natural_changes_join(old self, weathered, self)
 }
 
@@ -299,6 +316,8 @@ fn Journey.advance_herd(edit self) {
     footprints: @footprints,
     call: @call,
     sight: @weather().sky.sight,
+    // Once the tent is up, all come in as they can.
+    leader: if @call is :gather { none } else { @lead.leader },
   }
 
   walking.advance(edit @herd, edit @snow, @pass, guide)

@@ -155,7 +155,8 @@ fn replay_herd(edit journey: Journey) {
   before = journey.herd
   var trodden = copy journey.snow
   journey.advance_herd()
-  guide = Guide { herder: journey.herder, footprints: [], call: journey.call, sight: 5 }
+  leader = if journey.call is :gather { none } else { journey.lead.leader }
+  guide = Guide { herder: journey.herder, footprints: [], call: journey.call, sight: 5, leader }
   for name in instinct.file_order(before, guide) {
     spot = journey.herd.spot(name)
     if spot != before.spot(name) { trodden.trample(spot, name.build.weight) }
@@ -169,6 +170,7 @@ fn replay_daylight(edit journey: Journey, ticks: Int) {
     journey.tick += 1
     if journey.tick % 5 == 0 { journey.weather().work_on(edit journey.snow) }
     replay_herd(edit journey)
+    journey.lead.review(journey.herd, journey.herder, is_dawn: false)
   }
 }
 
@@ -190,7 +192,7 @@ fn snow_after(action: Action, take journey: Journey) -> Snowfield {
     }
     :probe => replay_daylight(edit journey, 2)
     :wait => replay_daylight(edit journey, 1)
-    :call => {}
+    :call | :choose(_) => {}
     :make_camp => {
       journey.call = :gather
       for _ in 0..20 { replay_herd(edit journey) }
@@ -522,4 +524,51 @@ test "the screen names just the yaks that are stuck, whatever else there is to s
     expect warnings.any(warning => warning.contains(name.title))
       == (is_far and activities[i] is :balking)
   }
+}
+
+test "choosing who leads takes no time, leaves a halt as it is, and has every yak try afresh" {
+  call = each(Call.follow, :stay)
+  var journey = Journey { ..after_pacing(8), call }
+  journey.act(:choose(each(Pick.nobody, :yak(:dorje), :yak(:ama))))
+  expect journey.tick == 1 and journey.call == call
+  expect journey.herd.times_tried(:dorje, :east) == 0
+  expect journey.herd.times_entered(:dorje, Spot { x: 8, y: 9 }) == 0
+}
+
+test "choosing a yak that can't be chosen changes nothing" {
+  var journey = after_pacing(8)
+  journey.herd.edit_condition(:ama, (edit it) => it.strength = 249)
+  before = journey
+  journey.act(:choose(:yak(each(:ama, :lulu))))
+  expect journey == before
+}
+
+test "losing the lead isn't a call" {
+  var journey = after_pacing(8)
+  journey.lead.choose(:yak(:ama))
+  journey.herd.edit_condition(:ama, (edit it) => it.strength = 249)
+  for _ in 0..2 { journey.act(:wait) }
+  expect journey.lead.leader is none
+  expect journey.herd.spot(:dorje).x == 7 and journey.herd.condition(:dorje).activity == :balking
+}
+
+test "once the tent is up, all come in as they would with no leader" {
+  var plain = played(21, "d".repeat(15)).0, led = copy plain
+  led.act(:choose(:yak(:ama)))
+  plain.act(:make_camp)
+  led.act(:make_camp)
+  expect led.lead.leader == :ama and Journey { ..led, lead: plain.lead } == plain
+}
+
+test "a leader keeps the lead overnight, unless it was left out of camp or wakes up flagging" {
+  // Ama is at (2, 8), and a night in the open takes 7%.
+  (tent, strength, leads) = each((8, 320, true), (8, 319, false), (9, 900, false))
+  var journey = Journey { ..Journey.new(1), herder: Spot { x: tent, y: 8 } }
+  journey.act(:choose(:yak(:ama)))
+  journey.herd.edit_condition(:ama, (edit it) => it = herd.Condition { strength, busy_ticks: 99 })
+  journey.act(:make_camp)
+  expect journey.lead.leader == :ama
+
+  journey.act(:break_camp)
+  expect (journey.lead.leader == :ama) == leads
 }

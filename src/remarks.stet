@@ -4,9 +4,6 @@ import ./herd
 import ./journey { Journey }
 import ./roster { Name, kin_of }
 
-// Below this, one bad night could finish a yak.
-const flagging_strength = 250
-
 const fetching_advice = " Go back and tread a way."
 
 // `stuck` is the yak that it says is stuck, if it says that.
@@ -67,7 +64,7 @@ fn about(name: Name, journey: Journey) -> Remark? {
     return Remark { text: "{name.title} has lain down in the snow, spent.", is_urgent: true }
   }
 
-  if condition.activity is :balking and paces > herd.straggling_distance {
+  if journey.herd.is_stuck(name, journey.herder) {
     return Remark {
       text: "{name.title} is stuck {paces} paces away.{fetching_advice}",
       is_urgent: true,
@@ -83,7 +80,7 @@ fn about(name: Name, journey: Journey) -> Remark? {
     return Remark { text: "{name.title} can't face the snow, and calls out." }
   }
 
-  if condition.strength < flagging_strength {
+  if condition.strength < herd.flagging_strength {
     return Remark { text: "{name.title} is flagging, and needs a good camp." }
   }
 

@@ -1,7 +1,9 @@
+import ./journey { Action }
+
 fn midday() -> Journey {
   var journey = Journey.new(1)
   for _ in 0..25 { journey.act(:walk(:east)) }
-  journey.act(:probe)
+  for action in [Action.probe, :choose(:yak(:karma))] { journey.act(action) }
   journey
 }
 
