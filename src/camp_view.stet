@@ -3,7 +3,7 @@ import extra/term_ui as ui
 import extra/tui { Run, Style }
 import ./camp { Tally }
 import ./herd
-import ./herd_view
+import ./herd_view { percent_of }
 import ./journey { Journey }
 import ./roster { Name }
 import ./weather
@@ -44,7 +44,7 @@ fn count_line(journey: Journey, tally: Tally) -> List<Run> {
   strength = journey.herd.condition(tally.name).strength
   var runs: List<Run> = [
     herd_view.badge_run(tally.name),
-    Run { text: " {tally.name.title.pad_end(6)}" },
+    Run { text: herd_view.marked_title(tally.name, journey.lead.leader) },
     Run {
       text: tally.whereabouts().pad_end(30),
       style: if tally.is_in_camp() { Style {} } else { warning },
@@ -59,9 +59,6 @@ fn count_line(journey: Journey, tally: Tally) -> List<Run> {
 
   runs
 }
-
-// Rounds up, so that 0% always means that there's nothing left.
-fn percent_of(strength: Int) -> Int { (strength * 100).ceil_div(herd.full_strength) }
 
 pub fn show_count(journey: Journey) {
   ui.label("Day {journey.day}: the count at {journey.place_name()}", style: heading)

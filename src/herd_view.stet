@@ -32,18 +32,26 @@ pub fn strength_bar(strength: Strength) -> Run {
   }
 }
 
+// Rounds up, so that 0% always means that there's nothing left.
+pub fn percent_of(strength: Int) -> Int { (strength * 100).ceil_div(herd.full_strength) }
+
 pub fn badge_run(name: Name) -> Run {
   (ink, paper) = coat(name.build)
   Run { text: badge(name), style: Style { color: :numbered(ink), background: :numbered(paper) } }
 }
 
-pub fn show(yaks: Herd) {
+// What follows a yak's badge: its name, with a mark before it if it leads.
+pub fn marked_title(name: Name, leader: Name?) -> Text {
+  "{if leader == name { ">" } else { " " }}{name.title.pad_end(6)}"
+}
+
+pub fn show(yaks: Herd, leader: Name?) {
   for name in Name.all {
     condition = yaks.condition(name)
     ui.styled_text(
       [
         badge_run(name),
-        Run { text: " {name.title.pad_end(6)}" },
+        Run { text: marked_title(name, leader) },
         strength_bar(condition.strength),
         Run { text: " {condition.activity.text}" },
       ],

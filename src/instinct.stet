@@ -181,15 +181,18 @@ fn mind_calf(mother: Name, calf: Name, yaks: Herd, scene: Scene) -> Choice? {
   if calf_activity is :spent or is_lagging { :wait_for_calf } else { none }
 }
 
-// The herd from its front to its back. A leader is first, wherever it stands.
-pub fn file_order(yaks: Herd, guide: Guide) -> List<Name> {
-  Name.all.sorted_by(name => (guide.leader != name, yaks.spot(name).paces_to(guide.herder)))
+// The herd from its front to its back, as it stands.
+pub fn file_order(yaks: Herd, herder: Spot) -> List<Name> {
+  Name.all.sorted_by(name => yaks.spot(name).paces_to(herder))
 }
 
 // Each yak leaves a pace for every one that's ahead of it. Otherwise those at the back would break
-// fresh snow just to crowd around the herder.
+// fresh snow just to crowd around the herder. A leader has the first place, wherever it stands.
 fn place_in_file(name: Name, yaks: Herd, guide: Guide) -> Size {
-  1 + (file_order(yaks, guide).find(name) else panic("every yak is in the file"))
+  if guide.leader == name { return 1 }
+  followers = file_order(yaks, guide.herder).filter(other => guide.leader != other)
+  first_place = if guide.leader is none { 1 } else { 2 }
+  first_place + (followers.find(name) else panic("every yak is in the file"))
 }
 
 // How much effort a yak thinks that each pace nearer to its aim is worth. It falls as the yak

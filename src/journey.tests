@@ -155,9 +155,7 @@ fn replay_herd(edit journey: Journey) {
   before = journey.herd
   var trodden = copy journey.snow
   journey.advance_herd()
-  leader = if journey.call is :gather { none } else { journey.lead.leader }
-  guide = Guide { herder: journey.herder, footprints: [], call: journey.call, sight: 5, leader }
-  for name in instinct.file_order(before, guide) {
+  for name in instinct.file_order(before, journey.herder) {
     spot = journey.herd.spot(name)
     if spot != before.spot(name) { trodden.trample(spot, name.build.weight) }
   }

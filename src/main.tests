@@ -52,6 +52,24 @@ test "a camp is saved at once, so a kill loses nothing" with scenarios {
   })
 }
 
+test "a leader still leads after quitting, but not on a new crossing" with scenarios {
+  on_machine(() => {
+    walk = "d".repeat(15) + "sss" + "d".repeat(21) + "w".repeat(6) + " ".repeat(15)
+    first = launch("--new --seed 21", "this is pass 21")
+    press(first, "\rl4{walk}e\r", "Saved.")
+    quit(first)
+
+    second = launch("", ">Gyalo")
+    press(second, "\r", "Day 2  06:00")
+    expect screen(second).contains(">Gyalo")
+    quit(second)
+
+    third = launch("--new --seed 21", "this is pass 21")
+    press(third, "\rl", "Nobody is chosen.")
+    quit(third)
+  })
+}
+
 test "leaving in the middle of a day saves it, however that's done" with scenarios {
   on_machine(() => {
     first = launch("", "Breaking Trail")

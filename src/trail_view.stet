@@ -25,7 +25,7 @@ pub fn show(journey: Journey) {
       draw: (edit frame) => map_view.draw(journey, edit frame),
     )
     ui.column(width: :fixed(herd_view.width), () => {
-      herd_view.show(journey.herd)
+      herd_view.show(journey.herd, journey.lead.leader)
       show_camps_ahead(journey)
     })
   })

@@ -5,6 +5,7 @@ import ./app { App, random_seed }
 import ./camp_view
 import ./help_view
 import ./journey { Action, Journey }
+import ./lead_view
 import ./trail_view
 
 fn is_typed(letter: Char) -> Bool { ui.is_pressed(:char(letter)) }
@@ -46,10 +47,26 @@ fn show_help(edit app: App) {
 fn show_trail(edit app: App) {
   trail_view.show(app.journey)
   if app.overlay is :camp_choice(_) { return show_camp_choice(edit app) }
+  if app.overlay is :lead_choice { return show_lead_choice(edit app) }
 
   if pressed_action() is some(action) { app.journey.act(action) }
+  if app.journey.allows(:call) and is_typed('l') { app.overlay = :lead_choice }
   if is_typed('e') { app.consider_camp() }
   if is_typed('?') { app.overlay = :help }
+}
+
+fn show_lead_choice(edit app: App) {
+  ui.dialog("lead", "Who breaks trail?", children: () => {
+    lead_view.show(app.journey)
+    ui.label("")
+    show_keys("Esc no change")
+    for (key, pick) in lead_view.picks() {
+      if is_typed(key) { app.choose_lead(pick) }
+    }
+
+    if ui.is_pressed(:escape) { app.overlay = :nothing }
+    if is_typed('q') { ui.quit() }
+  })
 }
 
 fn show_camp_choice(edit app: App) {

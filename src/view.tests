@@ -89,7 +89,7 @@ test "the herder is warned of dusk, and then told to camp" {
 
 test "every screen can be drawn at any size" {
   var app = App { journey: Journey.new(1) }
-  _ = play(edit app, each("", "?", "e", "e\r"))
+  _ = play(edit app, each("", "?", "l", "e", "e\r"))
   size = each((1, 1), (20, 5), (60, 16), (400, 100))
   expect play(edit app, "", size).lines().size <= size.1
 }
@@ -122,6 +122,10 @@ const moves: List<(Text, List<Action>)> = [
   ("n\r", []),
   ("?den\r", []),
   ("edn\x1b", []),
+  ("ldcte?\r\x1b", []),
+  ("l0", [:choose(:nobody)]),
+  ("l4\x1b", [:choose(:yak(:gyalo))]),
+  ("l9\x1b", [:choose(:yak(:ama))]),
   ("edt\rdne\r", [:make_camp, :break_camp]),
 ]
 

@@ -23,7 +23,8 @@ const max_visits = 8
 const second_wind = 2
 const strength_to_rise = 60
 
-// Gives each yak its turn, from the front of the file to the back.
+// Gives each yak its turn, from the front of the file to the back. A leader doesn't go out of
+// turn: if it did, those who are level with a mother would fill each gap before her calf could.
 pub fn advance(edit yaks: Herd, edit snow: Snowfield, pass: Pass, guide: Guide) {
   claim snow.is_trodden_from(old snow)
   claim yaks.remembers_visits_of(old yaks)
@@ -33,7 +34,7 @@ pub fn advance(edit yaks: Herd, edit snow: Snowfield, pass: Pass, guide: Guide) 
   claim every yak in Name.all { take_turn(name: yak) called }
   claim take_turn.calls.size == 12
 
-  for name in instinct.file_order(yaks, guide) {
+  for name in instinct.file_order(yaks, guide.herder) {
     take_turn(name, edit yaks, edit snow, pass, guide)
   }
 }

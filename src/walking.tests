@@ -116,9 +116,10 @@ test "a yak waits until it can draw level with the leader, and that uses up no t
     expect valley.yaks.spot(:dorje) == Spot { x: 7, y: 9 }
     expect valley.yaks.times_tried(:dorje, :east) == 0 and spent(valley, :dorje) == 0
     valley.run(1, ahead)
-    expect (valley.yaks.condition(:dorje).activity is :waiting) == (paces_back(valley, :ama) > 12)
+    expect valley.yaks.condition(:dorje).activity == :waiting
   }
 
+  valley.run(1, ahead)
   expect paces_back(valley, :dorje) == 12
 }
 

@@ -1,0 +1,133 @@
+// These play the game by its keys, and read the screen.
+import ./app { App }
+import ./helpers { play }
+import ./pass
+
+// On pass 21, this ends at Hare Meadow at 16:36.
+const walk = "d".repeat(15) + "sss" + "d".repeat(21) + "w".repeat(6) + " ".repeat(15)
+
+fn on_pass(seed: pass.Seed) -> App { App { journey: Journey.new(seed) } }
+
+fn screen_after(seed: pass.Seed, keys: Str) -> Text {
+  var app = on_pass(seed)
+  play(edit app, keys)
+}
+
+fn marked(screen: Str) -> List<Name> { Name.all.filter(name => screen.contains(">{name.title}")) }
+
+fn paces_to(name: Name, app: App) -> Int {
+  app.journey.herd.spot(name).paces_to(app.journey.herder)
+}
+
+// The percentage on a yak's line of the evening count.
+fn percent_in(count: Str, name: Name) -> Int {
+  line = count.lines().first_where(line => line.contains(name.title)) else panic("{count}")
+  line.cut('%').0.last_bytes(3).trim().to_int() else panic("{line}")
+}
+
+fn weakest_in(count: Str) -> List<Name> {
+  least = Name.all.map(name => percent_in(count, name)).min()
+  Name.all.filter(name => percent_in(count, name) == least)
+}
+
+test "with nobody chosen, Dorje does the hard work as he always has" {
+  count = screen_after(21, "{walk}e\r")
+  expect count.count("in camp") == 12 and marked(count) == []
+  expect [Name.dorje, :karma, :gyalo].map(name => percent_in(count, name)) == [49, 72, 76]
+  expect screen_after(21, "{each("l4l0", "l\x1b")}{walk}e\r") == count
+}
+
+test "a chosen leader spares Dorje, and is marked in the list and the count" {
+  var app = on_pass(21)
+  expect marked(play(edit app, "l4")) == [:gyalo]
+
+  count = play(edit app, "{walk}e\r")
+  expect count.count("in camp") == 12 and marked(count) == [:gyalo]
+  expect weakest_in(count) == [:gyalo] and percent_in(count, :gyalo) <= 45
+  expect percent_in(count, :dorje) >= 65
+}
+
+test "Dorje waits while a new leader comes up from the back" {
+  var app = on_pass(21)
+  dialog = play(edit app, "{"d".repeat(10)}l")
+  expect dialog.contains("07:30") and dialog.contains("9  Am Ama    84%  11 paces away")
+
+  dorje = app.journey.herd.spot(:dorje)
+  expect play(edit app, "9").contains("07:30") and app.overlay is :nothing
+  for _ in 0..5 {
+    screen = play(edit app, "d")
+    expect app.journey.herd.spot(:dorje) == dorje
+    if paces_to(:dorje, app) == 6 {
+      expect screen.lines().any(line => line.contains("Do Dorje") and line.contains("waits"))
+    }
+  }
+
+  expect paces_to(:dorje, app) == 6
+
+  _ = play(edit app, " ".repeat(15))
+  expect paces_to(:ama, app) == 1
+}
+
+test "a leader who's chosen during a halt stays put until the call" {
+  var app = on_pass(21)
+  screen = play(edit app, "{"d".repeat(10)}cl9     ")
+  expect marked(screen) == [:ama] and screen.contains("The herd is waiting for your call.")
+  expect paces_to(:ama, app) == 11
+
+  _ = play(edit app, "c{" ".repeat(15)}")
+  expect paces_to(:ama, app) == 1
+}
+
+test "a yak that's too far away can't be chosen" {
+  game = "wwddddddtdtdddwddwwdddwddsssstssddsdddd___d___d___d___dt___dt___dt___d___d___d___d___"
+  var app = on_pass(45)
+  dialog = play(edit app, "{game.replace("_", " ")}l")
+  expect dialog.lines().any(line => {
+    line.contains("7  Me Metok") and line.contains("25 paces away, too far")
+  })
+
+  expect play(edit app, "7") == dialog and app.overlay is :lead_choice
+  expect marked(play(edit app, "\x1b")) == [] and app.overlay is :nothing
+}
+
+test "a leader who flags gives up the lead, and can't be chosen again" {
+  var app = on_pass(31), has_flagged = false
+  _ = play(edit app, "l9")
+  for _ in 0..55 {
+    screen = play(edit app, "d")
+    if app.journey.herd.condition(:ama).strength < 250 { has_flagged = true }
+    expect marked(screen) == if has_flagged { [] } else { [:ama] }
+  }
+
+  dialog = play(edit app, "l")
+  expect dialog.lines().any(line => line.contains("9  Am Ama") and line.contains("flagging"))
+  expect has_flagged and play(edit app, "9") == dialog
+}
+
+test "a mother who leads keeps her calf with her" {
+  var app = on_pass(21)
+  for key in "l5{walk}".chars {
+    _ = play(edit app, "{key}")
+    expect app.journey.herd.spot(:lhamo).paces_to(app.journey.herd.spot(:lulu)) <= 5
+  }
+
+  count = play(edit app, "e\r")
+  expect count.count("in camp") == 12 and marked(count) == [:lhamo]
+  expect weakest_in(count) == [:lhamo]
+}
+
+test "each digit chooses the yak on its line, and the dialog shows the choice" {
+  names = [Name.dorje, :karma, :norbu, :gyalo, :lhamo, :pema, :metok, :tashi, :ama]
+  number = each(1..=9)
+  name = names[number - 1]
+  dialog = screen_after(21, "l{number}l")
+  expect dialog.contains("Who breaks trail?") and dialog.contains("{name.title} leads.")
+  expect dialog.contains("{number}  {herd_view.badge(name)}>{name.title}")
+  expect screen_after(21, "l{number}l0l").contains("Nobody is chosen.")
+}
+
+test "l works just when c does" {
+  keys = each("?", "e", "e\r", "p".repeat(60))
+  expect screen_after(21, "{keys}l") == screen_after(21, keys)
+  expect screen_after(21, "{"p".repeat(59)} l").contains("Who breaks trail?")
+}
