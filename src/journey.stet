@@ -166,7 +166,7 @@ pub fn Journey.act(edit self, action: Action) {
     :wait => @spend(1)
     :call => @call_out(if @call is :follow { :stay } else { :follow })
     :choose(pick) => {
-      @lead.choose(pick)
+      @lead.choose(pick, @herd, @herder)
       @herd.forget_tries()
     }
     :make_camp => @make_camp()

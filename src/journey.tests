@@ -527,7 +527,7 @@ test "the screen names just the yaks that are stuck, whatever else there is to s
 test "choosing who leads takes no time, leaves a halt as it is, and has every yak try afresh" {
   call = each(Call.follow, :stay)
   var journey = Journey { ..after_pacing(8), call }
-  journey.act(:choose(each(Pick.nobody, :yak(:dorje), :yak(:ama))))
+  journey.act(:choose(each(Pick.nobody, :turns, :yak(:dorje), :yak(:ama))))
   expect journey.tick == 1 and journey.call == call
   expect journey.herd.times_tried(:dorje, :east) == 0
   expect journey.herd.times_entered(:dorje, Spot { x: 8, y: 9 }) == 0
@@ -543,7 +543,7 @@ test "choosing a yak that can't be chosen changes nothing" {
 
 test "losing the lead isn't a call" {
   var journey = after_pacing(8)
-  journey.lead.choose(:yak(:ama))
+  journey.lead.choose(:yak(:ama), journey.herd, journey.herder)
   journey.herd.edit_condition(:ama, (edit it) => it.strength = 249)
   for _ in 0..2 { journey.act(:wait) }
   expect journey.lead.leader is none

@@ -5,8 +5,11 @@ import ./grid { Spot }
 import ./herd { Herd }
 import ./roster { Name }
 
-// What the herder can ask for.
-pub type Pick = nobody | yak(Name)
+// While they take turns, another takes over once he's this much stronger than the leader.
+const relieving_margin = herd.full_strength / 10
+
+// What the herder can ask for. It's the bulls and oxen that take turns.
+pub type Pick = nobody | yak(Name) | turns
 
 // Why a yak can't be chosen.
 pub table Hindrance | text: Str {
@@ -27,16 +30,34 @@ pub fn Pick.is_open(self, yaks: Herd, herder: Spot) -> Bool {
   name.build is not :calf and hindrance(name, yaks, herder) is none
 }
 
-pub type Lead { pub readonly leader: Name? = none }
+pub type Lead { pub readonly leader: Name? = none, pub readonly has_turns: Bool = false }
 
 pub Lead is Bytes
 
 pub fn Lead.new() -> Lead { Lead {} }
 
-pub fn Lead.choose(edit self, pick: Pick) {
+// The strongest of the bulls and oxen that can be chosen. A tie goes to the earlier in the list.
+fn next_in_turn(yaks: Herd, herder: Spot) -> Name? {
+  var best: Name? = none
+  for name in Name.all {
+    if name.build is not :bull | :ox or hindrance(name, yaks, herder) is not none { continue }
+    if best is some(rival) and advantage(name, rival, yaks) <= 0 { continue }
+    best = name
+  }
+
+  best
+}
+
+fn advantage(name: Name, rival: Name, yaks: Herd) -> Int {
+  yaks.condition(name).strength - yaks.condition(rival).strength
+}
+
+pub fn Lead.choose(edit self, pick: Pick, yaks: Herd, herder: Spot) {
+  @has_turns = pick is :turns
   @leader = match pick {
     :nobody => none
     :yak(name) => name
+    :turns => next_in_turn(yaks, herder)
   }
 }
 
@@ -50,4 +71,9 @@ fn must_give_up(name: Name, yaks: Herd, herder: Spot, is_dawn: Bool) -> Bool {
 // Looks at the lead. At dawn, the herder and the herd are still where they were counted.
 pub fn Lead.review(edit self, yaks: Herd, herder: Spot, is_dawn: Bool) {
   if @leader is some(name) and must_give_up(name, yaks, herder, is_dawn) { @leader = none }
+  if not @has_turns { return }
+
+  fresh = next_in_turn(yaks, herder) else return
+  if @leader is some(name) and advantage(fresh, name, yaks) < relieving_margin { return }
+  @leader = fresh
 }

@@ -12,12 +12,16 @@ fn digit(index: Size) -> Char { Char(u8('1' + index)) }
 
 // Each key of the dialog, and what it asks for.
 pub fn picks() -> List<(Char, Pick)> {
-  var picks: List<(Char, Pick)> = [('0', :nobody)]
+  var picks: List<(Char, Pick)> = [('0', :nobody), ('r', :turns)]
   for i, name in grown_yaks() { picks.push((digit(i), :yak(name))) }
   picks
 }
 
 fn present_choice(chosen: Lead) -> Text {
+  if chosen.has_turns {
+    return "They take turns, and {chosen.leader?.title else "nobody"} leads for now."
+  }
+
   if chosen.leader is some(name) { "{name.title} leads." } else { "Nobody is chosen." }
 }
 
@@ -45,4 +49,5 @@ pub fn show(journey: Journey) {
   }
 
   ui.label("0  Nobody")
+  ui.label("r  The bulls and oxen take turns")
 }

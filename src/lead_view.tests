@@ -131,3 +131,23 @@ test "l works just when c does" {
   expect screen_after(21, "{keys}l") == screen_after(21, keys)
   expect screen_after(21, "{"p".repeat(59)} l").contains("Who breaks trail?")
 }
+
+test "when the bulls and oxen take turns, none of them is worn down" {
+  var app = on_pass(21)
+  var leaders = marked(play(edit app, "lr"))
+  expect leaders == [:dorje]
+  expect screen_after(21, "lrl").contains("They take turns, and Dorje leads for now.")
+
+  for key in walk.chars { leaders.extend(marked(play(edit app, "{key}"))) }
+  leaders.dedup()
+  expect leaders.size >= 3 and leaders[1].build == :ox
+
+  count = play(edit app, "e\r")
+  expect count.count("in camp") == 12 and Name.all.all(name => percent_in(count, name) >= 60)
+}
+
+test "turns that are chosen with the herd far behind begin when one of the four is near" {
+  var app = on_pass(21)
+  expect play(edit app, "c{"d".repeat(15)}lrl").contains("and nobody leads for now.")
+  expect marked(play(edit app, "\x1b ")) == [] and marked(play(edit app, "a")) == [:dorje]
+}

@@ -3,7 +3,7 @@ import ./journey { Action }
 fn midday() -> Journey {
   var journey = Journey.new(1)
   for _ in 0..25 { journey.act(:walk(:east)) }
-  for action in [Action.probe, :choose(:yak(:karma))] { journey.act(action) }
+  for action in [Action.probe, :choose(:turns)] { journey.act(action) }
   journey
 }
 

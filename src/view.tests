@@ -123,6 +123,7 @@ const moves: List<(Text, List<Action>)> = [
   ("?den\r", []),
   ("edn\x1b", []),
   ("ldcte?\r\x1b", []),
+  ("lr", [:choose(:turns)]),
   ("l0", [:choose(:nobody)]),
   ("l4\x1b", [:choose(:yak(:gyalo))]),
   ("l9\x1b", [:choose(:yak(:ama))]),
