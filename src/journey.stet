@@ -258,7 +258,7 @@ fn Journey.break_camp(edit self) {
   @probed.clear()
   @call_out(:follow)
   (@day, @tick, @phase) = (@day + 1, 0, :walking)
-  @lead.review(@herd, @herder, is_dawn: true)
+  @lead.review(@herd, @herder, @tick)
 }
 
 // Lets time go by, but not past dusk.
@@ -285,7 +285,7 @@ fn Journey.pass_tick(edit self) {
   if @tick % weather.spell_ticks == 0 { @pass_spell() }
   spec weathered = self
   @advance_herd()
-  @lead.review(@herd, @herder, is_dawn: false)
+  @lead.review(@herd, @herder, @tick)
   proof natural_changes_join(old self, weathered, self)
 }
 

@@ -168,7 +168,7 @@ fn replay_daylight(edit journey: Journey, ticks: Int) {
     journey.tick += 1
     if journey.tick % 5 == 0 { journey.weather().work_on(edit journey.snow) }
     replay_herd(edit journey)
-    journey.lead.review(journey.herd, journey.herder, is_dawn: false)
+    journey.lead.review(journey.herd, journey.herder, journey.tick)
   }
 }
 
@@ -569,4 +569,54 @@ test "a leader keeps the lead overnight, unless it was left out of camp or wakes
 
   journey.act(:break_camp)
   expect (journey.lead.leader == :ama) == leads
+}
+
+// Ama has just given up the lead, after the day's first six minutes.
+fn after_ama_flags() -> App {
+  var app = App { journey: Journey.new(1) }
+  expect not play(edit app, "l9").contains("the lead")
+  app.journey.herd.edit_condition(:ama, (edit it) => it.strength = 249)
+  app.journey.act(:wait)
+  app
+}
+
+test "a change of leader is remarked on for half an hour" {
+  var app = after_ama_flags()
+  waits = each(0..=6)
+  expect play(edit app, " ".repeat(waits)).contains("Ama gives up the lead.") == (waits < 5)
+}
+
+test "a choice or a night ends the remark on a change of leader" {
+  var app = after_ama_flags()
+  expect not play(edit app, each("l1", "l0", "e\r\r", "e\r\r ")).contains("the lead")
+}
+
+test "a leader who was left out of camp is said to give up the lead at dawn" {
+  var app = App { journey: Journey.new(1) }
+  expect play(edit app, "l9c{"d".repeat(50)}e\r").contains(">Ama   LEFT OUT")
+
+  dawn = play(edit app, "\r")
+  expect dawn.contains("Ama gives up the lead.") and not dawn.contains(">Ama")
+}
+
+test "a change of leader is always told, and costs no stuck yak its warning, at 80 by 24" (
+  activities: [herd.Activity; 12],
+  column: grid.Column,
+  tick: Tick,
+) {
+  var journey = Journey { ..Journey.new(1), tick }
+  journey.lead.choose(:turns, journey.herd, journey.herder)
+  journey.herd.edit_condition(:norbu, (edit it) => it.strength = 1000)
+  journey.lead.review(journey.herd, journey.herder, tick)
+  journey.herder = Spot { x: column, y: 9 }
+  for i, name in Name.all {
+    journey.herd.edit_condition(name, (edit it) => it.activity = activities[i])
+  }
+
+  var told = App { journey }, plain = App { journey: Journey { ..journey, lead: Lead.new() } }
+  rows = play(edit told, "").lines()[21..23].join(" ")
+  expect rows.contains("Norbu takes over from Dorje.")
+  for sentence in play(edit plain, "").lines()[21..23].join(" ").split('.') {
+    if sentence.contains(" stuck ") { expect rows.contains(sentence.trim()) }
+  }
 }

@@ -1,6 +1,7 @@
 // Who breaks trail, and when that changes. How the others follow is in instinct and walking.
 import bytes { Bytes }
 import ./camp
+import ./daylight { Tick }
 import ./grid { Spot }
 import ./herd { Herd }
 import ./roster { Name }
@@ -30,7 +31,15 @@ pub fn Pick.is_open(self, yaks: Herd, herder: Spot) -> Bool {
   name.build is not :calf and hindrance(name, yaks, herder) is none
 }
 
-pub type Lead { pub readonly leader: Name? = none, pub readonly has_turns: Bool = false }
+// A change of leader that the herder didn't make.
+pub data Handover { from: Name?, to: Name?, tick: Tick }
+
+pub type Lead {
+  pub readonly leader: Name? = none,
+  pub readonly has_turns: Bool = false,
+  // Today's latest, unless the herder has chosen since.
+  pub readonly handover: Handover? = none,
+}
 
 pub Lead is Bytes
 
@@ -54,6 +63,7 @@ fn advantage(name: Name, rival: Name, yaks: Herd) -> Int {
 
 pub fn Lead.choose(edit self, pick: Pick, yaks: Herd, herder: Spot) {
   @has_turns = pick is :turns
+  @handover = none
   @leader = match pick {
     :nobody => none
     :yak(name) => name
@@ -68,12 +78,22 @@ fn must_give_up(name: Name, yaks: Herd, herder: Spot, is_dawn: Bool) -> Bool {
     or is_dawn and yaks.spot(name).paces_to(herder) > camp.radius
 }
 
-// Looks at the lead. At dawn, the herder and the herd are still where they were counted.
-pub fn Lead.review(edit self, yaks: Herd, herder: Spot, is_dawn: Bool) {
-  if @leader is some(name) and must_give_up(name, yaks, herder, is_dawn) { @leader = none }
-  if not @has_turns { return }
+// Who leads after a look at the lead.
+fn Lead.successor(self, yaks: Herd, herder: Spot, is_dawn: Bool) -> Name? {
+  var kept = @leader
+  if kept is some(name) and must_give_up(name, yaks, herder, is_dawn) { kept = none }
+  if not @has_turns { return kept }
 
-  fresh = next_in_turn(yaks, herder) else return
-  if @leader is some(name) and advantage(fresh, name, yaks) < relieving_margin { return }
-  @leader = fresh
+  fresh = next_in_turn(yaks, herder) else return kept
+  if kept is some(name) and advantage(fresh, name, yaks) < relieving_margin { name } else { fresh }
+}
+
+// Looks at the lead. At dawn, the herder and the herd are still where they were counted.
+pub fn Lead.review(edit self, yaks: Herd, herder: Spot, tick: Tick) {
+  is_dawn = tick == 0
+  if is_dawn { @handover = none }
+
+  next = @successor(yaks, herder, is_dawn)
+  if next != @leader { @handover = Handover { from: @leader, to: next, tick } }
+  @leader = next
 }

@@ -29,7 +29,7 @@ test "a calf can't be chosen" {
 fn keeps_lead(activity: Activity, strength: herd.Strength, paces: Int, is_dawn: Bool) -> Bool {
   (yaks, herder) = dorje_at(paces, Condition { activity, strength })
   var lead = Lead { leader: :dorje }
-  lead.review(yaks, herder, is_dawn)
+  lead.review(yaks, herder, tick: if is_dawn { 0 } else { 1 })
   lead.leader is not none
 }
 
@@ -57,7 +57,7 @@ fn herd_with(strengths: [herd.Strength]) -> Herd {
 // Dorje is the nearest of the four to the herder, at so many paces, and Gyalo is two further.
 fn in_turn(leader: Name?, strengths: List<herd.Strength>, paces: Int) -> Name? {
   var lead = Lead { leader, has_turns: true }
-  lead.review(herd_with(strengths), Spot { x: 7 + paces, y: 9 }, is_dawn: false)
+  lead.review(herd_with(strengths), Spot { x: 7 + paces, y: 9 }, tick: 1)
   expect lead.has_turns
   lead.leader
 }
@@ -84,7 +84,7 @@ test "turns begin with the strongest, whoever led before, and end at the next ch
 
   (pick, leader) = each<(Pick, Name?)>((:nobody, none), (:yak(:dorje), :dorje))
   lead.choose(pick, yaks, herder)
-  lead.review(herd_with([500, 900]), herder, is_dawn: false)
+  lead.review(herd_with([500, 900]), herder, tick: 1)
   expect lead.leader == leader
 }
 
@@ -92,6 +92,6 @@ test "a leader who was left out gives way at dawn, unless he's still the stronge
   // Dorje is in camp, and Karma a pace outside it.
   (strength, leader) = each((500, Name.dorje), (501, :karma))
   var lead = Lead { leader: :karma, has_turns: true }
-  lead.review(herd_with([500, strength, 300, 300]), Spot { x: 13, y: 9 }, is_dawn: true)
-  expect lead.leader == leader
+  lead.review(herd_with([500, strength, 300, 300]), Spot { x: 13, y: 9 }, tick: 0)
+  expect lead.leader == leader and (lead.handover is none) == (leader is :karma)
 }

@@ -95,7 +95,11 @@ test "a leader who flags gives up the lead, and can't be chosen again" {
   _ = play(edit app, "l9")
   for _ in 0..55 {
     screen = play(edit app, "d")
-    if app.journey.herd.condition(:ama).strength < 250 { has_flagged = true }
+    if not has_flagged and app.journey.herd.condition(:ama).strength < 250 {
+      has_flagged = true
+      expect screen.contains("Ama gives up the lead.")
+    }
+
     expect marked(screen) == if has_flagged { [] } else { [:ama] }
   }
 
@@ -138,9 +142,13 @@ test "when the bulls and oxen take turns, none of them is worn down" {
   expect leaders == [:dorje]
   expect screen_after(21, "lrl").contains("They take turns, and Dorje leads for now.")
 
-  for key in walk.chars { leaders.extend(marked(play(edit app, "{key}"))) }
+  screens = walk.char_list().map(key => play(edit app, "{key}"))
+  leaders.extend(screens.flat_map(marked))
   leaders.dedup()
   expect leaders.size >= 3 and leaders[1].build == :ox
+
+  first = screens.first_where(screen => screen.contains(" takes ") or screen.contains(" gives up "))
+  expect first is some(screen) and screen.contains("{leaders[1].title} takes over from Dorje.")
 
   count = play(edit app, "e\r")
   expect count.count("in camp") == 12 and Name.all.all(name => percent_in(count, name) >= 60)
@@ -149,5 +157,8 @@ test "when the bulls and oxen take turns, none of them is worn down" {
 test "turns that are chosen with the herd far behind begin when one of the four is near" {
   var app = on_pass(21)
   expect play(edit app, "c{"d".repeat(15)}lrl").contains("and nobody leads for now.")
-  expect marked(play(edit app, "\x1b ")) == [] and marked(play(edit app, "a")) == [:dorje]
+  expect marked(play(edit app, "\x1b ")) == []
+
+  screen = play(edit app, "a")
+  expect marked(screen) == [:dorje] and screen.contains("Dorje takes the lead.")
 }

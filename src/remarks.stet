@@ -6,6 +6,9 @@ import ./roster { Name, kin_of }
 
 const fetching_advice = " Go back and tread a way."
 
+// How long a change of leader is remarked on.
+const handover_ticks = daylight.ticks_per_hour / 2
+
 // `stuck` is the yak that it says is stuck, if it says that.
 pub data Remark { text: Text, is_urgent: Bool = false, stuck: Name? = none }
 
@@ -27,6 +30,7 @@ pub fn on(journey: Journey) -> List<Remark> {
     remarks.push(Remark { text: "The light is going. Find a place to camp.", is_urgent: true })
   }
 
+  if about_the_lead(journey) is some(text) { remarks.push(Remark { text }) }
   if journey.ground() is not :open_snow {
     remarks.push(Remark {
       text: "You could camp at {journey.place_name()}: {journey.ground().title}.",
@@ -41,20 +45,40 @@ pub fn on(journey: Journey) -> List<Remark> {
   remarks.sorted_by(remark => not remark.is_urgent)
 }
 
-// As many remarks as there are rows for. The last one also names any stuck yak that's crowded out.
+// As many remarks as there are rows for. The last one also names any stuck yak that's crowded out,
+// and the first also tells of a change of leader that is.
 pub fn in_rows(journey: Journey, rows: Size) -> List<Remark> {
   var remarks = on(journey)
   if remarks.size <= rows { return remarks }
 
-  unnamed = remarks.split_off(rows).filter_map(remark => remark.stuck)
+  crowded_out = remarks.split_off(rows)
+  if about_the_lead(journey) is some(text) and crowded_out.any(remark => remark.text == text) {
+    remarks[0].add(text)
+  }
+
+  unnamed = crowded_out.filter_map(remark => remark.stuck)
   if not unnamed.is_empty() {
     verb = if unnamed.size == 1 { "is" } else { "are" }
-    edit last = remarks[rows - 1]
-    last.text =
-      "{last.text.trim_suffix(fetching_advice)} {roster.list_of(unnamed)} {verb} stuck too."
+    remarks[rows - 1].add("{roster.list_of(unnamed)} {verb} stuck too.")
   }
 
   remarks
+}
+
+// Any advice makes way for the new sentence, so that it fits on the line.
+fn Remark.add(edit self, sentence: Str) {
+  @text = "{@text.trim_suffix(fetching_advice)} {sentence}"
+}
+
+fn about_the_lead(journey: Journey) -> Text? {
+  handover = try journey.lead.handover
+  if journey.tick - handover.tick >= handover_ticks { return none }
+  match (handover.from, handover.to) {
+    (some(from), some(to)) => "{to.title} takes over from {from.title}."
+    (none, some(to)) => "{to.title} takes the lead."
+    (some(from), none) => "{from.title} gives up the lead."
+    (none, none) => panic("a handover changes the leader")
+  }
 }
 
 fn about(name: Name, journey: Journey) -> Remark? {
