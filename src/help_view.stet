@@ -8,6 +8,10 @@ const keys = """
   p                  Probe the snow around you.
   t                  Trample where you stand, to spare the herd.
   c                  Halt the herd while you scout, or call it on.
+  l                  Choose a leader (>), or have bulls and oxen take turns.
+                     The leader breaks trail, and the rest wait behind it
+                     unless it balks. It gives up the lead if it lies down,
+                     flags, gets stuck or is left out of camp.
   space              Wait for the herd to close up.
   e                  Make camp, count the herd and save.
   """

@@ -620,3 +620,16 @@ test "a change of leader is always told, and costs no stuck yak its warning, at 
     if sentence.contains(" stuck ") { expect rows.contains(sentence.trim()) }
   }
 }
+
+test "the longest lines of the choice of a leader fit 80 by 24" {
+  var app = App { journey: Journey { ..Journey.new(1), herder: Spot { x: 150, y: 9 } } }
+  app.journey.herd.edit_condition(:dorje, (edit it) => it = herd.Condition {
+    strength: 1000,
+    activity: :spent,
+  })
+
+  dialog = play(edit app, "lrl")
+  expect dialog.contains("1  Do Dorje 100%  143 paces away, lying down")
+  expect dialog.contains("They take turns, and nobody leads for now.")
+    and dialog.contains("Esc no change")
+}

@@ -37,11 +37,30 @@ pub fn show(journey: Journey) {
     }
   })
 
-  call = if journey.call is :stay { "call" } else { "halt" }
-  ui.label(
-    "arrows walk  p probe  t trample  c {call}  space wait  e camp  ? help  q quit",
-    style: faint,
-  )
+  show_keys(journey)
+}
+
+// At 80 columns there's room for only one space between these, so the keys are brighter.
+fn show_keys(journey: Journey) {
+  keys = [
+    ("arrows", "walk"),
+    ("p", "probe"),
+    ("t", "trample"),
+    ("c", if journey.call is :stay { "call" } else { "halt" }),
+    ("l", "lead"),
+    ("space", "wait"),
+    ("e", "camp"),
+    ("?", "help"),
+    ("q", "quit"),
+  ]
+
+  var runs = List<Run>()
+  for (key, meaning) in keys {
+    runs.push(Run { text: key, style: Style { bold: true } })
+    runs.push(Run { text: " {meaning} ", style: faint })
+  }
+
+  ui.styled_text(runs, wraps: false)
 }
 
 fn show_header(journey: Journey) {

@@ -47,8 +47,10 @@ fn main() {
   play(program, [
     ("", "Breaking Trail"),
     ("\rp", "06:12"),
+    ("l", "Who breaks trail?"),
+    ("4", ">Gyalo"),
     ("dde", "Make camp here?"),
     ("\r", "Saved."),
   ])
-  play(program, [("", "Day 1: the count at a bivouac"), ("\r", "Day 2  06:00")])
+  play(program, [("", "Day 1: the count at a bivouac"), ("\r", "Day 2  06:00"), ("", ">Gyalo")])
 }
