@@ -255,15 +255,33 @@ test "wherever the herder stops, the herd comes to rest, and whoever is left beh
   call: Call,
 ) {
   set_time_limit(120s)
+  expect_rest(seed, call, :nobody)
+}
+
+// Every choice that has somebody lead.
+const leading_picks: List<Pick> =
+  Name.all.filter(name => name.build is not :calf).map(name => Pick.yak(name)) + [:turns]
+
+test "the herd comes to rest whoever leads, and no leader strands the others" (
+  seed: Seed,
+  call: Call,
+  choice: u8,
+) {
+  set_time_limit(120s)
+  expect_rest(seed, call, leading_picks[choice % leading_picks.size])
+}
+
+fn expect_rest(seed: Seed, call: Call, pick: Pick) {
   var journey = Journey.new(seed), rng = random.new(seed)
   while journey.phase is :walking and journey.day <= 3 {
+    journey.act(:choose(pick))
     wander(edit journey, edit rng)
     settled = once_settled(Journey { ..journey, call }) else panic("the herd never came to rest")
     for name in Name.all {
       family = [name, roster.kin_of(name) else name]
-      if family.all(yak => settled.herd.spot(yak).paces_to(settled.herder) > herd.size) {
-        expect call is :stay or family.any(yak => settled.herd.condition(yak).activity is :balking)
-      }
+      is_behind = family.all(yak => settled.herd.spot(yak).paces_to(settled.herder) > herd.size)
+      is_balking = family.any(yak => settled.herd.condition(yak).activity is :balking)
+      expect not is_behind or call is :stay or is_balking
     }
 
     for action in [Action.make_camp, :break_camp] { journey.act(action) }
@@ -428,6 +446,12 @@ test "a yak that has given up follows a herder who goes back for it" {
   expect play(edit app, "e").contains("All twelve will come in.")
 }
 
+test "a yak that has given up can be fetched while another leads" {
+  var app = App { journey: played(45, leaving_metok).0 }
+  screen = play(edit app, "l{each("1", "4", "r")}aaaaaawawwwwaaawaasswwdddddsssssde")
+  expect app.journey.lead.leader is not none and screen.contains("All twelve will come in.")
+}
+
 test "a mother doesn't lead on and turn back all day while the herder leads on" {
   (seed, days) = each(
     (
@@ -461,8 +485,18 @@ fn stint(journey: Journey, edit rng: random.Rng) -> List<Action> {
 
 test "however the herder works and leads on, no yak keeps coming back to one spot" (seed: Seed) {
   set_time_limit(120s)
+  expect_no_pacing(seed, :nobody)
+}
+
+test "whoever leads, no yak keeps coming back to one spot" (seed: Seed, choice: u8) {
+  set_time_limit(120s)
+  expect_no_pacing(seed, leading_picks[choice % leading_picks.size])
+}
+
+fn expect_no_pacing(seed: Seed, pick: Pick) {
   var journey = Journey.new(seed), rng = random.new(seed)
   while journey.phase is :walking and journey.day <= 3 {
+    journey.act(:choose(pick))
     var entries = Entries()
     while not journey.is_dark() {
       for action in stint(journey, edit rng) {
@@ -632,4 +666,81 @@ test "the longest lines of the choice of a leader fit 80 by 24" {
   expect dialog.contains("1  Do Dorje 100%  143 paces away, lying down")
   expect dialog.contains("They take turns, and nobody leads for now.")
     and dialog.contains("Esc no change")
+}
+
+// A slow model of a look at the lead, from the ticket's words.
+fn leader_after_look(leader: Name?, has_turns: Bool, journey: Journey, left_out: [Name]) -> Name? {
+  var fit = List<(Int, Name)>(), held: (Int, Name)? = none
+  for name in Name.all {
+    condition = journey.herd.condition(name)
+    is_far = journey.herd.spot(name).paces_to(journey.herder) > 15
+    if condition.activity is :spent or condition.strength < 250 { continue }
+    if name is :dorje | :karma | :norbu | :gyalo and not is_far {
+      fit.push((condition.strength, name))
+    }
+
+    if leader == name
+        and not left_out.has(name)
+        and not (is_far and condition.activity is :balking) {
+      held = (condition.strength, name)
+    }
+  }
+
+  if has_turns and fit.sorted_by(yak => -yak.0).first() is some((strength, name)) {
+    if held is none or held is some(yak) and strength >= yak.0 + 100 { return name }
+  }
+
+  held.map(yak => yak.1)
+}
+
+// Passes a tick, and expects whoever has got in front of the leader to have had leave to.
+fn tick_behind_leader(edit journey: Journey) {
+  (before, leader) = (journey.herd, journey.lead.leader)
+  journey.pass_tick()
+  front = leader else return
+
+  // The leader may have had its turn before or after the other yak.
+  moments = [before, journey.herd]
+  if moments.any(yaks => yaks.condition(front).activity is :balking) { return }
+  for name in Name.all {
+    paces = journey.herd.spot(name).paces_to(journey.herder)
+    if name == front or paces >= before.spot(name).paces_to(journey.herder) { continue }
+    expect name.build is :calf
+      or journey.herd.condition(name).activity is :turning_back
+      or moments.any(yaks => yaks.spot(front).paces_to(journey.herder) <= paces)
+  }
+}
+
+test "over three days, the lead changes as the model says, and nobody steps in front" (
+  seed: Seed,
+  has_turns: Bool,
+  choice: u8,
+) {
+  set_time_limit(120s)
+  pick = if has_turns { Pick.turns } else { leading_picks[choice % 9] }
+  var journey = Journey.new(seed), rng = random.new(seed)
+  while journey.phase is :walking and journey.day <= 3 {
+    if journey.lead.leader is none { journey.act(:choose(pick)) }
+    while not journey.is_dark() {
+      // At dusk a pace takes no time, so that every tick is one of those below.
+      tick = replace(edit journey.tick, daylight.dusk)
+      if rng.below(2) == 0 {
+        journey.walk([Direction.east, :east, :east, :north, :south][rng.below(5)])
+      }
+
+      journey.tick = tick
+
+      leader = journey.lead.leader
+      tick_behind_leader(edit journey)
+      expect journey.lead.leader == leader_after_look(leader, has_turns, journey, [])
+    }
+
+    leader = journey.lead.leader
+    journey.act(:make_camp)
+    left_out = journey.count().filter(tally => not tally.is_in_camp()).map(tally => tally.name)
+    journey.act(:break_camp)
+    if journey.phase is :walking {
+      expect journey.lead.leader == leader_after_look(leader, has_turns, journey, left_out)
+    }
+  }
 }

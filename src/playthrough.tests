@@ -4,6 +4,7 @@ import extra/term_ui as ui
 import ./app { App }
 import ./grid { Direction, Spot }
 import ./journey { Action, Journey }
+import ./lead { Pick }
 import ./pass { Seed }
 import ./remarks
 import ./roster { Name }
@@ -154,8 +155,9 @@ fn follow_plan(plan: Plan, edit journey: Journey) {
 
 const longest_crossing = 30
 
-fn cross(seed: Seed, manner: Manner) -> Journey {
+fn cross(seed: Seed, manner: Manner, pick: Pick? = none) -> Journey {
   var journey = Journey.new(seed)
+  if pick is some(chosen) { act(edit journey, :choose(chosen)) }
   while journey.phase is :walking and journey.day <= longest_crossing {
     walk_a_day(edit journey, manner)
     act(edit journey, :make_camp)
@@ -196,6 +198,12 @@ test "a careful herder gets the whole herd across" {
   expect journey.phase == :arrived and 4 <= journey.day <= 9
   expect screen_of(journey).contains("All twelve are over the pass in {journey.day} days")
   expect screen_of(journey).count("in camp") == 12
+}
+
+test "a careful herder gets them across with a leader too" {
+  set_time_limit(120s)
+  expect cross(each(1, 2, 3), :careful, each(Pick.turns, :yak(:gyalo), :yak(:lhamo))).phase
+    == :arrived
 }
 
 test "the passes that defeated a herder who never rested can all be crossed" {
