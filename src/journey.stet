@@ -143,6 +143,20 @@ pub fn Journey.act(edit self, action: Action) {
 
   claim if old @phase is :arrived | :halted { identical(self, old self) }
 
+  // Choosing who leads takes no time and doesn't end a halt.
+  claim if action is :choose(_) { @tick == old @tick and @call == old @call }
+
+  // A yak that can be chosen by daylight leads, and asking for any other changes nothing.
+  claim if action is :choose(:yak(name)) {
+    if old @phase is :walking
+        and old @tick < daylight.dusk
+        and lead.can_be_chosen(name, old @herd, old @herder) {
+      @lead.leader == name
+    } else {
+      identical(self, old self)
+    }
+  }
+
   // No work on the spot lets a yak forget where it has been.
   claim if action is :stamp | :probe | :wait { @herd.remembers_visits_of(old @herd) }
 
@@ -280,6 +294,7 @@ fn Journey.spend(edit self, ticks: Int) {
 fn Journey.pass_tick(edit self) {
   claim @has_natural_snow(old self)
   claim @herd.remembers_visits_of(old @herd)
+  claim if @lead.leader is some(name) { lead.can_go_on(name, @herd, @herder, false) }
 
   @tick += 1
   if @tick % weather.spell_ticks == 0 { @pass_spell() }
@@ -298,7 +313,7 @@ fn Journey.pass_spell(edit self) {
 
 fn Journey.advance_herd(edit self) {
   // The herd goes by this journey's own snow, rocks and herder, and sees as far as today's sky
-  // allows.
+  // allows. It follows this journey's leader, until the tent is up.
   claim before walking.advance(yaks, lying, land, given) {
     yaks == old @herd
       and lying == old @snow
@@ -306,6 +321,7 @@ fn Journey.advance_herd(edit self) {
       and given.herder == old @herder
       and given.call == old @call
       and given.sight == (old self).weather().sky.sight
+      and given.leader == if old @call is :gather { none } else { (old @lead).leader }
   }
 
   claim @snow.is_trodden_from(old @snow)

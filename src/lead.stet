@@ -1,4 +1,6 @@
 // Who breaks trail, and when that changes. How the others follow is in instinct and walking.
+part lead_rule
+
 import bytes { Bytes }
 import ./camp
 import ./daylight { Tick }
@@ -27,6 +29,8 @@ pub fn hindrance(name: Name, yaks: Herd, herder: Spot) -> Hindrance? {
 }
 
 pub fn Pick.is_open(self, yaks: Herd, herder: Spot) -> Bool {
+  claim result == if self is :yak(name) { can_be_chosen(name, yaks, herder) } else { true }
+
   :yak(name) = self else return true
   name.build is not :calf and hindrance(name, yaks, herder) is none
 }
@@ -47,6 +51,8 @@ pub fn Lead.new() -> Lead { Lead {} }
 
 // The strongest of the bulls and oxen that can be chosen. A tie goes to the earlier in the list.
 fn next_in_turn(yaks: Herd, herder: Spot) -> Name? {
+  claim is_next_in_turn(result, yaks, herder)
+
   var best: Name? = none
   for name in Name.all {
     if name.build is not :bull | :ox or hindrance(name, yaks, herder) is not none { continue }
@@ -62,6 +68,13 @@ fn advantage(name: Name, rival: Name, yaks: Herd) -> Int {
 }
 
 pub fn Lead.choose(edit self, pick: Pick, yaks: Herd, herder: Spot) {
+  claim @has_turns == (pick is :turns)
+  claim match pick {
+    :nobody => @leader is none
+    :yak(name) => @leader == name
+    :turns => is_next_in_turn(@leader, yaks, herder)
+  }
+
   @has_turns = pick is :turns
   @handover = none
   @leader = match pick {
@@ -90,6 +103,22 @@ fn Lead.successor(self, yaks: Herd, herder: Spot, is_dawn: Bool) -> Name? {
 
 // Looks at the lead. At dawn, the herder and the herd are still where they were counted.
 pub fn Lead.review(edit self, yaks: Herd, herder: Spot, tick: Tick) {
+  // A leader stays just when it can go on and isn't due relief. Else the next in turn leads, if
+  // they're taking turns, and nobody if they aren't.
+  claim @has_turns == old @has_turns
+  claim if old @leader is some(name)
+      and can_go_on(name, yaks, herder, tick == 0)
+      and not (@has_turns and is_due_relief(name, yaks, herder)) {
+    @leader == name
+  } else if @has_turns {
+    is_next_in_turn(@leader, yaks, herder)
+  } else {
+    @leader is none
+  }
+
+  // The herd is never left waiting behind a yak that's down, worn out or stuck.
+  claim if @leader is some(name) { can_go_on(name, yaks, herder, false) }
+
   is_dawn = tick == 0
   if is_dawn { @handover = none }
 

@@ -65,6 +65,18 @@ spec fn has_given_up(name: Name, yaks: Herd, choice: Choice, next: Spot) -> Bool
   }
 }
 
+// Whether it's a grown yak whose step would take it toward the herder and in front of a leader that
+// isn't balking. A mother who's turning back doesn't count.
+spec fn is_held_back(name: Name, yaks: Herd, choice: Choice, next: Spot, guide: Guide) -> Bool {
+  leader = guide.leader else return false
+  choice is :step(_)
+    and name != leader
+    and name is not :lulu | :puchu | :momo
+    and yaks.condition(leader).activity is not :balking
+    and next.paces_to(guide.herder)
+      < min(yaks.spot(name).paces_to(guide.herder), yaks.spot(leader).paces_to(guide.herder))
+}
+
 // Whether it has the strength to step there, and doesn't have to queue for it.
 spec fn can_enter(spot: Spot, name: Name, yaks: Herd, snow: Snowfield) -> Bool {
   condition = yaks.condition(name)
@@ -84,6 +96,7 @@ fn take_turn(name: Name, edit yaks: Herd, edit snow: Snowfield, pass: Pass, guid
     if chosen_spot(name, old yaks, choice) is some(next)
         and is_ready((old yaks).condition(name))
         and not has_given_up(name, old yaks, choice, next)
+        and not is_held_back(name, old yaks, choice, next, guide)
         and can_enter(next, name, old yaks, old snow) {
       yaks.spot(name) == next
     } else {
@@ -92,6 +105,22 @@ fn take_turn(name: Name, edit yaks: Herd, edit snow: Snowfield, pass: Pass, guid
   }
 
   claim every other: Name { other == name or yaks.spot(other) == (old yaks).spot(other) }
+
+  // A grown yak that comes nearer to the herder ends up no nearer than the leader, unless she has
+  // turned back or the leader balks.
+  claim if guide.leader is some(leader)
+      and name.build is not :calf
+      and yaks.spot(name).paces_to(guide.herder) < (old yaks).spot(name).paces_to(guide.herder)
+      and yaks.spot(name).paces_to(guide.herder) < yaks.spot(leader).paces_to(guide.herder) {
+    yaks.condition(name).activity is :turning_back or yaks.condition(leader).activity is :balking
+  }
+
+  // Staying where it is uses up no try.
+  claim if yaks.spot(name) == (old yaks).spot(name) {
+    every direction: Direction {
+      yaks.times_tried(name, direction) == (old yaks).times_tried(name, direction)
+    }
+  }
 
   // It can't pace for long: every step counts as a visit, and none is its tenth to that spot.
   claim yaks.remembers_visits_of(old yaks)
