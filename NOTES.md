@@ -43,8 +43,8 @@ Rules 1, 2 and 7 hold whoever leads.
   grown yak that isn't lying down, flagging (under 25%) or more than 15 paces from the herder. The
   choice lasts through nights and quitting, and a new crossing starts with nobody chosen.
 - The leader has the first place in the file, and the others follow by their distance from the
-  herder. It's no bolder, and a mother still minds her calf first. Once the tent is up, who leads
-  makes no difference.
+  herder. It's no bolder, and a mother still minds her calf first. Her calf gets no special place,
+  so it may have to queue behind others. Once the tent is up, who leads makes no difference.
 - A yak that's held back by the leader "waits", which uses up no try. It may draw level, or step
   away from the herder. If it has given up on that step or is too weak for it, it still balks or
   lies down. Calves are never held back.

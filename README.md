@@ -19,6 +19,7 @@ leave, in `$XDG_STATE_HOME/yaks`, or else `~/.local/state/yaks`.
 | `p` | Probe the snow around you |
 | `t` | Trample where you stand |
 | `c` | Halt the herd while you scout, or call it on |
+| `l` | Choose who breaks trail: a digit for one yak, `0` for nobody, or `r` for turns |
 | Space | Wait |
 | `e` | Make camp. You're told who won't reach it before you decide |
 | `?` | Show the help, and what the map's marks mean |
@@ -30,17 +31,32 @@ across when all twelve are in camp on the grass. If a night leaves any of them w
 crossing is over. A yak that's getting nowhere stops and balks. Go back and tread a way for it, or
 call the herd again.
 
+Whoever is nearest to you does the hard wading, unless you choose a leader, which is marked `>`. The
+other grown yaks then wait behind it, except while it balks. It gives up the lead if it lies down,
+falls below 25%, gets stuck or is left out of camp. If the bulls and oxen take turns, the strongest
+takes over whenever he has 10% more than the leader. A mother makes a slow leader, since she waits
+for her calf and the herd waits for her.
+
 ## What's proved
 The proofs are about calls that return. None says that the game can't panic or hang: indexes and
 arithmetic that the compiler couldn't prove safe are checked as it runs.
 
 - **Routes.** Each step that a yak takes is the first of a least tiring route over the real snow,
   among all those that keep off the rocks, within today's sight and in earshot of its calf or
-  mother. It takes that step unless it's still busy, too weak, queueing or out of tries at it, and
-  nothing else can make it step. It chooses to stand only where it wants to be, and to balk only if
-  no route beats staying put. Each time the herd is advanced, every yak gets one turn. Where it
-  wants to be, what a pace nearer is worth to it, how its tries are counted, that the herd is
-  advanced once in a tick and that it comes to rest are only tested.
+  mother. It takes that step unless it's still busy, too weak, queueing, held back by the leader or
+  out of tries at it, and nothing else can make it step. It chooses to stand only where it wants to
+  be, and to balk only if no route beats staying put. Each time the herd is advanced, every yak gets
+  one turn. Where it wants to be, what a pace nearer is worth to it, how its tries are counted, that
+  the herd is advanced once in a tick and that it comes to rest are only tested.
+- **Leading.** No grown yak takes a step toward you that leaves it nearer than the leader is, unless
+  she's turning back for her calf, the leader balks or the tent is up. Waiting uses up no try. A yak
+  can be chosen just when it's grown, on its feet, at 25% or more and within 15 paces, on the trail
+  by daylight. Choosing takes no time and doesn't end a halt. When the lead is looked at, a leader
+  loses it just if it's lying down, flagging, stuck, outside the camp at dawn, or due to be relieved
+  in turn. It then goes to the strongest bull or ox that can be chosen if they're taking turns, and
+  else to nobody. The proofs of routes, pacing and calves hold whoever leads. When the lead is
+  looked at, the leader's place in the file, that choosing makes the herd try afresh, the remarks,
+  and that a crossing with nobody chosen goes as it always did are only tested.
 - **Pacing.** No yak enters one spot more than nine times, for as long as you only wait, probe,
   trample or take paces that bring you no nearer to it. That it usually stops sooner, that it's then
   listed and named as stuck, and that it follows when you go back for it are only tested.
@@ -74,8 +90,9 @@ it does so with the right one is only tested.
 **That a pass can be crossed** isn't proved. A scripted careful herder, who knows every depth, plays
 whole crossings. Where that herder loses, a search tries another plan on one or two of the days. The
 tests do that on random passes and on the hardest known ones, and see that a heedless herder loses
-three chosen ones. In a single run over passes 0 to 19,999, the careful herder lost 155, and the
-search found a way over every one of those. The search has hindsight, which a player doesn't.
+three chosen ones. In a single run over passes 0 to 19,999, with nobody chosen to lead, the careful
+herder lost 155, and the search found a way over every one of those. The search has hindsight, which
+a player doesn't.
 
 ## The code
 | In src/ | What's there |
@@ -84,7 +101,8 @@ search found a way over every one of those. The search has hindsight, which a pl
 | snow, weather | The snow, and what changes it |
 | roster, herd | The twelve yaks, and where they are |
 | route, instinct, walking | How a yak finds a route, chooses, and moves |
+| lead | Who breaks trail, and when that changes |
 | camp, journey | The count and the night, and the herder's actions |
-| `*_rule` | The terms that the claims about routes, snow and camps use |
+| `*_rule` | The terms that the claims about routes, snow, camps and the lead use |
 | app, view, remarks, `*_view` | The keys and the screens |
 | main, saves | The terminal and the saved file |
