@@ -34,8 +34,8 @@ call the herd again.
 Whoever is nearest to you does the hard wading, unless you choose a leader, which is marked `>`. The
 other grown yaks then wait behind it, except while it balks. It gives up the lead if it lies down,
 falls below 25%, gets stuck or is left out of camp. If the bulls and oxen take turns, the strongest
-takes over whenever he has 10% more than the leader. A mother makes a slow leader, since she waits
-for her calf and the herd waits for her.
+takes over once he's ahead of the leader by a tenth of full strength. A mother makes a slow leader,
+since she waits for her calf and the herd waits for her.
 
 ## What's proved
 The proofs are about calls that return. None says that the game can't panic or hang: indexes and
