@@ -1,13 +1,13 @@
 # Notes
 
 ## Open questions about the spec
-1. While they take turns, may a leader who was left out of camp take the lead straight back at dawn?
-   For now he may, with no remark, if he's still the strongest of the four that can be chosen.
-2. Percentages are rounded up, as in the evening count, so a yak with 24.1% to 24.9% is listed as
-   "25%" and as flagging. Should they be rounded down instead? For now they aren't.
+1. Should a mother and her calf be fetched together? The ticket fetches the weakest stray, alone,
+   but leading one of a pair to the tent breaks rule 2 if the other is more than five paces from it.
+   For now such a yak is passed over, and the offer is for the weakest of the rest, if there is one.
+   So a pair that's left out together can't be fetched, nor a calf whose mother is six paces out.
 
 ## Rules that must always hold
-1. Each yak takes the least tiring route that it can see.
+1. Each yak takes the least tiring route that it can see, unless the herder has it on a rope.
 2. A mother and her calf are never beyond calling distance of each other.
 3. Snow depth changes only through trampling, snowfall, melting or drift.
 4. The evening count names all twelve animals, once each, and says truly where each one is.
@@ -18,7 +18,10 @@
    One that's getting nowhere soon stops, and when the herder stops, the herd comes to rest.
 8. No other grown yak takes a step toward the herder that leaves it nearer than the leader is,
    unless she's turning back for her calf, the leader balks, or the tent is up.
-9. With nobody chosen to lead, a crossing goes step for step as it did before there were leaders.
+9. With nobody chosen to lead and nobody fetched with `f`, a crossing goes step for step as it did
+   before there were leaders. Enter makes camp as it did before there was `f`, whoever leads.
+10. The camp dialog foretells the count truly, for Enter and for `f`.
+11. No yak is weaker by morning because the herder pressed `f`.
 
 Rules 1, 2 and 7 hold whoever leads.
 
@@ -53,7 +56,9 @@ Rules 1, 2 and 7 hold whoever leads.
   left out of camp. Nobody leads then, unless they're taking turns.
 - When they take turns, the lead goes to the strongest of Dorje, Karma, Norbu and Gyalo that can be
   chosen, and on a tie to the earlier of those. It does so when turns are chosen, when there's no
-  leader, and when he's stronger than the leader by a tenth of full strength or more.
+  leader, and when he's stronger than the leader by a tenth of full strength or more. So one who was
+  left out of camp may take the lead straight back at dawn, with no remark.
+- Percentages are rounded up, so a yak with 24.1% to 24.9% is listed as "25%" and as flagging.
 - A change of leader that the herder didn't make is remarked on for half an hour, or until the next
   change, choice or night. That comes after urgent remarks and before the rest. If urgent ones fill
   both rows, it's added to the first.
@@ -84,6 +89,12 @@ Rules 1, 2 and 7 hold whoever leads.
   day where it was.
 - A yak at the camp's edge may walk out of it on its least tiring route to the tent, and be outside
   when the two hours end. The camp dialog foretells it.
+- The stray that `f` fetches is the weakest, by exact strength when the two hours are over, of those
+  that are 7 to 12 paces from the tent and wouldn't be parted from a calf or mother. A tie goes to
+  the earlier in the herd's list. It can be lying down, and neither rocks nor the dark prevent it.
+- Fetching is part of making camp, so it's done once a night at most, and not from the count. It
+  takes no time or strength, and leaves no track. The yak is then in camp for every purpose, and
+  wakes on the herder's own spot, where the map shows only the herder.
 - For the ending, it's the tent that has to be on the grass. A yak in camp may still be short of it.
 - Camping early gains nothing, and the rest of the day's weather still works on the snow.
 - The map has all 18 rows wherever they fit, and else six fewer than the terminal has. Nothing but
