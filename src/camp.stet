@@ -9,6 +9,9 @@ import ./weather { Sky }
 // A yak is in camp if it's within this many paces of the tent.
 pub const radius = 6
 
+// The herder will go this many paces from the tent to fetch a stray.
+const fetching_distance = 12
+
 // What a night alone in the dark costs, on top of the cold.
 const straying_cost = 150
 
@@ -88,4 +91,13 @@ pub fn count(yaks: Herd, tent: Spot) -> List<Tally> {
     spot = yaks.spot(name)
     Tally { name, east: spot.x - tent.x, south: spot.y - tent.y }
   })
+}
+
+// The weakest of the yaks that are left out and can be fetched. A tie goes to the earlier in the
+// list. One that would be led out of earshot of its calf or mother is passed over.
+pub fn stray_to_fetch(yaks: Herd, tent: Spot) -> Name? {
+  Name.all
+    .filter(name => radius < yaks.spot(name).paces_to(tent) <= fetching_distance)
+    .filter(name => yaks.is_in_earshot(name, tent))
+    .min_by(name => yaks.condition(name).strength)
 }

@@ -137,6 +137,13 @@ pub fn Herd.step(edit self, name: Name, direction: Direction) -> Spot {
   @spot(name)
 }
 
+// Puts a yak where the herder has led it on a rope. That's no step of its own, and isn't counted.
+pub fn Herd.lead_by_rope(edit self, name: Name, spot: Spot) {
+  proved require @is_in_earshot(name, spot)
+
+  @spots[Int(name)] = spot
+}
+
 // How often a yak has stepped this way from where it is, only to find itself back here.
 pub fn Herd.times_tried(self, name: Name, direction: Direction) -> Int {
   @tries.get(Stride { name, from: @spot(name), direction }) else 0

@@ -42,6 +42,8 @@ pub type Action =
   | call
   | choose(Pick)
   | make_camp
+  // It's one action, so that the herder can go out only once a night.
+  | make_camp_and_fetch
   | break_camp
 
 pub type Phase =
@@ -95,6 +97,8 @@ pub fn Journey.place_name(self) -> Text {
 // The tent is wherever the herder is.
 pub fn Journey.count(self) -> List<Tally> { camp.count(@herd, @herder) }
 
+pub fn Journey.stray_to_fetch(self) -> Name? { camp.stray_to_fetch(@herd, @herder) }
+
 pub fn Journey.gain_by_morning(self, is_in_camp: Bool) -> Int {
   camp.night_gain(@ground(), @weather().sky, is_in_camp)
 }
@@ -116,7 +120,7 @@ pub fn Journey.too_weak(self) -> List<Name> {
 
 pub fn Journey.allows(self, action: Action) -> Bool {
   match action {
-    :make_camp => @phase is :walking
+    :make_camp | :make_camp_and_fetch => @phase is :walking
     :break_camp => @phase is :camped
     :choose(pick) => @allows(:call) and pick.is_open(@herd, @herder)
     else => @phase is :walking and not @is_dark()
@@ -184,6 +188,10 @@ pub fn Journey.act(edit self, action: Action) {
       @herd.forget_tries()
     }
     :make_camp => @make_camp()
+    :make_camp_and_fetch => {
+      @make_camp()
+      @fetch_stray()
+    }
     :break_camp => @break_camp()
   }
 }
@@ -228,7 +236,17 @@ fn Journey.make_camp(edit self) {
 
   @call_out(:gather)
   for _ in 0..gathering_ticks { @advance_herd() }
+  @close_day()
+}
 
+fn Journey.fetch_stray(edit self) {
+  name = @stray_to_fetch() else return
+  @herd.lead_by_rope(name, @herder)
+  @close_day()
+}
+
+// Ends the crossing if the count has all twelve in camp on the grass, and else just the day.
+fn Journey.close_day(edit self) {
   is_across = @ground() is :pasture and @count().all(tally => tally.is_in_camp())
   @phase = if is_across { :arrived } else { :camped }
 }

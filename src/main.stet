@@ -15,8 +15,10 @@ import ./snow { Snowfield }
 import ./view
 import ./walking
 
-// Nothing in the game moves a yak but its own turn, whose claims say where it goes.
+// Nothing in the game moves a yak but its own turn and the herder's rope, whose claims say where it
+// goes.
 claim never uses Herd.step except [walking.take_turn]
+claim never uses Herd.lead_by_rope except [Journey.fetch_stray]
 claim never uses Herd.new except [Journey.new]
 claim never uses walking.advance except [Journey.advance_herd]
 
