@@ -1,14 +1,18 @@
 // The state of the interface: a journey, and whatever is being shown over it.
-import ./journey { Journey }
+import ./journey { Action, Journey }
 import ./lead { Pick }
 import ./pass { Seed }
+import ./roster { Name }
+
+// A stray that the herder could fetch, and the journey as it would be then.
+pub data Fetch { name: Name, evening: Journey }
 
 pub type Overlay =
   | nothing
   | help
   | lead_choice
-  // It holds the journey as it will be if the herder agrees to camp here.
-  | camp_choice(Journey)
+  // It holds the journey as it will be if the herder agrees to camp here, and any offer to fetch.
+  | camp_choice(evening: Journey, fetch: Fetch?)
 
 // What has become of the save that each camp asks for.
 pub type Saving = due | saved | failed(reason: Text)
@@ -25,14 +29,33 @@ pub fn App.choose_lead(edit self, pick: Pick) {
   @overlay = :nothing
 }
 
+fn after(action: Action, take journey: Journey) -> Journey {
+  journey.act(action)
+  journey
+}
+
 pub fn App.consider_camp(edit self) {
-  var evening = @journey
-  evening.act(:make_camp)
-  @overlay = :camp_choice(evening)
+  evening = after(:make_camp, @journey)
+  fetch = evening.stray_to_fetch().map(name => {
+    Fetch { name, evening: after(:make_camp_and_fetch, @journey) }
+  })
+
+  @overlay = :camp_choice(evening, fetch)
 }
 
 pub fn App.confirm_camp(edit self) {
-  :camp_choice(evening) = replace(edit @overlay, :nothing) else return
+  :camp_choice(evening, _) = @overlay else return
+  @camp(evening)
+}
+
+// The dialog stays open if it offers no fetch.
+pub fn App.confirm_fetch(edit self) {
+  :camp_choice(_, some(fetch)) = @overlay else return
+  @camp(fetch.evening)
+}
+
+fn App.camp(edit self, take evening: Journey) {
   @journey = evening
+  @overlay = :nothing
   @saving = :due
 }

@@ -24,7 +24,7 @@ pub fn show_prospect(evening: Journey) {
   ui.text(
     "Each yak in camp will {if gain < 0 { "lose" } else { "gain" }} {percent_of(gain.abs())}% overnight."
   )
-  strays = evening.count().filter(tally => not tally.is_in_camp()).map(tally => tally.name)
+  strays = left_out(evening)
   if strays.is_empty() {
     ui.text("All twelve will come in.")
   } else {
@@ -34,10 +34,30 @@ pub fn show_prospect(evening: Journey) {
   warn_of_weakness(evening)
 }
 
-fn warn_of_weakness(evening: Journey) {
+// Says what fetching would come to. `evening` is the journey as it would be with the stray in.
+pub fn show_prospect_of_fetch(evening: Journey) {
+  if evening.phase is :arrived {
+    return ui.text("All twelve would then be in. It's the end of the trail!")
+  }
+
+  strays = left_out(evening)
+  if strays.is_empty() {
+    ui.text("All twelve would then be in.")
+  } else {
+    warn("{roster.list_of(strays)} would still be left out.")
+  }
+
+  warn_of_weakness(evening, "would still be")
+}
+
+fn left_out(evening: Journey) -> List<Name> {
+  evening.count().filter(tally => not tally.is_in_camp()).map(tally => tally.name)
+}
+
+fn warn_of_weakness(evening: Journey, verb: Str = "will be") {
   failing = evening.count().filter(tally => evening.strength_by_morning(tally) == 0)
   if failing.is_empty() { return }
-  warn("{roster.list_of(failing.map(tally => tally.name))} will be too weak to go on.")
+  warn("{roster.list_of(failing.map(tally => tally.name))} {verb} too weak to go on.")
 }
 
 fn count_line(journey: Journey, tally: Tally) -> List<Run> {

@@ -52,6 +52,25 @@ test "a camp is saved at once, so a kill loses nothing" with scenarios {
   })
 }
 
+test "a camp with a fetched yak is saved at once, and has the same count later" with scenarios {
+  on_machine(() => {
+    first = launch("--new --seed 28", "this is pass 28")
+    press(first, "\rc{"d".repeat(14)}ef", "Saved.")
+    count = screen(first).lines().first_items(16).join("\n")
+    expect count.contains("Ama   in camp, at the tent")
+    if each(true, false) {
+      quit(first)
+    } else {
+      first.signal(:kill)
+      _ = first.wait_for_exit(5s)
+    }
+
+    second = launch("", count)
+    press(second, "f\rl", "Ama    95%  0 paces away")
+    quit(second)
+  })
+}
+
 test "a leader still leads after quitting, but not on a new crossing" with scenarios {
   on_machine(() => {
     walk = "d".repeat(15) + "sss" + "d".repeat(21) + "w".repeat(6) + " ".repeat(15)

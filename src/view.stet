@@ -46,7 +46,7 @@ fn show_help(edit app: App) {
 
 fn show_trail(edit app: App) {
   trail_view.show(app.journey)
-  if app.overlay is :camp_choice(_) { return show_camp_choice(edit app) }
+  if app.overlay is :camp_choice(_, _) { return show_camp_choice(edit app) }
   if app.overlay is :lead_choice { return show_lead_choice(edit app) }
 
   if pressed_action() is some(action) { app.journey.act(action) }
@@ -71,10 +71,17 @@ fn show_lead_choice(edit app: App) {
 
 fn show_camp_choice(edit app: App) {
   ui.dialog("camp", "Make camp here?", width: :at_most(60), children: () => {
-    if app.overlay is :camp_choice(evening) { camp_view.show_prospect(evening) }
+    if app.overlay is :camp_choice(evening, _) { camp_view.show_prospect(evening) }
     ui.label("")
     show_keys("Enter make camp   Esc not yet")
+    if app.overlay is :camp_choice(_, some(fetch)) {
+      ui.label("")
+      show_keys("f make camp, and fetch {fetch.name.title}")
+      camp_view.show_prospect_of_fetch(fetch.evening)
+    }
+
     if ui.is_pressed(:enter) { app.confirm_camp() }
+    if is_typed('f') { app.confirm_fetch() }
     if ui.is_pressed(:escape) { app.overlay = :nothing }
     if is_typed('q') { ui.quit() }
   })

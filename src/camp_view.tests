@@ -1,0 +1,107 @@
+// These make camp by the game's keys, and read the screen.
+import ./app { App }
+import ./helpers { play }
+import ./pass
+
+// A new crossing, with the camp dialog open after these keys and so many paces east.
+fn at_dialog(seed: pass.Seed, keys: Str, paces: Size) -> App {
+  var app = App { journey: Journey.new(seed) }
+  _ = play(edit app, "{keys}{"d".repeat(paces)}e")
+  app
+}
+
+fn screen_after(take app: App, keys: Str) -> Text { play(edit app, keys) }
+
+// The dialog's text on one line. It expects the whole box to be on the screen, with nothing cut.
+fn dialog_of(app: App) -> Text {
+  screen = screen_after(app, "")
+  expect screen.contains("╭") and screen.contains("╯")
+  rows = screen.lines().filter_map(line => line.split_text("│").get(1))
+  text = rows.join(" ").words().list().join(" ")
+  expect not text.contains("…")
+  text
+}
+
+fn line_of(name: Name, count: Str) -> Text {
+  count.lines().first_where(line => line.contains(name.title)) else panic("{count}")
+}
+
+fn expect_line(count: Str, name: Name, whereabouts: Str, now: Int, by_morning: Int) {
+  line = line_of(name, count)
+  expect line.contains("{whereabouts}  ")
+  expect line.ends_with(" {now}%, and {by_morning}% by morning")
+}
+
+test "f fetches Tashi from seven paces out, and Enter leaves her there" {
+  app = at_dialog(2, "", 27)
+  expect dialog_of(app).ends_with(
+    "Tashi won't reach camp. Enter make camp Esc not yet f make camp, and fetch Tashi All twelve would then be in."
+  )
+
+  (fetched, plain) = (screen_after(app, "f"), screen_after(app, "\r"))
+  expect_line(fetched, :tashi, "in camp, at the tent", 80, 73)
+  expect_line(plain, :tashi, "LEFT OUT, 7 west", 80, 58)
+  expect Name.all.all(name => name is :tashi or line_of(name, fetched) == line_of(name, plain))
+}
+
+test "a fetched yak has the site's feed and shelter, and wakes at the tent" {
+  var app = at_dialog(28, "c", 14)
+  count = play(edit app, "f")
+  expect count.contains("the count at Juniper Fold")
+  expect_line(count, :ama, "in camp, at the tent", 83, 95)
+  expect play(edit app, "\rl").contains("Ama    95%  0 paces away")
+}
+
+test "a leader is fetched from twelve paces, with all the rest left out, and keeps the lead" {
+  var app = at_dialog(21, "l1c", 31)
+  others = "Karma, Norbu, Gyalo, Lhamo, Lulu, Pema, Puchu, Metok, Momo, Tashi and Ama"
+  expect dialog_of(app).contains("Dorje, {others} won't reach camp.")
+  expect dialog_of(app).ends_with("and fetch Dorje {others} would still be left out.")
+
+  count = play(edit app, "f")
+  expect_line(count, :dorje, "in camp, at the tent", 76, 69)
+  expect count.count("LEFT OUT") == 11
+  expect play(edit app, "f") == count
+  expect play(edit app, "\r").contains(">Dorje") and app.journey.day == 2
+}
+
+test "nothing is offered when the nearest is thirteen paces away, and f does nothing" {
+  var app = at_dialog(21, "c", 32)
+  dialog = play(edit app, "")
+  expect dialog_of(app).ends_with("Tashi and Ama won't reach camp. Enter make camp Esc not yet")
+  expect play(edit app, "f") == dialog and app.journey.phase == :walking
+}
+
+test "a weaker yak that's too far away is passed over" {
+  app = at_dialog(9, "c", 29)
+  expect dialog_of(app).contains("and fetch Karma")
+
+  count = screen_after(app, "f")
+  expect_line(count, :karma, "in camp, at the tent", 82, 75)
+  expect line_of(:dorje, count).contains("LEFT OUT, 12 west, 2 north")
+}
+
+test "a tie goes to the earlier in the list" {
+  app = at_dialog(20, "c", 16)
+  expect dialog_of(app).contains("Momo, Tashi and Ama won't reach camp.")
+  expect dialog_of(app).ends_with("and fetch Tashi Momo and Ama would still be left out.")
+
+  count = screen_after(app, "f")
+  expect_line(count, :tashi, "in camp, at the tent", 82, 75)
+  expect line_of(:ama, count).contains("LEFT OUT, 8 west  ")
+}
+
+test "nothing is offered when all twelve will come in, and f does nothing" {
+  app = at_dialog(21, "", 0)
+  expect dialog_of(app)
+    == "This is a bivouac: open snow. Each yak in camp will lose 7% overnight. All twelve will come in. Enter make camp Esc not yet"
+  expect screen_after(app, "f") == screen_after(app, "")
+}
+
+test "f does nothing on the trail, or once the offer is turned down" {
+  app = at_dialog(2, "", 27)
+  keys = each("\x1b", "\r")
+  var later = copy app
+  screen = play(edit later, keys)
+  expect play(edit later, "f") == screen
+}
