@@ -105,3 +105,9 @@ test "f does nothing on the trail, or once the offer is turned down" {
   screen = play(edit later, keys)
   expect play(edit later, "f") == screen
 }
+
+test "the help tells of fetching, and still fits 80 by 24" {
+  help = screen_after(App { journey: Journey.new(21) }, "?")
+  expect help.contains("f can fetch one stray, but not from its calf or mother.")
+  expect help.lines()[22].ends_with("the middle of a camp site")
+}
