@@ -1,6 +1,6 @@
 // These make camp by the game's keys, and read the screen.
 import ./app { App }
-import ./helpers { play }
+import ./helpers { dialog_of, play, screen_after }
 import ./pass
 
 // A new crossing, with the camp dialog open after these keys and so many paces east.
@@ -8,18 +8,6 @@ fn at_dialog(seed: pass.Seed, keys: Str, paces: Size) -> App {
   var app = App { journey: Journey.new(seed) }
   _ = play(edit app, "{keys}{"d".repeat(paces)}e")
   app
-}
-
-fn screen_after(take app: App, keys: Str) -> Text { play(edit app, keys) }
-
-// The dialog's text on one line. It expects the whole box to be on the screen, with nothing cut.
-fn dialog_of(app: App) -> Text {
-  screen = screen_after(app, "")
-  expect screen.contains("╭") and screen.contains("╯")
-  rows = screen.lines().filter_map(line => line.split_text("│").get(1))
-  text = rows.join(" ").words().list().join(" ")
-  expect not text.contains("…")
-  text
 }
 
 fn line_of(name: Name, count: Str) -> Text {

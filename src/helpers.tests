@@ -35,6 +35,19 @@ pub fn play(edit app: App, keys: Str, size: (Int, Int) = (80, 24)) -> Text {
   session.render((edit provider) => with ui.View = edit provider { view.show(edit app) }).text()
 }
 
+// The same, for a copy of the app.
+pub fn screen_after(take app: App, keys: Str) -> Text { play(edit app, keys) }
+
+// The dialog's text on one line. It expects the whole box to be on the screen, with nothing cut.
+pub fn dialog_of(app: App) -> Text {
+  screen = screen_after(app, "")
+  expect screen.contains("╭") and screen.contains("╯")
+  rows = screen.lines().filter_map(line => line.split_text("│").get(1))
+  text = rows.join(" ").words().list().join(" ")
+  expect not text.contains("…")
+  text
+}
+
 // The keys for each move of a written game, in which `_` is Space and `|` is a camp and its night.
 pub fn moves_of(game: Str) -> List<Text> {
   game.char_list().map(letter => match letter {

@@ -1,6 +1,7 @@
 // Types into the built program, PROGRAM, on a terminal of its own, and checks what it draws.
 //
-// It plays to a camp, quits, and comes back to it. Whole screens are tested with a ui.Session.
+// It plays to a camp, quits, and comes back to it, and then does so with a stray fetched. Whole
+// screens are tested with a ui.Session.
 import exec
 import net
 import settings
@@ -53,4 +54,12 @@ fn main() {
     ("\r", "Saved."),
   ])
   play(program, [("", "Day 1: the count at a bivouac"), ("\r", "Day 2  06:00"), ("", ">Gyalo")])
+
+  path = Env.get("PROGRAM") else panic("PROGRAM isn't set")
+  play("{path} --new --seed 2", [
+    ("", "Breaking Trail"),
+    ("\r{"d".repeat(27)}e", "f make camp, and fetch Tashi"),
+    ("f", "Saved."),
+  ])
+  play(program, [("", "Tashi in camp, at the tent")])
 }
