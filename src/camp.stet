@@ -93,11 +93,37 @@ pub fn count(yaks: Herd, tent: Spot) -> List<Tally> {
   })
 }
 
+// Whether it's left out within twelve paces, with any calf or mother of its within five of the
+// tent. Like the next, it's for claims, and shares nothing with the code that it judges.
+pub spec fn can_be_fetched(name: Name, yaks: Herd, tent: Spot) -> Bool {
+  pairs = [(Name.lhamo, Name.lulu), (:pema, :puchu), (:metok, :momo)]
+  6 < paces_between(yaks.spot(name), tent) <= 12 and every (mother, calf) in pairs {
+    (name != mother or paces_between(yaks.spot(calf), tent) <= 5)
+      and (name != calf or paces_between(yaks.spot(mother), tent) <= 5)
+  }
+}
+
+spec fn paces_between(a: Spot, b: Spot) -> Int { (a.x - b.x).abs() + (a.y - b.y).abs() }
+
+// Whether this is the first of the weakest that can be fetched, or none because nobody can be.
+pub spec fn is_one_to_fetch(stray: Name?, yaks: Herd, tent: Spot) -> Bool {
+  name = stray else return every other in Name.all { not can_be_fetched(other, yaks, tent) }
+  strength = yaks.condition(name).strength
+  can_be_fetched(name, yaks, tent) and every other in Name.all {
+    if can_be_fetched(other, yaks, tent) {
+      yaks.condition(other).strength > strength
+        or yaks.condition(other).strength == strength and Int(name) <= Int(other)
+    }
+  }
+}
+
 // The weakest of the yaks that are left out and can be fetched. A tie goes to the earlier in the
 // list. One that would be led out of earshot of its calf or mother is passed over.
 pub fn stray_to_fetch(yaks: Herd, tent: Spot) -> Name? {
+  claim is_one_to_fetch(result, yaks, tent)
+
   Name.all
     .filter(name => radius < yaks.spot(name).paces_to(tent) <= fetching_distance)
     .filter(name => yaks.is_in_earshot(name, tent))
-    .min_by(name => yaks.condition(name).strength)
+    .min_by(name => (yaks.condition(name).strength, Int(name)))
 }

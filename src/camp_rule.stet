@@ -35,3 +35,34 @@ spec fn Journey.is_morning_after(self, evening: Journey) -> Bool {
         and @herd.condition(name).strength == evening.strength_after_night(name)
     }
 }
+
+// Whether this is that camp with the right stray at the tent, if there was one. Nothing else is
+// different, except perhaps that the crossing is done.
+spec fn Journey.is_fetch_after(self, plain: Journey) -> Bool {
+  stray = plain.stray_to_fetch()
+  camp.is_one_to_fetch(stray, plain.herd, plain.herder)
+    and identical(self, Journey { ..plain, herd: @herd, phase: @phase })
+    and every name: Name {
+      @herd.spot(name) == (if stray == name { plain.herder } else { plain.herd.spot(name) })
+        and @herd.condition(name) == plain.herd.condition(name)
+    }
+}
+
+// Whether a night in this camp leaves every yak at least as strong as a night in the other would.
+spec fn Journey.costs_no_yak_strength(self, other: Journey) -> Bool {
+  every name: Name {
+    @strength_after_night(name) >= other.strength_after_night(name)
+  }
+}
+
+// Compares the two ways to make camp, from any moment on the trail. Nothing calls this: it's here
+// for its claim.
+pub fn fetching_only_helps(journey: Journey) -> ProofOnly<Bool> {
+  require journey.phase is :walking
+  claim result
+
+  var plain = copy journey, fetched = copy journey
+  plain.act(:make_camp)
+  fetched.act(:make_camp_and_fetch)
+  proof_only(fetched.is_fetch_after(plain) and fetched.costs_no_yak_strength(plain))
+}

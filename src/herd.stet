@@ -140,6 +140,8 @@ pub fn Herd.step(edit self, name: Name, direction: Direction) -> Spot {
 // Puts a yak where the herder has led it on a rope. That's no step of its own, and isn't counted.
 pub fn Herd.lead_by_rope(edit self, name: Name, spot: Spot) {
   proved require @is_in_earshot(name, spot)
+  claim @spot(name) == spot
+  claim every other: Name { other == name or @spot(other) == (old self).spot(other) }
 
   @spots[Int(name)] = spot
 }

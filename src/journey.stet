@@ -129,7 +129,7 @@ pub fn Journey.allows(self, action: Action) -> Bool {
 
 pub fn Journey.act(edit self, action: Action) {
   // Making camp ends the crossing just when the tent is on the grass, with all twelve around it.
-  claim if action is :make_camp and old @phase is :walking {
+  claim if action is :make_camp | :make_camp_and_fetch and old @phase is :walking {
     @herder == old @herder and @phase == if @has_all_on_the_grass() { :arrived } else { :camped }
   }
 
@@ -138,7 +138,7 @@ pub fn Journey.act(edit self, action: Action) {
 
   // No crossing is won with a yak left behind, lost while all have strength, or ended on the trail.
   claim if @phase is :arrived and old @phase is not :arrived {
-    action is :make_camp and @has_all_on_the_grass()
+    action is :make_camp | :make_camp_and_fetch and @has_all_on_the_grass()
   }
 
   claim if @phase is :halted and old @phase is not :halted {
@@ -240,6 +240,9 @@ fn Journey.make_camp(edit self) {
 }
 
 fn Journey.fetch_stray(edit self) {
+  claim @is_fetch_after(old self)
+  claim @costs_no_yak_strength(old self)
+
   name = @stray_to_fetch() else return
   @herd.lead_by_rope(name, @herder)
   @close_day()
