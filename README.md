@@ -22,6 +22,7 @@ leave, in `$XDG_STATE_HOME/yaks`, or else `~/.local/state/yaks`.
 | `l` | Choose who breaks trail: a digit for one yak, `0` for nobody, or `r` for turns |
 | Space | Wait |
 | `e` | Make camp. You're told who won't reach it before you decide |
+| `f` | In the camp dialog, make camp and fetch the stray that it names |
 | `?` | Show the help, and what the map's marks mean |
 | `q` | Save and quit |
 
@@ -37,6 +38,11 @@ falls below 25%, gets stuck or is left out of camp. If the bulls and oxen take t
 takes over once he's ahead of the leader by a tenth of full strength. A mother makes a slow leader,
 since she waits for her calf and the herd waits for her.
 
+If a yak would be left out no more than 12 paces from the tent, you can go out with a rope as you
+make camp, once a night. You fetch the weakest such yak, at no cost, and it spends the night at the
+tent. The dialog says first what would come of it. A mother or a calf is passed over if the other is
+more than five paces from the tent, since the two would be out of earshot.
+
 ## What's proved
 The proofs are about calls that return. None says that the game can't panic or hang: indexes and
 arithmetic that the compiler couldn't prove safe are checked as it runs.
@@ -44,10 +50,10 @@ arithmetic that the compiler couldn't prove safe are checked as it runs.
 - **Routes.** Each step that a yak takes is the first of a least tiring route over the real snow,
   among all those that keep off the rocks, within today's sight and in earshot of its calf or
   mother. It takes that step unless it's still busy, too weak, queueing, held back by the leader or
-  out of tries at it, and nothing else can make it step. It chooses to stand only where it wants to
-  be, and to balk only if no route beats staying put. Each time the herd is advanced, every yak gets
-  one turn. Where it wants to be, what a pace nearer is worth to it, how its tries are counted, that
-  the herd is advanced once in a tick and that it comes to rest are only tested.
+  out of tries at it, and nothing else can move it but your rope. It chooses to stand only where it
+  wants to be, and to balk only if no route beats staying put. Each time the herd is advanced, every
+  yak gets one turn. Where it wants to be, what a pace nearer is worth to it, how its tries are
+  counted, that the herd is advanced once in a tick and that it comes to rest are only tested.
 - **Leading.** No grown yak takes a step toward you that leaves it nearer than the leader is, unless
   she's turning back for her calf, the leader balks or the tent is up. Waiting uses up no try. A yak
   can be chosen just when it's grown, on its feet, at 25% or more and within 15 paces, on the trail
@@ -56,7 +62,7 @@ arithmetic that the compiler couldn't prove safe are checked as it runs.
   in turn. It then goes to the strongest bull or ox that can be chosen if they're taking turns, and
   else to nobody. The proofs of routes, pacing and calves hold whoever leads. When the lead is
   looked at, the leader's place in the file, that choosing makes the herd try afresh, the remarks,
-  and that a crossing with nobody chosen goes as it always did are only tested.
+  and that a crossing with nobody chosen or fetched goes as it always did are only tested.
 - **Pacing.** No yak enters one spot more than nine times, for as long as you only wait, probe,
   trample or take paces that bring you no nearer to it. That it usually stops sooner, that it's then
   listed and named as stuck, and that it follows when you go back for it are only tested.
@@ -79,6 +85,13 @@ arithmetic that the compiler couldn't prove safe are checked as it runs.
   you camp on the grass with all twelve in camp, and the crossing is lost just when a night leaves
   one with no strength. The wording on the screen, and which kind of site a tent is on, are only
   tested.
+- **Fetching.** Making camp with a fetch gives the same camp as without, except that one yak is at
+  the tent, which may end the crossing. It's the weakest of those that are 7 to 12 paces out and
+  whose calf or mother, if any, is within five paces of the tent, and the earlier in the list on a
+  tie. Nobody is moved if there's no such yak. The clock, the snow and every yak's strength are the
+  same, and a night there leaves no yak weaker than it would have without the fetch. That `f` does
+  this, only once a night, that the dialog foretells the count for both keys, and that Enter makes
+  camp as it always did are only tested.
 - **Saves.** A crossing that's turned into bytes reads back exactly as it was. Writing the file,
   refusing a damaged one and keeping out a second copy of the game are only tested.
 
@@ -102,7 +115,7 @@ a player doesn't.
 | roster, herd | The twelve yaks, and where they are |
 | route, instinct, walking | How a yak finds a route, chooses, and moves |
 | lead | Who breaks trail, and when that changes |
-| camp, journey | The count and the night, and the herder's actions |
+| camp, journey | The count, the stray to fetch and the night, and the herder's actions |
 | `*_rule` | The terms that the claims about routes, snow, camps and the lead use |
 | app, view, remarks, `*_view` | The keys and the screens |
 | main, saves | The terminal and the saved file |
