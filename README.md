@@ -44,56 +44,67 @@ tent. The dialog says first what would come of it. A mother or a calf is passed 
 more than five paces from the tent, since the two would be out of earshot.
 
 ## What's proved
-The proofs are about calls that return. None says that the game can't panic or hang: indexes and
-arithmetic that the compiler couldn't prove safe are checked as it runs.
+The proofs are about the game's rules, whoever leads. That each key does the right thing, and that
+the screen tells it truly, are only tested. Nor is it proved that the game can't crash or hang.
 
-- **Routes.** Each step that a yak takes is the first of a least tiring route over the real snow,
-  among all those that keep off the rocks, within today's sight and in earshot of its calf or
-  mother. It takes that step unless it's still busy, too weak, queueing, held back by the leader or
-  out of tries at it, and nothing else can move it but your rope. It chooses to stand only where it
-  wants to be, and to balk only if no route beats staying put. Each time the herd is advanced, every
-  yak gets one turn. Where it wants to be, what a pace nearer is worth to it, how its tries are
-  counted, that the herd is advanced once in a tick and that it comes to rest are only tested.
-- **Leading.** No grown yak takes a step toward you that leaves it nearer than the leader is, unless
-  she's turning back for her calf, the leader balks or the tent is up. Waiting uses up no try. A yak
-  can be chosen just when it's grown, on its feet, at 25% or more and within 15 paces, on the trail
-  by daylight. Choosing takes no time and doesn't end a halt. When the lead is looked at, a leader
-  loses it just if it's lying down, flagging, stuck, outside the camp at dawn, or due to be relieved
-  in turn. It then goes to the strongest bull or ox that can be chosen if they're taking turns, and
-  else to nobody. The proofs of routes, pacing and calves hold whoever leads. When the lead is
-  looked at, the leader's place in the file, that choosing makes the herd try afresh, the remarks,
-  and that a crossing with nobody chosen or fetched goes as it always did are only tested.
+- **Routes.** Each step that a yak takes begins a least tiring route over the real snow, among those
+  that keep off the rocks, in sight, and in earshot of its calf or mother. It takes that step unless
+  it's still busy with the last, too weak, queueing or held back by the leader, or has tried it too
+  often. It chooses to stand only where it wants to be, and to balk only if no route beats staying
+  put. Nothing else moves it but your rope.
+
+  Only tested: where it wants to be, how much effort it will spend to get nearer, how its tries are
+  counted, and that it gets a turn every six minutes.
 - **Pacing.** No yak enters one spot more than nine times, for as long as you only wait, probe,
-  trample or take paces that bring you no nearer to it. That it usually stops sooner, that it's then
-  listed and named as stuck, and that it follows when you go back for it are only tested.
-- **Calves.** A mother and her calf are never more than five paces apart. When it balks or lies down
-  she chooses to turn back, unless she's beside it or no route to it beats staying put. She never
-  presses on while it has lain down or is on the move four paces away, and it never chooses to stand
-  outside a camp that she's in.
-- **Snow.** Trampling changes only the spot underfoot, and never deepens it, and only the herder and
-  a stepping yak do it. Snowfall adds the same depth everywhere, and melting takes the same depth
-  until the ground is bare. Drift moves loose snow just one spot downwind, onto a lower surface, and
-  makes and loses none. In every action, making camp and the night included, the snow gets one spell
-  of that day's weather for each half hour that has passed (a night counts as four hours), and
-  otherwise is only trodden down. So no action can swap in other snow. The compiler checks that only
-  the weather calls for snowfall, melting and drift. A spell brings half an hour of its sky's fall
-  and melt, and one blow of the day's wind. That it does nothing besides, and when the herder
-  tramples, are only tested.
-- **The count** has one line for each of the twelve, with that yak's true position from the tent,
-  and has it in camp just when it's within six paces. The night feeds and shelters just those yaks,
-  and leaves each where it was, with the strength that the count foretold. You're across just when
-  you camp on the grass with all twelve in camp, and the crossing is lost just when a night leaves
-  one with no strength. The wording on the screen, and which kind of site a tent is on, are only
-  tested.
-- **Fetching.** Making camp with a fetch gives the same camp as without, except that one yak is at
-  the tent, which may end the crossing. It's the weakest of those that are 7 to 12 paces out and
-  whose calf or mother, if any, is within five paces of the tent, and the earlier in the list on a
-  tie. Nobody is moved if there's no such yak. The clock, the snow and every yak's strength are the
-  same, and a night there leaves no yak weaker than it would have without the fetch. That `f` does
-  this, only once a night, that the dialog foretells the count for both keys, and that Enter makes
-  camp as it always did are only tested.
-- **Saves.** A crossing that's turned into bytes reads back exactly as it was. Writing the file,
-  refusing a damaged one and keeping out a second copy of the game are only tested.
+  trample or take paces that bring you no nearer to it.
+
+  That a yak soon stops and the herd comes to rest isn't proved, and isn't always so. Nine times for
+  each spot still allows hours of pacing, which can cost a mother over a tenth of her strength (see
+  REVIEWS.md). Only tested: that a yak which gives up far behind is named as stuck, and that it
+  follows when you go back for it.
+- **Calves.** A mother and her calf are never more than five paces apart. She never presses on while
+  it's lying down, or is on the move four or more paces away. When it balks or lies down she tries
+  to go back, unless she's beside it or no route to it beats staying put. Once the tent is up and
+  she's in camp, it never chooses to stand outside, but it may still fail to get in.
+- **Leading.** You can choose any grown yak that's on its feet, at 25% or more and within 15 paces,
+  on the trail by daylight, and no other. That takes no time and doesn't end a halt. No grown yak
+  steps toward you and in front of the leader, unless she's turning back for her calf, the leader
+  balks or the tent is up. Being held back doesn't count as a try.
+
+  At each check of the lead, a leader loses it if it's lying down, under 25%, stuck, outside the
+  camp at dawn or due to be relieved in turn, and for no other reason. If they're taking turns, the
+  strongest bull or ox that can be chosen then leads, even if it's the same one. Otherwise nobody
+  does.
+
+  Only tested: that this check comes every six minutes and at dawn, that the leader has the first
+  place in the file, that choosing makes the herd try afresh, and that a crossing with nobody chosen
+  or fetched goes as it always did.
+- **Snow.** Whatever you do, the snow gets one spell of that day's weather for each that the clock
+  has passed, by day or night, and otherwise is only trodden down. A spell brings half an hour's
+  snowfall and melting, and one blow of the wind, and nothing else can cause those.
+  - Trampling changes only the spot under you or a stepping yak, and never deepens it.
+  - Snowfall adds the same depth everywhere. Melting takes the same depth, until the ground is bare.
+  - Wind moves loose snow one spot downwind, onto a lower surface, and makes and loses none.
+
+  Only tested: that a spell comes each half hour and a night counts as four hours, that a spell does
+  nothing more, and which of your actions trample.
+- **The count** has one line for each of the twelve, with that yak's true position. A yak is in camp
+  if it's within six paces of the tent, and only those get the night's feed and shelter. Each wakes
+  where it was, with the strength that the count foretold. You're across when you camp on the grass
+  with all twelve in camp, the crossing is lost when a night leaves one with no strength, and it
+  ends in no other way.
+
+  Only tested: which kind of site the tent is on.
+- **Fetching** brings one yak to the tent, which may complete the crossing, and changes nothing else
+  about the camp. It's the weakest of those that are 7 to 12 paces out and whose calf or mother, if
+  any, is within five paces of the tent. A tie goes to the earlier in the list, and nobody is moved
+  if there's no such yak. No yak is weaker by morning for it.
+
+  Only tested: that you go out just once a night, and that the camp dialog foretells the count, for
+  both Enter and `f`.
+- **Saves.** A crossing that's turned into bytes reads back exactly as it was.
+
+  Only tested: writing the file, refusing a damaged one, and keeping out a second copy of the game.
 
 ## What's only tested
 Everything else, including the screens, the choice of each day's weather and the making of a pass.
