@@ -59,3 +59,61 @@ NOTES.md allows each of these, but a player could be hurt by it.
   seen from as near as three paces. On pass 57, Lhamo goes from there to "LEFT OUT, 5 west, 2 north"
   after `l9ddddddddddddddddssssdddddddtdtdtdtdtdddsddddtdtdtdwwwe!!l9dddtstdt`, `e` and Enter. The
   dialog does foretell it.
+
+## 2027-01-07, again, at c58b39b
+
+The code is the same as in the review above, and keys are written in the same way. Each case was
+seen in the built game, at 80 by 24.
+
+### What was tried
+- Going back for a stuck yak, as the game advises: 2,600 times, in 16,000 scripted crossings of
+  passes from 20,000 up. Where that failed, it was tried in three other ways.
+- 29,000 moments from which the herder halted the herd, trampled, or trod to and fro, and 59,000
+  camps, with both Enter and `f`. No yak was weaker by morning for `f`, and nothing panicked.
+- Ctrl-Z, pasted text, other keys, terminals with no color, and resizing from 1 by 1 to 500 by 200,
+  with and without a dialog open. Saves in the three older layouts were played on. All were fine.
+
+### The bug
+
+**A stuck mother won't follow when I go back and tread a way for her, and that can lose the
+crossing.**
+- Input, on pass 23069: `ddddddddddddddddssdddddwwwwddwdwdwddd___d`. At 11:48 the game says "Metok is
+  stuck 16 paces away. Go back and tread a way." So I walk back until I'm beside her,
+  `aaaasasaaaassssasaaa`, and then lead on by the same track, `dddddwwdwdwwdwdwdddd`.
+- Right answer: she and her calf follow. Rule 6 in NOTES.md says that a careful herder can fetch a
+  yak that has given up, and README.md says to go back and tread a way for it, or call again. She
+  has 77% and Momo 81%, the track has under 10 cm of loose snow, and the other ten take it.
+- What it did: Metok leaves the track for a spot behind a rock, and balks there. At 15:48 she's
+  "stuck 18 paces away", with the same advice. Calling again (`cc_____`) doesn't move her, and nor
+  does making camp. Both are left out, `f` isn't offered, and each loses 22% overnight.
+- On pass 23471, I go back four times in two days, to Metok and to her calf in turn. They never come,
+  and the crossing is lost. She's stuck after the first of these lines, and each other is one try:
+
+      ddddddddwdwdddddddddwddddddddddddddddwe!!ddddwwdddddstdtdtdtdtdddddde!!ddddddddddddddddssssdddtwdwddddddddde!!sss___s___s
+      wwaaaaawwatatataastaaawwwsssdddwddddddddddssss___
+      wwaaaaawwaaaaasaaawwwwssssdddwddddddddddssss___e!!
+      wawaaaawwaaaaasaaawwwwddaassssdddwddddddddddssss___
+      wawaaaawwaaaaasaaawwwwdassssdddwddddddddddssss___e!!
+
+- Going back failed in 157 of the 2,600 tries, and all but one of those were a mother or a calf. In
+  65, it was no better to step onto her spot, to wait after each pace, or to call again, and in 51 of
+  those nor was going to her calf. Another try, another way round or a night often did free her, and
+  no pair was shown to be stuck for good.
+
+### More on bug 1 above
+A mother also paces while the herder walks on the spot. On pass 1269, after `l6` and `wdsa` 26 times,
+Pema has taken 52 steps among twelve spots in ten hours, and fallen from 85% to 74%. The other grown
+yaks still have 85%.
+
+### For the owner to decide
+- **A yak that's already in camp wades on toward the tent, and that can lose the crossing.** On pass
+  5567, Dorje is four paces from the herder with 32%, which would last the night. When the tent goes
+  up he wades one pace nearer, falls to 14%, and has 0% by morning. The dialog does foretell it. The
+  keys are these, and then `e` and Enter:
+  `ddddddddddddddddwwwdddddddddddddddddssse!!ddddddwdwdddddddddddddddddddddddddddssssef!ddddddddddddddddddwwwe!!ddddddddd`.
+  In one camp in 28, a yak that was already within six paces spent 10% or more in this way, and the
+  worst spent 45%. The dialog says nothing of that unless it ends the crossing.
+- **The dialog promises a gain that a rested herd can't make.** On pass 28, after `d` 17 times and
+  `e!!e!!e!!e`, it says "Each yak in camp will gain 11% overnight", and the count then has all twelve
+  at "100%, and 100% by morning". Rule 10 says that it foretells the count truly, but you may mean
+  that line only as what the site offers.
