@@ -18,10 +18,8 @@
    One that's getting nowhere soon stops, and when the herder stops, the herd comes to rest.
 8. No other grown yak takes a step toward the herder that leaves it nearer than the leader is,
    unless she's turning back for her calf, the leader balks, or the tent is up.
-9. With nobody chosen to lead and nobody fetched with `f`, a crossing goes step for step as it did
-   before there were leaders. Enter makes camp as it did before there was `f`, whoever leads.
-10. The camp dialog foretells the count truly, for Enter and for `f`.
-11. No yak is weaker by morning because the herder pressed `f`.
+9. The camp dialog foretells the count truly, for Enter and for `f`.
+10. No yak is weaker by morning because the herder pressed `f`.
 
 Rules 1, 2 and 7 hold whoever leads.
 

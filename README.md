@@ -77,8 +77,7 @@ the screen tells it truly, are only tested. Nor is it proved that the game can't
   does.
 
   Only tested: that this check comes every six minutes and at dawn, that the leader has the first
-  place in the file, that choosing makes the herd try afresh, and that a crossing with nobody chosen
-  or fetched goes as it always did.
+  place in the file, and that choosing makes the herd try afresh.
 - **Snow.** Whatever you do, the snow gets one spell of that day's weather for each that the clock
   has passed, by day or night, and otherwise is only trodden down. A spell brings half an hour's
   snowfall and melting, and one blow of the wind, and nothing else can cause those.

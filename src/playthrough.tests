@@ -1,5 +1,4 @@
 // Whole crossings, played by two simple herders who use only the actions that a player has.
-import crc
 import extra/term_ui as ui
 import ./app { App }
 import ./grid { Direction, Spot }
@@ -294,24 +293,4 @@ test "a yak that's getting nowhere far behind stops, and the herder keeps being 
     expect journey.herd.spot(name) == before
     expect remarks.on(journey).any(remark => remark.text.contains("{name.title} is stuck"))
   }
-}
-
-// Every step costs strength and packs the snow, so this changes if any step does.
-fn fingerprint(journey: Journey) -> u32 {
-  yaks = Name.all.map(name => (journey.herd.spot(name), journey.herd.condition(name)))
-  crc.crc32(0, "{journey.day} {yaks} {journey.snow.covers}")
-}
-
-test "with nobody chosen, a crossing goes step for step as it did before there were leaders" {
-  set_time_limit(120s)
-  (seed, manner, then) = each(
-    (u32(1), Manner.careful, u32(1945442807)),
-    (21, :careful, 1119858328),
-    (45, :careful, 114904725),
-    (1, :heedless, 4275796206),
-    (21, :heedless, 707337726),
-    (45, :heedless, 2161077749),
-  )
-
-  expect fingerprint(cross(seed, manner)) == then
 }

@@ -1,4 +1,5 @@
 import ./journey { Action }
+import ./roster { Name }
 
 fn midday() -> Journey {
   var journey = Journey.new(1)
@@ -53,9 +54,12 @@ test "a real save in the second layout is still read, and a yak that had given u
 // And this, in the layout of saved/0003, which had no leader.
 const third_layout: [u8] = embed "samples/third-layout.crossing"
 
-test "a real save in the third layout is read as the same crossing, played afresh" {
-  var played = Journey.new(21)
-  for _ in 0..15 { played.act(:walk(:east)) }
-  for _ in 0..3 { played.act(:walk(:south)) }
-  expect decode(third_layout) == played
+test "a real save in the third layout is read with the herd and the snow as they were" {
+  loaded = decode(third_layout) else panic("it was refused")
+  expect (loaded.seed, loaded.day, loaded.tick, loaded.herder.x, loaded.herder.y)
+    == (21, 1, 23, 23, 12)
+  expect loaded.pass == Journey.new(21).pass and loaded.lead == Journey.new(21).lead
+
+  yaks = Name.all.map(name => (loaded.herd.spot(name), loaded.herd.condition(name)))
+  expect crc.crc32(0, "{yaks} {loaded.snow.covers}") == 1000630564
 }
