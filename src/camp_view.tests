@@ -1,6 +1,6 @@
 // These make camp by the game's keys, and read the screen.
 import ./app { App }
-import ./helpers { dialog_of, play, screen_after }
+import ./helpers { after_game, dialog_of, play, screen_after }
 import ./pass
 
 // A new crossing, with the camp dialog open after these keys and so many paces east.
@@ -67,6 +67,32 @@ test "a weaker yak that's too far away is passed over" {
   count = screen_after(app, "f")
   expect_line(count, :karma, "in camp, at the tent", 82, 75)
   expect line_of(:dorje, count).contains("LEFT OUT, 12 west, 2 north")
+}
+
+test "a mother who won't last the night is offered before a yak that would" {
+  var app = after_game(45, "l7wdddddddddddddddwwwwwef\rl7ss______ssdsddsddddddddddtdddddse")
+  expect dialog_of(app).contains("Metok will be too weak to go on.")
+  expect dialog_of(app).contains("and fetch Metok and Momo")
+  expect play(edit app, "f\r").contains("Day 3  06:00")
+}
+
+test "a mother and her calf are fetched together, and just once" {
+  var app = at_dialog(33, "c", 22)
+  expect dialog_of(app).ends_with(
+    "f make camp, and fetch Lhamo and Lulu Pema, Puchu, Metok, Momo, Tashi and Ama would still be left out."
+  )
+
+  count = play(edit app, "f")
+  for name in [Name.lhamo, :lulu] { expect_line(count, name, "in camp, at the tent", 82, 75) }
+  expect count.count("LEFT OUT") == 6 and play(edit app, "f") == count
+}
+
+test "a mother wins a tie by her place in the list, and brings her calf" {
+  app = at_dialog(1, "c", 16)
+  expect dialog_of(app).ends_with("and fetch Metok and Momo Tashi and Ama would still be left out.")
+
+  count = screen_after(app, "f")
+  for name in [Name.metok, :momo] { expect line_of(name, count).contains("in camp, at the tent") }
 }
 
 test "a tie goes to the earlier in the list" {

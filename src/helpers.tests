@@ -4,6 +4,7 @@ import ./app { App }
 import ./grid { Spot }
 import ./herd { Herd }
 import ./instinct { Call, Guide }
+import ./journey { Journey }
 import ./pass { Pass }
 import ./roster { Name }
 import ./route { Sight }
@@ -63,4 +64,11 @@ pub fn expect_map_rows(screen: Str, rows: Size) {
   expect lines[2..2 + rows].any(line => line.contains("@@"))
   expect lines[2 + rows].starts_with("Underfoot")
   expect lines[5 + rows].starts_with("arrows walk")
+}
+
+// A new crossing, after a written game.
+pub fn after_game(seed: pass.Seed, game: Str) -> App {
+  var app = App { journey: Journey.new(seed) }
+  _ = play(edit app, moves_of(game).join(""))
+  app
 }

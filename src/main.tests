@@ -71,6 +71,18 @@ test "a camp with a fetched yak is saved at once, and has the same count later" 
   })
 }
 
+test "a mother and calf who were fetched have the same count after quitting" with scenarios {
+  on_machine(() => {
+    first = launch("--new --seed 1", "this is pass 1")
+    press(first, "\rc{"d".repeat(16)}ef", "Saved.")
+    count = screen(first).lines().first_items(16).join("\n")
+    expect count.contains("Metok in camp, at the tent")
+      and count.contains("Momo  in camp, at the tent")
+    quit(first)
+    quit(launch("", count))
+  })
+}
+
 test "a leader still leads after quitting, but not on a new crossing" with scenarios {
   on_machine(() => {
     walk = "d".repeat(15) + "sss" + "d".repeat(21) + "w".repeat(6) + " ".repeat(15)
