@@ -93,14 +93,19 @@ pub fn count(yaks: Herd, tent: Spot) -> List<Tally> {
   })
 }
 
-// Whether it's left out within twelve paces, with any calf or mother of its within five of the
-// tent. Like the next, it's for claims, and shares nothing with the code that it judges.
+// Whether it's left out within twelve paces. Like the next two, it's for claims, and shares nothing
+// with the code that it judges.
 pub spec fn can_be_fetched(name: Name, yaks: Herd, tent: Spot) -> Bool {
+  6 < paces_between(yaks.spot(name), tent) <= 12
+}
+
+// Whether it's the stray, or is the stray's calf or mother and more than five paces from the tent.
+pub spec fn comes_to_the_tent(name: Name, stray: Name?, yaks: Herd, tent: Spot) -> Bool {
   pairs = [(Name.lhamo, Name.lulu), (:pema, :puchu), (:metok, :momo)]
-  6 < paces_between(yaks.spot(name), tent) <= 12 and every (mother, calf) in pairs {
-    (name != mother or paces_between(yaks.spot(calf), tent) <= 5)
-      and (name != calf or paces_between(yaks.spot(mother), tent) <= 5)
-  }
+  stray == name
+    or paces_between(yaks.spot(name), tent) > 5 and any (mother, calf) in pairs {
+      name == mother and stray == calf or name == calf and stray == mother
+    }
 }
 
 spec fn paces_between(a: Spot, b: Spot) -> Int { (a.x - b.x).abs() + (a.y - b.y).abs() }

@@ -36,14 +36,16 @@ spec fn Journey.is_morning_after(self, evening: Journey) -> Bool {
     }
 }
 
-// Whether this is that camp with the right stray at the tent, if there was one. Nothing else is
-// different, except perhaps that the crossing is done.
+// Whether this is that camp with the right stray at the tent, if there was one, and any calf or
+// mother that has to come with it. Nothing else is different, except perhaps that the crossing is
+// done.
 spec fn Journey.is_fetch_after(self, plain: Journey) -> Bool {
   stray = plain.stray_to_fetch()
   camp.is_one_to_fetch(stray, plain.herd, plain.herder)
     and identical(self, Journey { ..plain, herd: @herd, phase: @phase })
     and every name: Name {
-      @herd.spot(name) == (if stray == name { plain.herder } else { plain.herd.spot(name) })
+      is_fetched = camp.comes_to_the_tent(name, stray, plain.herd, plain.herder)
+      @herd.spot(name) == (if is_fetched { plain.herder } else { plain.herd.spot(name) })
         and @herd.condition(name) == plain.herd.condition(name)
     }
 }

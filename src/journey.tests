@@ -824,19 +824,19 @@ test "over three days, the lead changes as the model says, and nobody steps in f
   }
 }
 
-// A slow model of the offer, from the ticket's words and the rule about calves.
-fn expected_offer(evening: Journey) -> Name? {
+// A slow model of the offer, from the ticket's words. The stray comes first.
+fn expected_offer(evening: Journey) -> List<Name> {
   var best: (Int, Name)? = none
   paces = evening.count().map(tally => tally.east.abs() + tally.south.abs())
   for i, name in Name.all {
     if paces[i] <= 6 or paces[i] > 12 { continue }
-    if roster.kin_of(name) is some(kin) and paces[Int(kin)] > 5 { continue }
     strength = evening.herd.condition(name).strength
     if best is some((least, _)) and least <= strength { continue }
     best = (strength, name)
   }
 
-  best.map(yak => yak.1)
+  (_, stray) = best else return []
+  if roster.kin_of(stray) is some(kin) and paces[Int(kin)] > 5 { [stray, kin] } else { [stray] }
 }
 
 // The yaks that are named in those sentences of the text which have these words.
@@ -869,16 +869,19 @@ fn expect_true_dialog(journey: Journey) {
   dialog = dialog_of(app)
   (today, offer) = dialog.cut_text(" f make camp, and fetch ")
   (plain, plain_morning) = camp_as_foretold(app, "\r", today, "won't reach camp")
-  name = expected_offer(plain) else {
+  names = expected_offer(plain)
+  if names.is_empty() {
     expect offer is none and play(edit app, "f") == screen
     return
   }
 
-  forecast = offer?.strip_prefix("{name.title} ") else panic("{dialog}")
+  titles = names.map(name => name.title).join(" and ")
+  forecast = offer?.strip_prefix("{titles} ") else panic("{dialog}")
   (fetched, morning) = camp_as_foretold(app, "f", forecast, "would still be left out")
   expect Journey { ..fetched, herd: plain.herd, phase: plain.phase } == plain
   for yak in Name.all {
-    expect fetched.herd.spot(yak) == if yak == name { plain.herder } else { plain.herd.spot(yak) }
+    expect fetched.herd.spot(yak)
+      == if names.has(yak) { plain.herder } else { plain.herd.spot(yak) }
     expect fetched.herd.condition(yak) == plain.herd.condition(yak)
     expect morning.herd.spot(yak) == fetched.herd.spot(yak)
     expect fetched.phase is :arrived
