@@ -1,10 +1,7 @@
 # Notes
 
 ## Open questions about the spec
-1. Should a mother and her calf be fetched together? The ticket fetches the weakest stray, alone,
-   but leading one of a pair to the tent breaks rule 2 if the other is more than five paces from it.
-   For now such a yak is passed over, and the offer is for the weakest of the rest, if there is one.
-   So a pair that's left out together can't be fetched, nor a calf whose mother is six paces out.
+None.
 
 ## Rules that must always hold
 1. Each yak takes the least tiring route that it can see, unless the herder has it on a rope.
@@ -87,12 +84,12 @@ Rules 1, 2 and 7 hold whoever leads.
   day where it was.
 - A yak at the camp's edge may walk out of it on its least tiring route to the tent, and be outside
   when the two hours end. The camp dialog foretells it.
-- The stray that `f` fetches is the weakest, by exact strength when the two hours are over, of those
-  that are 7 to 12 paces from the tent and wouldn't be parted from a calf or mother. A tie goes to
-  the earlier in the herd's list. It can be lying down, and neither rocks nor the dark prevent it.
+- The stray that `f` fetches is the weakest by exact strength when the two hours are over. A tie
+  goes to the earlier in the herd's list. It can be lying down, and neither rocks nor the dark
+  prevent it. The offer names the stray first, and then any calf or mother that comes with it.
 - Fetching is part of making camp, so it's done once a night at most, and not from the count. It
-  takes no time or strength, and leaves no track. The yak is then in camp for every purpose, and
-  wakes on the herder's own spot, where the map shows only the herder.
+  takes no time or strength, and leaves no track. Whoever is fetched is then in camp for every
+  purpose, and wakes on the herder's own spot, where the map shows only the herder.
 - For the ending, it's the tent that has to be on the grass. A yak in camp may still be short of it.
 - Camping early gains nothing, and the rest of the day's weather still works on the snow.
 - The map has all 18 rows wherever they fit, and else six fewer than the terminal has. Nothing but

@@ -22,7 +22,7 @@ leave, in `$XDG_STATE_HOME/yaks`, or else `~/.local/state/yaks`.
 | `l` | Choose who breaks trail: a digit for one yak, `0` for nobody, or `r` for turns |
 | Space | Wait |
 | `e` | Make camp. You're told who won't reach it before you decide |
-| `f` | In the camp dialog, make camp and fetch the stray that it names |
+| `f` | In the camp dialog, make camp and fetch whoever it names |
 | `?` | Show the help, and what the map's marks mean |
 | `q` | Save and quit |
 
@@ -40,8 +40,8 @@ since she waits for her calf and the herd waits for her.
 
 If a yak would be left out no more than 12 paces from the tent, you can go out with a rope as you
 make camp, once a night. You fetch the weakest such yak, at no cost, and it spends the night at the
-tent. The dialog says first what would come of it. A mother or a calf is passed over if the other is
-more than five paces from the tent, since the two would be out of earshot.
+tent. If it has a calf or mother that's more than five paces from the tent, that one comes too, so
+that the two stay in earshot. The dialog says first what would come of it.
 
 ## What's proved
 The proofs are about the game's rules, whoever leads. That each key does the right thing, and that
@@ -94,13 +94,13 @@ the screen tells it truly, are only tested. Nor is it proved that the game can't
   ends in no other way.
 
   Only tested: which kind of site the tent is on.
-- **Fetching** brings one yak to the tent, which may complete the crossing, and changes nothing else
-  about the camp. It's the weakest of those that are 7 to 12 paces out and whose calf or mother, if
-  any, is within five paces of the tent. A tie goes to the earlier in the list, and nobody is moved
-  if there's no such yak. No yak is weaker by morning for it.
+- **Fetching** brings the weakest yak that's 7 to 12 paces out to the tent, along with its calf or
+  mother if that one is more than five paces from it. That may complete the crossing, and changes
+  nothing else about the camp. A tie goes to the earlier in the list, and nobody is moved if there's
+  no such yak. No yak is weaker by morning for it.
 
-  Only tested: that you go out just once a night, and that the camp dialog foretells the count, for
-  both Enter and `f`.
+  Only tested: that you go out just once a night, and that the camp dialog names whoever is fetched
+  and foretells the count, for both Enter and `f`.
 - **Saves.** A crossing that's turned into bytes reads back exactly as it was.
 
   Only tested: writing the file, refusing a damaged one, and keeping out a second copy of the game.

@@ -4,8 +4,9 @@ import ./lead { Pick }
 import ./pass { Seed }
 import ./roster { Name }
 
-// A stray that the herder could fetch, and the journey as it would be then.
-pub data Fetch { name: Name, evening: Journey }
+// A stray that the herder could fetch, followed by any companion, and the journey as it would be
+// then.
+pub data Fetch { names: List<Name>, evening: Journey }
 
 pub type Overlay =
   | nothing
@@ -36,8 +37,10 @@ fn after(action: Action, take journey: Journey) -> Journey {
 
 pub fn App.consider_camp(edit self) {
   evening = after(:make_camp, @journey)
-  fetch = evening.stray_to_fetch().map(name => {
-    Fetch { name, evening: after(:make_camp_and_fetch, @journey) }
+  fetch = evening.stray_to_fetch().map(stray => {
+    var names: List<Name> = [stray]
+    if evening.herd.companion(stray, evening.herder) is some(kin) { names.push(kin) }
+    Fetch { names, evening: after(:make_camp_and_fetch, @journey) }
   })
 
   @overlay = :camp_choice(evening, fetch)

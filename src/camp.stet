@@ -123,12 +123,11 @@ pub spec fn is_one_to_fetch(stray: Name?, yaks: Herd, tent: Spot) -> Bool {
 }
 
 // The weakest of the yaks that are left out and can be fetched. A tie goes to the earlier in the
-// list. One that would be led out of earshot of its calf or mother is passed over.
+// list.
 pub fn stray_to_fetch(yaks: Herd, tent: Spot) -> Name? {
   claim is_one_to_fetch(result, yaks, tent)
 
   Name.all
     .filter(name => radius < yaks.spot(name).paces_to(tent) <= fetching_distance)
-    .filter(name => yaks.is_in_earshot(name, tent))
     .min_by(name => (yaks.condition(name).strength, Int(name)))
 }

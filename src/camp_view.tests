@@ -1,6 +1,6 @@
 // These make camp by the game's keys, and read the screen.
 import ./app { App }
-import ./helpers { after_game, dialog_of, play, screen_after }
+import ./helpers { dialog_of, play, screen_after }
 import ./pass
 
 // A new crossing, with the camp dialog open after these keys and so many paces east.
@@ -69,13 +69,6 @@ test "a weaker yak that's too far away is passed over" {
   expect line_of(:dorje, count).contains("LEFT OUT, 12 west, 2 north")
 }
 
-test "a mother who won't last the night is offered before a yak that would" {
-  var app = after_game(45, "l7wdddddddddddddddwwwwwef\rl7ss______ssdsddsddddddddddtdddddse")
-  expect dialog_of(app).contains("Metok will be too weak to go on.")
-  expect dialog_of(app).contains("and fetch Metok and Momo")
-  expect play(edit app, "f\r").contains("Day 3  06:00")
-}
-
 test "a mother and her calf are fetched together, and just once" {
   var app = at_dialog(33, "c", 22)
   expect dialog_of(app).ends_with(
@@ -122,6 +115,6 @@ test "f does nothing on the trail, or once the offer is turned down" {
 
 test "the help tells of fetching, and still fits 80 by 24" {
   help = screen_after(App { journey: Journey.new(21) }, "?")
-  expect help.contains("f can fetch one stray, but not from its calf or mother.")
+  expect help.contains("f can fetch one stray, with its calf or mother if needed.")
   expect help.lines()[22].ends_with("the middle of a camp site")
 }

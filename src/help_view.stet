@@ -19,7 +19,7 @@ const keys = """
 pub fn show() {
   ui.label("Breaking Trail for Yaks", style: Style { bold: true })
   ui.text(
-    "Lead twelve yaks east, over the pass to summer grass. Each one takes the easiest way that it can see, and packs it for the next. Wading drains their strength, and only a good camp gives it back. The wind refills your track, so keep them close. If a night leaves any of them with no strength, the crossing is over. As you camp, f can fetch one stray, but not from its calf or mother."
+    "Lead twelve yaks east, over the pass to summer grass. Each one takes the easiest way that it can see, and packs it for the next. Wading drains their strength, and only a good camp gives it back. The wind refills your track, so keep them close. If a night leaves any of them with no strength, the crossing is over. As you camp, f can fetch one stray, with its calf or mother if needed."
   )
 
   ui.label("")

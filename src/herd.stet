@@ -137,12 +137,20 @@ pub fn Herd.step(edit self, name: Name, direction: Direction) -> Spot {
   @spot(name)
 }
 
-// Puts a yak where the herder has led it on a rope. That's no step of its own, and isn't counted.
-pub fn Herd.lead_by_rope(edit self, name: Name, spot: Spot) {
-  proved require @is_in_earshot(name, spot)
-  claim @spot(name) == spot
-  claim every other: Name { other == name or @spot(other) == (old self).spot(other) }
+// The calf or mother that has to come too, if the herder leads this yak to that spot.
+pub fn Herd.companion(self, name: Name, spot: Spot) -> Name? {
+  if @is_in_earshot(name, spot) { none } else { kin_of(name) }
+}
 
+// Puts a yak and any companion where the herder has led it on a rope. That's no step of their own,
+// and isn't counted.
+pub fn Herd.lead_by_rope(edit self, name: Name, spot: Spot) {
+  claim every yak: Name {
+    is_led = yak == name or (old self).companion(name, spot) == yak
+    @spot(yak) == if is_led { spot } else { (old self).spot(yak) }
+  }
+
+  if @companion(name, spot) is some(kin) { @spots[Int(kin)] = spot }
   @spots[Int(name)] = spot
 }
 

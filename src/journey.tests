@@ -175,22 +175,28 @@ test "a leader who's fetched while lying down is fed, wakes at the tent and keep
   expect journey.herd.condition(:ama).strength == 400 - 70
 }
 
-test "a calf is fetched only if its mother is within five paces of the tent" {
+test "a calf's mother comes too if she's more than five paces from the tent, even from the camp" {
   // Momo is at (3, 8). Metok goes on from (3, 9), to be five or six paces from the tent.
   paces = each(5, 6)
   var journey = stalled_before(Spot { x: 11, y: 8 })
   for _ in 0..9 - paces { _ = journey.herd.step(:metok, :east) }
   journey.herd.edit_condition(:momo, (edit it) => it.strength = 100)
-  journey.act(:make_camp_and_fetch)
-  expect journey.herd.names_at(journey.herder) == [if paces == 5 { Name.momo } else { :tashi }]
+
+  var app = App { journey }
+  expect play(edit app, "e").contains("and fetch Momo and Metok") == (paces == 6)
+  _ = play(edit app, "f")
+  expect app.journey.herd.names_at(journey.herder)
+    == if paces == 5 { [Name.momo] } else { [:metok, :momo] }
 }
 
-test "a mother isn't fetched away from her calf, though she's the weakest" {
-  var journey = stalled_before(Spot { x: 12, y: 8 })
+test "a mother brings her calf from beyond twelve paces, and it's spared the night out too" {
+  // Metok is at (3, 9), and Momo a pace further from the tent.
+  var journey = stalled_before(Spot { x: 15, y: 9 })
   journey.herd.edit_condition(:metok, (edit it) => it.strength = 100)
-  journey.herd.edit_condition(:ama, (edit it) => it.strength = 200)
-  journey.act(:make_camp_and_fetch)
-  expect journey.herd.names_at(journey.herder) == [:ama]
+  journey.herd.edit_condition(:ama, (edit it) => it.strength = 400)
+  for action in [Action.make_camp_and_fetch, :break_camp] { journey.act(action) }
+  expect journey.herd.names_at(journey.herder) == [:metok, :momo]
+  expect [Name.metok, :momo].map(name => journey.herd.condition(name).strength) == [30, 780]
 }
 
 test "fetching the last yak ends the crossing, if the tent is on the grass" {

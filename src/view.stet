@@ -6,6 +6,7 @@ import ./camp_view
 import ./help_view
 import ./journey { Action, Journey }
 import ./lead_view
+import ./roster
 import ./trail_view
 
 fn is_typed(letter: Char) -> Bool { ui.is_pressed(:char(letter)) }
@@ -76,7 +77,7 @@ fn show_camp_choice(edit app: App) {
     show_keys("Enter make camp   Esc not yet")
     if app.overlay is :camp_choice(_, some(fetch)) {
       ui.label("")
-      show_keys("f make camp, and fetch {fetch.name.title}")
+      show_keys("f make camp, and fetch {roster.list_of(fetch.names)}")
       camp_view.show_prospect_of_fetch(fetch.evening)
     }
 
