@@ -76,3 +76,15 @@ test "a mother who won't last the night is offered before a yak that would" {
   expect dialog_of(app).contains("and fetch Metok and Momo")
   expect play(edit app, "f\r").contains("Day 3  06:00")
 }
+
+// And this, on pass 5567, with Dorje four paces from the herder and a drift between the two.
+const weak_bull: [u8] = embed "samples/weak-bull.crossing"
+
+test "a yak that's in camp with enough strength for the night doesn't wade it away" {
+  var app = App { journey: decode(weak_bull) else panic("it was refused") }
+  dorje = app.journey.herd.spot(:dorje)
+  count = play(edit app, "e\r")
+  expect app.journey.herd.spot(:dorje) == dorje and dorje.paces_to(app.journey.herder) == 4
+  expect count.lines()
+    .any(line => line.contains("Dorje") and line.ends_with("32%, and 18% by morning"))
+}
