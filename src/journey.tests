@@ -1,6 +1,6 @@
 import random
 import ./app { App }
-import ./helpers { dialog_of, expect_map_rows, moves_of, play }
+import ./helpers { after_game, dialog_of, expect_map_rows, moves_of, play }
 
 test "the herder tramples the snow that they walk into" {
   var journey = Journey.new(1)
@@ -828,6 +828,47 @@ test "over three days, the lead changes as the model says, and nobody steps in f
       expect journey.lead.leader == leader_after_look(leader, has_turns, journey, left_out)
     }
   }
+}
+
+// Makes camp, and replays that a tick at a time, to see what each step costs.
+fn expect_no_wading_in_camp(journey: Journey) {
+  var evening = copy journey, replay = copy journey
+  evening.act(:make_camp)
+  replay.call_out(:gather)
+  for _ in 0..gathering_ticks {
+    before = replay.herd
+    replay.advance_herd()
+    for name in Name.all {
+      cost = before.condition(name).strength - replay.herd.condition(name).strength
+      expect before.spot(name).paces_to(journey.herder) > 6 or cost < 16
+    }
+  }
+
+  expect replay.herd == evening.herd
+}
+
+test "wherever the tent goes up, no step costs a yak that's in camp 1.6% or more" (seed: Seed) {
+  set_time_limit(120s)
+  var journey = Journey.new(seed), rng = random.new(seed)
+  while journey.phase is :walking and journey.day <= 3 {
+    wander(edit journey, edit rng)
+    expect_no_wading_in_camp(journey)
+    for action in [Action.make_camp, :break_camp] { journey.act(action) }
+  }
+}
+
+test "no yak wades in the camp that lost pass 5567, and Dorje lasts the night" {
+  days = [
+    "ddddddddddddddddwwwdddddddddddddddddsss|",
+    "ddddddwdwdddddddddddddddddddddddddddssssef\r",
+    "ddddddddddddddddddwww|",
+    "ddddddddd",
+  ]
+
+  var app = after_game(5567, days.join(""))
+  expect_no_wading_in_camp(app.journey)
+  _ = play(edit app, "e\r\r")
+  expect app.journey.herd.condition(:dorje).strength > 0
 }
 
 // A slow model of the offer, from the ticket's words. The stray comes first.

@@ -1,4 +1,5 @@
 // Carries out what the yaks choose, a tick at a time.
+import ./camp
 import ./grid { Direction, Spot }
 import ./herd { Activity, Condition, Herd }
 import ./instinct { Choice, Guide, Scene }
@@ -113,6 +114,11 @@ fn take_turn(name: Name, edit yaks: Herd, edit snow: Snowfield, pass: Pass, guid
       and yaks.spot(name).paces_to(guide.herder) < (old yaks).spot(name).paces_to(guide.herder)
       and yaks.spot(name).paces_to(guide.herder) < yaks.spot(leader).paces_to(guide.herder) {
     yaks.condition(name).activity is :turning_back or yaks.condition(leader).activity is :balking
+  }
+
+  // Once the tent is up, no turn costs a yak that's in camp as much as 1.6% of its full strength.
+  claim if guide.call is :gather and camp.is_by_the_tent((old yaks).spot(name), guide.herder) {
+    (old yaks).condition(name).strength - yaks.condition(name).strength < 16
   }
 
   // Staying where it is uses up no try.
