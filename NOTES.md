@@ -17,6 +17,8 @@ None.
    unless she's turning back for her calf, the leader balks, or the tent is up.
 9. The camp dialog foretells the count truly, for Enter and for `f`.
 10. No yak is weaker by morning because the herder pressed `f`.
+11. Once the tent is up, a yak that's in camp takes no step that would cost it 1.6% or more, even
+    toward her calf.
 
 Rules 1, 2 and 7 hold whoever leads.
 
@@ -82,8 +84,11 @@ Rules 1, 2 and 7 hold whoever leads.
 - Once the tent is up, the herd has two hours to come in, and tries twice as hard. A yak within six
   paces is in camp. One that's left out gets no food or shelter, loses 15% more, and starts the next
   day where it was.
-- A yak at the camp's edge may walk out of it on its least tiring route to the tent, and be outside
-  when the two hours end. The camp dialog foretells it.
+- A yak in camp whose next step costs too much stays where it is until that step costs less, and
+  doesn't look for another. If it's too weak for the step, it still lies down.
+- A yak may walk out of camp by easy steps on its least tiring route, and be outside when the two
+  hours end. The camp dialog foretells it.
+- "Each yak in camp will gain 11%" is what the site offers, even to a herd that's fully rested.
 - The stray that `f` fetches is the weakest by exact strength when the two hours are over. A tie
   goes to the earlier in the herd's list. It can be lying down, and neither rocks nor the dark
   prevent it. The offer names the stray first, and then any calf or mother that comes with it.

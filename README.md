@@ -49,9 +49,9 @@ the screen tells it truly, are only tested. Nor is it proved that the game can't
 
 - **Routes.** Each step that a yak takes begins a least tiring route over the real snow, among those
   that keep off the rocks, in sight, and in earshot of its calf or mother. It takes that step unless
-  it's still busy with the last, too weak, queueing or held back by the leader, or has tried it too
-  often. It chooses to stand only where it wants to be, and to balk only if no route beats staying
-  put. Nothing else moves it but your rope.
+  it's still busy with the last, too weak, queueing, held back by the leader or sparing itself in
+  camp, or has tried it too often. It chooses to stand only where it wants to be, and to balk only if
+  no route beats staying put. Nothing else moves it but your rope.
 
   Only tested: where it wants to be, how much effort it will spend to get nearer, how its tries are
   counted, and that it gets a turn every six minutes.
@@ -87,6 +87,8 @@ the screen tells it truly, are only tested. Nor is it proved that the game can't
 
   Only tested: that a spell comes each half hour and a night counts as four hours, that a spell does
   nothing more, and which of your actions trample.
+- **In camp.** Once the tent is up, a yak that's within six paces of it takes no step that costs 1.6%
+  or more, even toward her calf.
 - **The count** has one line for each of the twelve, with that yak's true position. A yak is in camp
   if it's within six paces of the tent, and only those get the night's feed and shelter. Each wakes
   where it was, with the strength that the count foretold. You're across when you camp on the grass

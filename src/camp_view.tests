@@ -21,14 +21,14 @@ fn expect_line(count: Str, name: Name, whereabouts: Str, now: Int, by_morning: I
 }
 
 test "f fetches Tashi from seven paces out, and Enter leaves her there" {
-  app = at_dialog(2, "", 27)
+  app = at_dialog(239, "", 20)
   expect dialog_of(app).ends_with(
     "Tashi won't reach camp. Enter make camp Esc not yet f make camp, and fetch Tashi All twelve would then be in."
   )
 
   (fetched, plain) = (screen_after(app, "f"), screen_after(app, "\r"))
-  expect_line(fetched, :tashi, "in camp, at the tent", 80, 73)
-  expect_line(plain, :tashi, "LEFT OUT, 7 west", 80, 58)
+  expect_line(fetched, :tashi, "in camp, at the tent", 81, 74)
+  expect_line(plain, :tashi, "LEFT OUT, 7 west", 81, 59)
   expect Name.all.all(name => name is :tashi or line_of(name, fetched) == line_of(name, plain))
 }
 
@@ -106,7 +106,7 @@ test "nothing is offered when all twelve will come in, and f does nothing" {
 }
 
 test "f does nothing on the trail, or once the offer is turned down" {
-  app = at_dialog(2, "", 27)
+  app = at_dialog(239, "", 20)
   keys = each("\x1b", "\r")
   var later = copy app
   screen = play(edit later, keys)

@@ -19,6 +19,9 @@ const max_tries = 2
 // However often it takes heart, it won't enter one spot more often than this.
 const max_visits = 8
 
+// Once the tent is up, a yak that's in camp takes no step of this much effort.
+const needless_effort = 16
+
 // Only food gives strength back, except that a yak which has lain down gets a second wind. It
 // recovers this much in a tick, until it has enough to rise.
 const second_wind = 2
@@ -78,15 +81,26 @@ spec fn is_held_back(name: Name, yaks: Herd, choice: Choice, next: Spot, guide: 
       < min(yaks.spot(name).paces_to(guide.herder), yaks.spot(leader).paces_to(guide.herder))
 }
 
+// Whether the tent is up, it's in camp, and stepping there would cost it 1.6% or more.
+spec fn is_settled_in(name: Name, yaks: Herd, next: Spot, snow: Snowfield, guide: Guide) -> Bool {
+  guide.call is :gather
+    and camp.is_by_the_tent(yaks.spot(name), guide.herder)
+    and cost_of(next, name, snow) >= 16
+}
+
+spec fn cost_of(spot: Spot, name: Name, snow: Snowfield) -> Int {
+  centimeters = snow.at(spot).loose / 10
+  roster.firm_effort + centimeters * centimeters / name.build.legs
+}
+
 // Whether it has the strength to step there, and doesn't have to queue for it.
 spec fn can_enter(spot: Spot, name: Name, yaks: Herd, snow: Snowfield) -> Bool {
   condition = yaks.condition(name)
-  centimeters = snow.at(spot).loose / 10
   is_clear = every other in Name.all {
     yaks.spot(other) != spot or not yaks.condition(other).activity.is_moving
   }
 
-  roster.firm_effort + centimeters * centimeters / name.build.legs <= condition.strength
+  cost_of(spot, name, snow) <= condition.strength
     and (is_clear or condition.queued_ticks >= patience)
 }
 
@@ -98,6 +112,7 @@ fn take_turn(name: Name, edit yaks: Herd, edit snow: Snowfield, pass: Pass, guid
         and is_ready((old yaks).condition(name))
         and not has_given_up(name, old yaks, choice, next)
         and not is_held_back(name, old yaks, choice, next, guide)
+        and not is_settled_in(name, old yaks, next, old snow, guide)
         and can_enter(next, name, old yaks, old snow) {
       yaks.spot(name) == next
     } else {
@@ -205,6 +220,10 @@ fn try_step(
   condition = yaks.condition(name)
   effort = name.build.effort(snow.at(next).loose)
   if effort > condition.strength { return rest(edit yaks, name, :spent) }
+
+  // It waits and doesn't balk, since a calf that balked would draw its mother away from the tent.
+  is_in_camp = guide.call is :gather and yaks.spot(name).paces_to(guide.herder) <= camp.radius
+  if is_in_camp and effort >= needless_effort { return rest(edit yaks, name, :waiting) }
 
   if gait is :walking and would_overtake(name, next, yaks, guide) {
     return rest(edit yaks, name, :waiting)

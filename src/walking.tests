@@ -1,5 +1,6 @@
 import ./grid { Spot }
 import ./helpers { Valley }
+import ./instinct
 
 const ahead = Spot { x: 20, y: 9 }
 
@@ -173,4 +174,41 @@ test "a mother who leads won't go on without her calf, and the herd waits with h
 
   valley.run(60, ahead)
   expect paces_back(valley, :lhamo) == 1
+}
+
+// Dorje is at (7, 9), and all the snow is this deep.
+fn steps_toward_tent(depth: snow.Millimeters, paces: Int, call: instinct.Call) -> Bool {
+  var valley = Valley.new(_ => depth)
+  valley.run(1, Spot { x: 7 + paces, y: 9 }, call)
+  valley.yaks.spot(:dorje).x == 8
+}
+
+// A bull's step costs 1.5% in 35 cm, and 1.6% in 36.
+test steps_toward_tent {
+  350, 6, :gather => true
+  360, 6, :gather => false
+  360, 7, :gather => true
+  360, 6, :follow => true
+}
+
+test "a mother who's in camp doesn't wade back to her calf, until the step costs less" {
+  // Lhamo goes on to (8, 9), four paces from Lulu.
+  var valley = Valley.new(_ => 300)
+  for _ in 0..3 { _ = valley.yaks.step(:lhamo, :east) }
+  for name in Name.all {
+    if name is not :lhamo {
+      valley.yaks.edit_condition(name, (edit it) => it = Condition {
+        activity: :spent,
+        busy_ticks: 99,
+      })
+    }
+  }
+
+  tent = Spot { x: 11, y: 9 }
+  valley.run(5, tent, :gather)
+  expect valley.yaks.spot(:lhamo) == Spot { x: 8, y: 9 } and spent(valley, :lhamo) == 0
+
+  for spot in valley.yaks.spot(:lhamo).surroundings(1) { valley.snow.trample(spot, 50) }
+  valley.run(1, tent, :gather)
+  expect valley.yaks.condition(:lhamo).activity == :turning_back and spent(valley, :lhamo) == 6
 }

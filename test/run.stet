@@ -56,9 +56,9 @@ fn main() {
   play(program, [("", "Day 1: the count at a bivouac"), ("\r", "Day 2  06:00"), ("", ">Gyalo")])
 
   path = Env.get("PROGRAM") else panic("PROGRAM isn't set")
-  play("{path} --new --seed 2", [
+  play("{path} --new --seed 239", [
     ("", "Breaking Trail"),
-    ("\r{"d".repeat(27)}e", "f make camp, and fetch Tashi"),
+    ("\r{"d".repeat(20)}e", "f make camp, and fetch Tashi"),
     ("f", "Saved."),
   ])
   play(program, [("", "Tashi in camp, at the tent")])
