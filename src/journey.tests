@@ -608,6 +608,30 @@ test "the herd doesn't pace with a herder who treads to and fro, and then follow
   expect Name.all.all(name => journey.herd.spot(name).paces_to(journey.herder) <= 15)
 }
 
+test "a mother who leads loses no more than 5% while the herder waits for six hours" {
+  var app = after_game(306, "l5" + "d".repeat(16))
+  before = app.journey.herd.condition(:lhamo).strength
+  _ = play(edit app, " ".repeat(60))
+  expect before - app.journey.herd.condition(:lhamo).strength <= 50
+}
+
+test "a mother who leads keeps 78% while the herder walks in a small square" {
+  expect after_game(1269, "l6" + "wdsa".repeat(26)).journey.herd.condition(:pema).strength >= 780
+}
+
+test "grown yaks don't change places until dark" {
+  var app = after_game(139, "dddddwdddddddssdds")
+  while not app.journey.is_dark() {
+    before = app.journey.herd
+    app.journey.act(:wait)
+    if app.journey.tick > 10 * daylight.ticks_per_hour {
+      expect Name.all.all(name => app.journey.herd.spot(name) == before.spot(name))
+    }
+  }
+
+  expect not play(edit app, "").contains("walks")
+}
+
 // The herd is at the trailhead, far behind the herder, and these yaks balk.
 fn screen_with_stuck(names: [Name], tick: Tick) -> Text {
   var app = App { journey: Journey { ..Journey.new(1), herder: Spot { x: 35, y: 9 }, tick } }
