@@ -439,8 +439,9 @@ test "the map's height depends on the terminal alone, wherever and whenever the 
 // How often each yak has entered each spot.
 type Entries = Map<(Name, Spot), Int>
 
-// Acts, and counts the yaks' steps. An action can take many ticks, so it's replayed one at a time.
-fn act_and_count(edit journey: Journey, action: Action, edit entries: Entries) {
+// Acts, and reports each step that a yak takes, with the herd before and after that tick. An action
+// can take many ticks, so it's replayed one at a time.
+fn act_and_watch(edit journey: Journey, action: Action, on_step: fn(Name, Herd, Herd)) {
   if not journey.allows(action) { return }
 
   // At dusk no time can pass, which leaves just the herder's part of the action.
@@ -454,12 +455,15 @@ fn act_and_count(edit journey: Journey, action: Action, edit entries: Entries) {
     before = replay.herd
     replay.pass_tick()
     for name in Name.all {
-      spot = replay.herd.spot(name)
-      if spot != before.spot(name) { entries.increment((name, spot)) }
+      if replay.herd.spot(name) != before.spot(name) { on_step(name, before, replay.herd) }
     }
   }
 
   expect replay.herd == journey.herd
+}
+
+fn act_and_count(edit journey: Journey, action: Action, edit entries: Entries) {
+  act_and_watch(edit journey, action, (name, _, yaks) => entries.increment((name, yaks.spot(name))))
 }
 
 fn most_entries(entries: Entries) -> Int { entries.values().max() else 0 }
@@ -630,6 +634,45 @@ test "grown yaks don't change places until dark" {
   }
 
   expect not play(edit app, "").contains("walks")
+}
+
+// Waits, probes, tramples, or steps to a spot that has four of today's footprints, if there's one.
+fn way_to_stay_put(journey: Journey, edit rng: random.Rng) -> Action {
+  stale = Direction.all.filter(direction => {
+    journey.footprints.count(print => journey.herder.toward(direction) == print) >= 4
+  })
+
+  actions = stale.map(direction => Action.walk(direction)) + [:wait, :probe, :stamp]
+  actions[rng.below(actions.size)]
+}
+
+test "while the herder stays put, no yak steps back more than six times, or eight for her calf" (
+  seed: Seed,
+  choice: u8,
+) {
+  set_time_limit(120s)
+  picks = leading_picks + [:nobody]
+  var journey = Journey.new(seed), rng = random.new(seed)
+  while journey.phase is :walking and journey.day <= 3 {
+    journey.act(:choose(picks[choice % picks.size]))
+    for _ in 0..rng.below(25) { journey.act(:walk(:east)) }
+
+    // Treading to and fro leaves stale spots to step on.
+    for letter in "ad".repeat(rng.below(6)).chars { journey.act(action_of(letter)) }
+
+    var stood = Set<(Name, Spot)>(), steps_back = Map<Name, Int>()
+    while not journey.is_dark() {
+      act_and_watch(edit journey, way_to_stay_put(journey, edit rng), (name, before, yaks) => {
+        stood.add((name, before.spot(name)))
+        if not stood.has((name, yaks.spot(name))) { return }
+        steps_back.increment(name)
+        is_turning_back = yaks.condition(name).activity is :turning_back
+        expect steps_back.get(name) is some(count) and count <= if is_turning_back { 8 } else { 6 }
+      })
+    }
+
+    for action in [Action.make_camp, :break_camp] { journey.act(action) }
+  }
 }
 
 // The herd is at the trailhead, far behind the herder, and these yaks balk.
