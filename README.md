@@ -55,13 +55,13 @@ the screen tells it truly, are only tested. Nor is it proved that the game can't
 
   Only tested: where it wants to be, how much effort it will spend to get nearer, how its tries are
   counted, and that it gets a turn every six minutes.
-- **Pacing.** No yak enters one spot more than nine times, for as long as you only wait, probe,
-  trample or take paces that bring you no nearer to it.
+- **Pacing.** For as long as you only wait, probe, trample or step onto spots that have four of
+  today's footprints, no yak steps back onto spots where it has stood more than six times in all, or
+  eight if she's turning back for her calf. Nor does it enter one spot more than nine times, even
+  while you also take paces that bring you no nearer to it.
 
-  That a yak soon stops and the herd comes to rest isn't proved, and isn't always so. Nine times for
-  each spot still allows hours of pacing, which can cost a mother over a tenth of her strength (see
-  REVIEWS.md). Only tested: that a yak which gives up far behind is named as stuck, and that it
-  follows when you go back for it.
+  Only tested: that the herd then comes to rest, what starts the count afresh, that a yak which gives
+  up far behind is named as stuck, and that it follows when you go back for it.
 - **Calves.** A mother and her calf are never more than five paces apart. She never presses on while
   it's lying down, or is on the move four or more paces away. When it balks or lies down she tries
   to go back, unless she's beside it or no route to it beats staying put. Once the tent is up and

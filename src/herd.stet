@@ -58,6 +58,10 @@ pub type Herd {
   // How often each yak has entered a spot. Taking heart doesn't clear this, so that a herd going
   // by can't keep a yak trying for ever.
   visits: Map<Visit, Int> = Map(),
+  // The spots that each yak has left while the herder stayed put, and how often it has stepped back
+  // onto any of them.
+  vacated: Set<Visit> = Set(),
+  steps_back: Map<Name, Int> = Map(),
 }
   // No mother is ever out of earshot of her calf.
   claim every name in Name.all {
@@ -126,6 +130,10 @@ pub fn Herd.step(edit self, name: Name, direction: Direction) -> Spot {
 
   // The step is counted, and no earlier visit is forgotten.
   claim @times_entered(name, result) == (old self).times_entered(name, result) + 1
+  claim @has_vacated(name, (old self).spot(name))
+  claim @times_stepped_back(name)
+    == (old self).times_stepped_back(name)
+      + if (old self).has_vacated(name, result) { 1 } else { 0 }
   claim @remembers_visits_of(old self)
 
   stride = Stride { name, from: @spot(name), direction }
@@ -134,6 +142,8 @@ pub fn Herd.step(edit self, name: Name, direction: Direction) -> Spot {
 
   @spots[Int(name)] = stride.from.toward(direction) else panic("that's off the map")
   @visits.get_or_insert(Visit { name, spot: @spot(name) }, 0) += 1
+  if @has_vacated(name, @spot(name)) { @steps_back.get_or_insert(name, 0) += 1 }
+  @vacated.add(Visit { name, spot: stride.from })
   @spot(name)
 }
 
@@ -164,9 +174,16 @@ pub fn Herd.times_entered(self, name: Name, spot: Spot) -> Int {
   @visits.get(Visit { name, spot }) else 0
 }
 
+// These two go back only to the herder's last pace onto a fresh spot, or to the last call.
+pub fn Herd.has_vacated(self, name: Name, spot: Spot) -> Bool { @vacated.has(Visit { name, spot }) }
+
+pub fn Herd.times_stepped_back(self, name: Name) -> Int { @steps_back.get(name) else 0 }
+
 pub spec fn Herd.remembers_visits_of(self, earlier: Herd) -> Bool {
   every name: Name, spot: Spot {
     @times_entered(name, spot) >= earlier.times_entered(name, spot)
+      and (@has_vacated(name, spot) or not earlier.has_vacated(name, spot))
+      and @times_stepped_back(name) >= earlier.times_stepped_back(name)
   }
 }
 
@@ -178,7 +195,7 @@ fn Herd.hearten_near(edit self, tracks: Spot) {
 }
 
 // The herder's tracks hearten the yaks around them, and those that the herder is walking up to
-// start afresh.
+// start afresh. Every yak's steps back are counted anew, since the herder hasn't stayed put.
 pub fn Herd.heed_herder(edit self, from: Spot, to: Spot) {
   // Leading on, or walking further off, lets no yak start afresh. Coming back for one always does.
   claim every name: Name, spot: Spot {
@@ -188,6 +205,7 @@ pub fn Herd.heed_herder(edit self, from: Spot, to: Spot) {
   }
 
   @hearten_near(to)
+  @forget_steps_back()
   @visits.retain((visit, _) => {
     yak = @spots[Int(visit.name)]
     yak.paces_to(to) > heeding_distance or yak.paces_to(to) >= yak.paces_to(from)
@@ -197,4 +215,10 @@ pub fn Herd.heed_herder(edit self, from: Spot, to: Spot) {
 pub fn Herd.forget_tries(edit self) {
   @tries.clear()
   @visits.clear()
+  @forget_steps_back()
+}
+
+fn Herd.forget_steps_back(edit self) {
+  @vacated.clear()
+  @steps_back.clear()
 }

@@ -164,7 +164,13 @@ pub fn Journey.act(edit self, action: Action) {
   // No work on the spot lets a yak forget where it has been.
   claim if action is :stamp | :probe | :wait { @herd.remembers_visits_of(old @herd) }
 
-  // Nor does a pace, unless it takes the herder nearer to that yak.
+  // Nor does walking into a rock, or onto a spot that has four of today's footprints.
+  claim if action is :walk(_)
+      and (@herder == old @herder or (old @footprints).count(print => print == @herder) >= 4) {
+    @herd.remembers_visits_of(old @herd)
+  }
+
+  // No pace lets it forget how often it has entered a spot, unless it takes the herder nearer.
   claim if action is :walk(_) {
     every name: Name, spot: Spot {
       yak = (old @herd).spot(name)

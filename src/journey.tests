@@ -421,6 +421,29 @@ test "the herder's step is no news on a spot that has four of today's footprints
   expect (journey.herd.spot(:dorje).x > 7) == (prints < 4)
 }
 
+test "steps back are counted afresh at a call, a choice, camp, dawn or any pace that's news" {
+  (action, prints, is_afresh) = each(
+    (Action.wait, 0, false),
+    (Action.probe, 0, false),
+    (Action.stamp, 0, false),
+    (Action.walk(:east), 4, false),
+    (Action.walk(:east), 3, true),
+    (Action.call, 0, true),
+    (Action.choose(:nobody), 0, true),
+    (Action.make_camp, 0, true),
+    (Action.break_camp, 0, true),
+  )
+
+  // The herder is too far off to hearten Dorje, who's too busy to move.
+  var journey = Journey { ..after_pacing(3), herder: Spot { x: 150, y: 9 } }
+  journey.footprints = List.filled(prints, Spot { x: 151, y: 9 })
+  journey.herd.edit_condition(:dorje, (edit it) => it.busy_ticks = 99)
+  if action is :break_camp { journey.phase = :camped }
+  journey.act(action)
+  expect journey.herd.times_stepped_back(:dorje) == if is_afresh { 0 } else { 5 }
+  expect journey.herd.has_vacated(:dorje, Spot { x: 8, y: 9 }) == not is_afresh
+}
+
 type Columns = Int where 40 <= it <= 130
 type Rows = Int where 7 <= it <= 45
 

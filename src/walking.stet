@@ -19,6 +19,9 @@ const max_tries = 2
 // However often it takes heart, it won't enter one spot more often than this.
 const max_visits = 8
 
+// Nor, while the herder stays put, will it step back more often than this over all its spots.
+const max_steps_back = 6
+
 // Once the tent is up, a yak that's in camp takes no step of this much effort.
 const needless_effort = 16
 
@@ -58,13 +61,14 @@ spec fn is_ready(condition: Condition) -> Bool {
     and (condition.activity is not :spent or condition.strength >= strength_to_rise)
 }
 
-// Whether it has tried that step twice to no avail, or entered that spot eight times. It's once
-// more of each if she's going back toward her calf.
+// Whether it has tried that step twice to no avail, or entered that spot eight times, or would be
+// stepping back for the seventh time. She has a little longer if she's going back toward her calf.
 spec fn has_given_up(name: Name, yaks: Herd, choice: Choice, next: Spot) -> Bool {
   visits = yaks.times_entered(name, next)
+  back = if yaks.has_vacated(name, next) { yaks.times_stepped_back(name) } else { 0 }
   match choice {
-    :step(direction) => yaks.times_tried(name, direction) >= 2 or visits >= 8
-    :turn_back(direction) => yaks.times_tried(name, direction) >= 3 or visits >= 9
+    :step(direction) => yaks.times_tried(name, direction) >= 2 or visits >= 8 or back >= 6
+    :turn_back(direction) => yaks.times_tried(name, direction) >= 3 or visits >= 9 or back >= 8
     else => false
   }
 }
@@ -149,6 +153,18 @@ fn take_turn(name: Name, edit yaks: Herd, edit snow: Snowfield, pass: Pass, guid
     (old yaks).times_entered(name, yaks.spot(name)) < yaks.times_entered(name, yaks.spot(name)) <= 9
   }
 
+  // Nor can it pace among many spots: it remembers each that it leaves, every step back onto one is
+  // counted, and none is its seventh, or her ninth if she's turning back.
+  claim if yaks.spot(name) != (old yaks).spot(name) {
+    yaks.has_vacated(name, (old yaks).spot(name))
+  }
+
+  claim if yaks.spot(name) != (old yaks).spot(name)
+      and (old yaks).has_vacated(name, yaks.spot(name)) {
+    most = if yaks.condition(name).activity is :turning_back { 8 } else { 6 }
+    (old yaks).times_stepped_back(name) < yaks.times_stepped_back(name) <= most
+  }
+
   // It packs the spot that it steps to, by its weight, and leaves all other snow alone.
   claim snow.is_trodden_from(old snow)
   claim every spot: Spot {
@@ -211,10 +227,11 @@ fn try_step(
 
   next = yaks.spot(name).toward(direction) else panic("a route stays on the map")
 
-  // A mother turns back once more than she leads on, so that she ends up by her calf.
+  // A mother may turn back after she has stopped leading on, so that she ends up by her calf.
   extra = if gait is :turning_back { 1 } else { 0 }
   is_futile = yaks.times_tried(name, direction) >= max_tries + extra
     or yaks.times_entered(name, next) >= max_visits + extra
+    or yaks.has_vacated(name, next) and yaks.times_stepped_back(name) >= max_steps_back + 2 * extra
   if is_futile { return rest(edit yaks, name, :balking) }
 
   condition = yaks.condition(name)
