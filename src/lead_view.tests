@@ -154,6 +154,16 @@ test "when the bulls and oxen take turns, none of them is worn down" {
   expect count.count("in camp") == 12 and Name.all.all(name => percent_in(count, name) >= 60)
 }
 
+test "a change of leader early in a slow pace is remarked on for half an hour after it" {
+  var app = on_pass(66)
+  before = play(edit app, "lr{"d".repeat(18)}w{"d".repeat(17)}")
+  expect before.contains("11:42") and marked(before) == [:dorje]
+  expect play(edit app, "d").contains("12:18")
+
+  waits = each(0, 4, 5)
+  expect play(edit app, " ".repeat(waits)).contains("Norbu takes over from Dorje.") == (waits < 5)
+}
+
 test "turns that are chosen with the herd far behind begin when one of the four is near" {
   var app = on_pass(21)
   expect play(edit app, "c{"d".repeat(15)}lrl").contains("and nobody leads for now.")
