@@ -161,6 +161,11 @@ pub fn Journey.act(edit self, action: Action) {
     }
   }
 
+  // A change of leader on the trail is fresh news when the action ends, however long that took.
+  claim if action is :walk(_) | :stamp | :probe | :wait and @lead.leader != (old @lead).leader {
+    @lead.has_news_at(@tick)
+  }
+
   // No work on the spot lets a yak forget where it has been.
   claim if action is :stamp | :probe | :wait { @herd.remembers_visits_of(old @herd) }
 

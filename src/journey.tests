@@ -795,6 +795,27 @@ test "a change of leader is remarked on for half an hour" {
   expect play(edit app, " ".repeat(waits)).contains("Ama gives up the lead.") == (waits < 5)
 }
 
+test "a change of leader is told for half an hour from the next screen, however slow the action" (
+  depth: u16,
+  start: Tick,
+) {
+  // Ama gives up the lead in the action's first six minutes.
+  var app = App {
+    journey: Journey { ..Journey.new(1), snow: Snowfield.new(_ => depth), tick: start },
+  }
+
+  app.journey.lead.choose(:yak(:ama), app.journey.herd, app.journey.herder)
+  app.journey.herd.edit_condition(:ama, (edit it) => it.strength = 249)
+  _ = play(edit app, each("d", "p", "t", " "))
+
+  told = app.journey.tick
+  for _ in 0..6 {
+    is_due = start < daylight.dusk and app.journey.tick - told < 5
+    expect play(edit app, "").contains("Ama gives up the lead.") == is_due
+    app.journey.act(:wait)
+  }
+}
+
 test "a choice or a night ends the remark on a change of leader" {
   var app = after_ama_flags()
   expect not play(edit app, each("l1", "l0", "e\r\r", "e\r\r ")).contains("the lead")

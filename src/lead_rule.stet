@@ -44,3 +44,8 @@ spec fn is_due_relief(name: Name, yaks: Herd, herder: Spot) -> Bool {
       and yaks.condition(other).strength >= yaks.condition(name).strength + 100
   }
 }
+
+// Whether the change to today's leader is on record, and dated at this moment.
+pub spec fn Lead.has_news_at(self, tick: Int) -> Bool {
+  @handover is some(change) and change.to == @leader and change.tick == tick
+}
