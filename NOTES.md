@@ -56,9 +56,10 @@ Rules 1, 2 and 7 hold whoever leads.
   leader, and when he's stronger than the leader by a tenth of full strength or more. So one who was
   left out of camp may take the lead straight back at dawn, with no remark.
 - Percentages are rounded up, so a yak with 24.1% to 24.9% is listed as "25%" and as flagging.
-- A change of leader that the herder didn't make is remarked on for half an hour, or until the next
-  change, choice or night. That comes after urgent remarks and before the rest. If urgent ones fill
-  both rows, it's added to the first.
+- A change of leader that the herder didn't make is remarked on for half an hour from the first
+  screen after it, or until the next change, choice or night. Of two changes in one slow pace, the
+  later is told. The remark comes after urgent ones and before the rest. If urgent ones fill both
+  rows, it's added to the first.
 - A calf follows its mother. She waits when it's four paces behind, and turns back if it stops.
   Once the tent is up and she's in camp, it makes for the tent itself.
 - A pace toward her calf is worth no more to a mother than one toward the herder, so a tired one may

@@ -74,10 +74,11 @@ the screen tells it truly, are only tested. Nor is it proved that the game can't
   At each check of the lead, a leader loses it if it's lying down, under 25%, stuck, outside the
   camp at dawn or due to be relieved in turn, and for no other reason. If they're taking turns, the
   strongest bull or ox that can be chosen then leads, even if it's the same one. Otherwise nobody
-  does.
+  does. If an action on the trail ends with another leader, the change is dated to the action's end.
 
-  Only tested: that this check comes every six minutes and at dawn, that the leader has the first
-  place in the file, and that choosing makes the herd try afresh.
+  Only tested: that this check comes every six minutes and at dawn, that a change is remarked on for
+  half an hour from its date, that the leader has the first place in the file, and that choosing
+  makes the herd try afresh.
 - **Snow.** Whatever you do, the snow gets one spell of that day's weather for each that the clock
   has passed, by day or night, and otherwise is only trodden down. A spell brings half an hour's
   snowfall and melting, and one blow of the wind, and nothing else can cause those.

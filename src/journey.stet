@@ -311,16 +311,22 @@ fn Journey.break_camp(edit self) {
 fn Journey.spend(edit self, ticks: Int) {
   claim @has_natural_snow(old self)
   claim @herd.remembers_visits_of(old @herd)
+  claim @lead.leader == (old @lead).leader or @lead.has_news_at(@tick)
 
+  start = @tick
   for _ in 0..ticks {
     // Each tick is joined on to those that are done.
     invariant @has_natural_snow(old self)
+    invariant @lead.leader == (old @lead).leader
+      or @lead.handover is some(change) and change.to == @lead.leader and change.tick > start
 
-    if @is_dark() { return }
+    if @is_dark() { break }
     spec earlier = self
     @pass_tick()
     proof natural_changes_join(old self, earlier, self)
   }
+
+  @lead.end_action(start, @tick)
 }
 
 fn Journey.pass_tick(edit self) {

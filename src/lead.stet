@@ -35,7 +35,7 @@ pub fn Pick.is_open(self, yaks: Herd, herder: Spot) -> Bool {
   name.build is not :calf and hindrance(name, yaks, herder) is none
 }
 
-// A change of leader that the herder didn't make.
+// A change of leader that the herder didn't make. `tick` is when the herder could first see it.
 pub data Handover { from: Name?, to: Name?, tick: Tick }
 
 pub type Lead {
@@ -125,4 +125,9 @@ pub fn Lead.review(edit self, yaks: Herd, herder: Spot, tick: Tick) {
   next = @successor(yaks, herder, is_dawn)
   if next != @leader { @handover = Handover { from: @leader, to: next, tick } }
   @leader = next
+}
+
+// The herder sees nothing until an action is over, so a change during one is dated to its end.
+pub fn Lead.end_action(edit self, start: Tick, end: Tick) {
+  if edit @handover is some(change) and change.tick > start { change.tick = end }
 }

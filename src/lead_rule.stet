@@ -45,7 +45,7 @@ spec fn is_due_relief(name: Name, yaks: Herd, herder: Spot) -> Bool {
   }
 }
 
-// Whether the change to today's leader is on record, and dated at this moment.
+// Whether the change to the present leader is on record, and dated at this moment.
 pub spec fn Lead.has_news_at(self, tick: Int) -> Bool {
   @handover is some(change) and change.to == @leader and change.tick == tick
 }
