@@ -564,6 +564,23 @@ test "a yak that has given up can be fetched while another leads" {
   expect app.journey.lead.leader is not none and screen.contains("All twelve will come in.")
 }
 
+test "a mother and her calf follow a herder who goes back, and leads on round a rock" {
+  (seed, there, back_and_on) = each(
+    (
+      u32(23069),
+      "ddddddddddddddddssdddddwwwwddwdwdwddd___d",
+      "aaaasasaaaassssasaaadddddwwdwdwwdwdwdddd",
+    ),
+    (
+      23471,
+      "ddddddddwdwdddddddddwddddddddddddddddw|ddddwwdddddstdtdtdtdtdddddd|ddddddddddddddddssssdddtwdwddddddddd|sss___s___s",
+      "wwaaaaawwatatataastaaawwwsssdddwddddddddddssss___",
+    ),
+  )
+
+  expect dialog_of(after_game(seed, "{there}{back_and_on}e")).contains("All twelve will come in.")
+}
+
 test "a mother doesn't lead on and turn back all day while the herder leads on" {
   (seed, days) = each(
     (
