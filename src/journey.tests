@@ -581,6 +581,57 @@ test "a mother and her calf follow a herder who goes back, and leads on round a 
   expect dialog_of(after_game(seed, "{there}{back_and_on}e")).contains("All twelve will come in.")
 }
 
+// A way from row 2 to row 7 that never crosses itself. It keeps to six columns, so that a yak on it
+// can see from one side to the other.
+fn winding_way(edit rng: random.Rng) -> List<Spot> {
+  var at = Spot { x: rng.between(148, 153), y: 2 }, way: List<Spot> = [at]
+  while at.y < 7 {
+    next = at.toward(Direction.all[rng.below(4)]) else continue
+    if next.x is not 148..=153 or next.y < 2 { continue }
+    if way.find(next) is some(earlier) { way.truncate(earlier) }
+    way.push(next)
+    at = next
+  }
+
+  way
+}
+
+test "every mother and calf follows a firm track, however it winds among the drifts" (seed: Seed) {
+  set_time_limit(120s)
+  var rng = random.new(seed)
+  way = winding_way(edit rng)
+
+  // The drifts in rows 3 to 6 have gaps that lead nowhere. The herd starts in rows 0 and 1.
+  is_drift = List.filled_by(grid.area, i => {
+    spot = grid.spot_of(i)
+    spot.x is not 148..=153 or spot.y is 3..=6 and not way.has(spot) and rng.below(3) > 0
+  })
+
+  var journey = Journey {
+    ..Journey.new(1),
+    snow: Snowfield.new(spot => if is_drift[spot.index()] { 2000 } else { 0 }),
+    herder: way[0],
+    herd: Herd.new(Spot { x: 154, y: 1 }),
+  }
+
+  // They follow close behind, or else are called once the herder is out of sight.
+  is_halted = rng.below(2) == 0
+  if is_halted { journey.act(:call) }
+  for next in way[1..] {
+    direction = Direction.all.first_where(it => journey.herder.toward(it) == next)
+    journey.act(:walk(direction else panic("the way has no gaps")))
+  }
+
+  while journey.herder.y < 17 { journey.act(:walk(:south)) }
+  if is_halted { journey.act(:call) }
+  while not journey.is_dark() { journey.act(:wait) }
+
+  // The file is twelve paces long, and a calf may be two behind its mother.
+  pairs = Name.all.filter(name => roster.kin_of(name) is not none)
+  expect pairs.filter(name => journey.herd.spot(name).paces_to(journey.herder) > 14) == []
+  expect pairs.filter(name => journey.herd.condition(name).activity is not :standing) == []
+}
+
 test "a mother doesn't lead on and turn back all day while the herder leads on" {
   (seed, days) = each(
     (
