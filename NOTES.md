@@ -10,7 +10,8 @@ None.
 4. The evening count names all twelve animals, once each, and says truly where each one is.
 5. The herd that I camped with is the herd that I come back to, and a save that can't be read is
    never written over unless I ask for a new crossing.
-6. A careful herder can get the whole herd across, and can fetch a yak that has given up.
+6. A careful herder can get the whole herd across, and can fetch a yak that has given up. A mother
+   and her calf both follow a track that's easy for the calf, within the limits in README.md.
 7. No yak wears itself out by pacing to and fro, whether the herder stands, tramples or leads on.
    One that's getting nowhere soon stops, and when the herder stops, the herd comes to rest.
 8. No other grown yak takes a step toward the herder that leaves it nearer than the leader is,
@@ -62,6 +63,10 @@ Rules 1, 2 and 7 hold whoever leads.
   rows, it's added to the first.
 - A calf follows its mother. She waits when it's four paces behind, and turns back if it stops.
   Once the tent is up and she's in camp, it makes for the tent itself.
+- A calf is content two paces from its mother only if it can see a spot between them that isn't rock
+  and has under 12 cm of loose snow. Otherwise it counts those two paces as three.
+- A mother picks her route from all that she can see, and only her next step has to be in earshot of
+  her calf. The calf's whole route has to be in earshot of her.
 - A pace toward her calf is worth no more to a mother than one toward the herder, so a tired one may
   stop short of it, within earshot.
 - A yak that keeps coming back to the same step gives it up after two more tries, and balks. It

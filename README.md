@@ -32,6 +32,13 @@ across when all twelve are in camp on the grass. If a night leaves any of them w
 crossing is over. A yak that's getting nowhere stops and balks. Go back and tread a way for it, or
 call the herd again.
 
+A mother and her calf follow a track that's easy for the calf, with these limits:
+- The track has to reach them both. If a drift lies between the two, go back as far as the calf, and
+  lead on past her.
+- It has to be easy still when they get there, at the back of the file. A gale soon refills it.
+- No yak takes a way round that goes out of its sight, and in a blizzard it sees only two paces.
+- Going back is no news to them on spots that already have four of today's footprints. Call again.
+
 Whoever is nearest to you does the hard wading, unless you choose a leader, which is marked `>`. The
 other grown yaks then wait behind it, except while it balks. It gives up the lead if it lies down,
 falls below 25%, gets stuck or is left out of camp. If the bulls and oxen take turns, the strongest
@@ -48,10 +55,11 @@ The proofs are about the game's rules, whoever leads. That each key does the rig
 the screen tells it truly, are only tested. Nor is it proved that the game can't crash or hang.
 
 - **Routes.** Each step that a yak takes begins a least tiring route over the real snow, among those
-  that keep off the rocks, in sight, and in earshot of its calf or mother. It takes that step unless
-  it's still busy with the last, too weak, queueing, held back by the leader or sparing itself in
-  camp, or has tried it too often. It chooses to stand only where it wants to be, and to balk only if
-  no route beats staying put. Nothing else moves it but your rope.
+  that keep off the rocks and in sight. All of a calf's route keeps in earshot of its mother, and so
+  do the spots next to her on hers. It takes that step unless it's still busy with the last, too
+  weak, queueing, held back by the leader or sparing itself in camp, or has tried it too often. It
+  chooses to stand only where it wants to be, and to balk only if no route beats staying put. Nothing
+  else moves it but your rope.
 
   Only tested: where it wants to be, how much effort it will spend to get nearer, how its tries are
   counted, and that it gets a turn every six minutes.
@@ -65,7 +73,11 @@ the screen tells it truly, are only tested. Nor is it proved that the game can't
 - **Calves.** A mother and her calf are never more than five paces apart. She never presses on while
   it's lying down, or is on the move four or more paces away. When it balks or lies down she tries
   to go back, unless she's beside it or no route to it beats staying put. Once the tent is up and
-  she's in camp, it never chooses to stand outside, but it may still fail to get in.
+  she's in camp, it never chooses to stand outside, but it may still fail to get in. Until then, it
+  never chooses to stand with only rock, or 12 cm or more of loose snow, between the two.
+
+  Only tested: that the two follow a track, on drawn tracks that wind among drifts and on two passes
+  where it goes round a rock.
 - **Leading.** You can choose any grown yak that's on its feet, at 25% or more and within 15 paces,
   on the trail by daylight, and no other. That takes no time and doesn't end a halt. No grown yak
   steps toward you and in front of the leader, unless she's turning back for her calf, the leader

@@ -15,7 +15,7 @@ const least_resolve = 14
 // The extra effort of shouldering past someone who's standing in the way.
 const jostling_effort = 6
 
-// A calf is content this near to its mother.
+// A calf is content this near to its mother, if it has an easy way to her.
 const at_heel = 2
 
 // A yak that's called into camp comes this near.
@@ -35,8 +35,6 @@ pub data Scene { pass: read Pass, snow: read Snowfield, guide: Guide }
 
 // A yak wants to be within `comfort` paces of `target`.
 data Aim { target: Spot, comfort: Size }
-
-fn Aim.is_met_at(self, spot: Spot) -> Bool { spot.paces_to(@target) <= @comfort }
 
 pub type Choice =
   | stand
@@ -89,6 +87,15 @@ pub fn choose(name: Name, yaks: Herd, scene: Scene) -> Choice {
       and result is :stand {
     camp.is_by_the_tent(yaks.spot(name), scene.guide.herder)
       or not camp.is_by_the_tent(yaks.spot(mother), scene.guide.herder)
+  }
+
+  // Nor, until the tent is up, is it content with a rock or heavy snow between the two.
+  claim if name.build is :calf
+      and kin_of(name) is some(mother)
+      and scene.guide.call is not :gather
+      and result is :stand {
+    yaks.spot(name).paces_to(yaks.spot(mother)) <= 1
+      or has_easy_link(yaks.spot(name), yaks.spot(mother), yaks.spot(name), scene)
   }
 
   // However tiring the snow is, it never walks onto a rock.
@@ -148,11 +155,14 @@ fn pursue(name: Name, aim: Aim, yaks: Herd, scene: Scene) -> Choice {
   claim result is not :turn_back(_)
   claim if result is :step(direction) { yaks.may_step(name, direction) }
   claim if result is :step(direction) { begins_best_route(direction, name, aim, yaks, scene) }
-  claim if result is :stand { yaks.spot(name).paces_to(aim.target) <= aim.comfort }
+  claim if result is :stand {
+    true_paces_left(yaks.spot(name), name, aim, yaks, scene) == 0
+  }
+
   claim if result is :balk { is_best_route([], name, aim, yaks, scene) }
 
   here = yaks.spot(name)
-  is_content = aim.is_met_at(here)
+  is_content = paces_left(here, name, aim, yaks, scene) == 0
   if is_content and not is_taken(here, name, yaks, scene) { return :stand }
 
   view = outlook(name, aim, yaks, scene)
@@ -209,6 +219,30 @@ fn is_taken(spot: Spot, name: Name, yaks: Herd, scene: Scene) -> Bool {
   })
 }
 
+// How far a yak would still have to go from a spot. A calf that's cut off from its mother isn't at
+// heel, or it would keep level with her on the wrong side of a rock, and into a dead end.
+fn paces_left(spot: Spot, name: Name, aim: Aim, yaks: Herd, scene: Scene) -> Int {
+  claim result == true_paces_left(spot, name, aim, yaks, scene)
+
+  paces = spot.paces_to(aim.target)
+  is_cut_off = name.build is :calf and paces == at_heel and not Direction.all.any(direction => {
+    spot.toward(direction) is some(between)
+      and between.paces_to(aim.target) < paces
+      and can_see(yaks.spot(name), between, scene.guide.sight)
+      and not scene.pass.is_rock(between)
+      and name.build.effort(scene.snow.at(between).loose) < least_resolve
+  })
+
+  max(paces + (if is_cut_off { 1 } else { 0 }) - aim.comfort, 0)
+}
+
+// A calf's whole route keeps in earshot of its mother. She counts on it to follow her, so only her
+// next step has to, or she'd never see the way round anything that's wider than earshot.
+fn is_too_far_from_kin(spot: Spot, name: Name, yaks: Herd) -> Bool {
+  is_bound = name.build is :calf or spot.paces_to(yaks.spot(name)) == 1
+  is_bound and not yaks.is_in_earshot(name, spot)
+}
+
 fn outlook(name: Name, aim: Aim, yaks: Herd, scene: Scene) -> Outlook {
   claim every direction: Direction {
     result.next_to_yak(direction) is none or yaks.may_step(name, direction)
@@ -221,17 +255,17 @@ fn outlook(name: Name, aim: Aim, yaks: Herd, scene: Scene) -> Outlook {
   Outlook.new((east, south) => {
     spot = try grid.spot_at(here.x + east, here.y + south)
     if not can_see(here, spot, scene.guide.sight) { return none }
-    if spot != here and (scene.pass.is_rock(spot) or not yaks.is_in_earshot(name, spot)) {
+    if spot != here and (scene.pass.is_rock(spot) or is_too_far_from_kin(spot, name, yaks)) {
       return none
     }
 
     effort = name.build.effort(scene.snow.at(spot).loose)
-    paces_left = max(spot.paces_to(aim.target) - aim.comfort, 0)
+    paces = paces_left(spot, name, aim, yaks, scene)
     if is_taken(spot, name, yaks, scene) {
       // Sharing a spot is as bad as being two paces further off.
-      Footing { effort: effort + jostling_effort, remaining: (paces_left + 2) * pace_worth }
+      Footing { effort: effort + jostling_effort, remaining: (paces + 2) * pace_worth }
     } else {
-      Footing { effort, remaining: paces_left * pace_worth }
+      Footing { effort, remaining: paces * pace_worth }
     }
   })
 }

@@ -65,7 +65,7 @@ fn scene_of(valley: Valley, herder: Spot, sight: Sight = 5, call: Call = :follow
   }
 }
 
-test "a mother's or a calf's outlook ends at the rocks, at her sight and at earshot" {
+test "an outlook ends at the rocks and at the yak's sight, and a calf's also ends at earshot" {
   var valley = Valley.new(_ => 0)
   valley.yaks = Herd.new(Spot { x: 24, y: 4 })
   (name, kin) = each((Name.pema, Name.puchu), (:puchu, :pema), (:metok, :momo), (:lulu, :lhamo))
@@ -76,14 +76,45 @@ test "a mother's or a calf's outlook ends at the rocks, at her sight and at ears
   for i, square in outlook(name, Aim { target: ahead, comfort: 0 }, valley.yaks, scene).squares {
     (east, south) = (i % 11 - 5, i / 11 - 5)
     (x, y) = (here.x + east, here.y + south)
-    is_heard = y >= 0 and (x - there.x).abs() + (y - there.y).abs() <= 5
-    is_rock = is_heard and valley.pass.is_rock(Spot { x, y })
+    is_heard = (x - there.x).abs() + (y - there.y).abs() <= 5
+    may_go = y >= 0 and (is_heard or name.build is :cow)
+    is_rock = may_go and valley.pass.is_rock(Spot { x, y })
     is_seen = east.abs() <= sight and south.abs() <= sight
-    expect (square is not none) == (is_heard and is_seen and not is_rock)
-    if is_rock { rocks_in_earshot += 1 }
+    expect (square is not none) == (may_go and is_seen and not is_rock)
+    if is_rock and is_heard { rocks_in_earshot += 1 }
   }
 
   expect rocks_in_earshot > 0
+}
+
+test "a mother's next step stays in earshot, though her route goes on beyond it" {
+  // Pema goes on to (8, 9), five paces from Puchu.
+  var valley = Valley.new(_ => 0)
+  for _ in 0..4 { _ = valley.yaks.step(:pema, :east) }
+  squares =
+    outlook(:pema, Aim { target: ahead, comfort: 0 }, valley.yaks, scene_of(valley, ahead)).squares
+  expect squares[route.middle + 1] is none and squares[route.middle + 2] is not none
+}
+
+test "a calf isn't at heel with a rock between it and its mother" {
+  // Metok steps off a rock, to the far side from Momo.
+  var valley = Valley.new(_ => 0)
+  rock = Spot { x: 40, y: 9 }.surroundings(30).first_where(spot => {
+    valley.pass.is_rock(spot) and [Direction.north, :south, :east].all(side => {
+      spot.toward(side) is some(next) and not valley.pass.is_rock(next)
+    })
+  }) else panic("pass 1 has such a rock")
+
+  valley.yaks = Herd.new(Spot { x: rock.x + 5, y: rock.y })
+  _ = valley.yaks.step(:metok, :south)
+  expect choice(valley, :momo, ahead) is :step(_)
+}
+
+test "a calf is at heel two paces from its mother, unless 12 cm of snow lies between them" {
+  depth = each(119, 120)
+  var valley = Valley.new(_ => depth)
+  _ = valley.yaks.step(:metok, :south)
+  expect choice(valley, :momo, ahead) == if depth == 119 { :stand } else { :step(:south) }
 }
 
 test "what a yak expects to have left goes by the distance, its strength and the call" {
@@ -108,7 +139,10 @@ test "what a yak expects to have left goes by the distance, its strength and the
     footing = square else continue
     spot = Spot { x: here.x + i % 11 - 5, y: here.y + i / 11 - 5 }
     is_shared = spot == pass.trailhead or valley.yaks.names_at(spot).any(other => other != name)
-    paces = max((spot.x - 7).abs() + (spot.y - 10).abs() - aim.comfort, 0)
+
+    // In snow this deep, a calf counts two paces as three.
+    gap = (spot.x - 7).abs() + (spot.y - 10).abs()
+    paces = max((if name is :lulu and gap == 2 { 3 } else { gap }) - aim.comfort, 0)
     expect footing.remaining == (paces + if is_shared { 2 } else { 0 }) * pace_worth
   }
 }

@@ -533,34 +533,36 @@ test "a mother who gave up while the herder trampled comes along when they lead 
   expect Name.all.all(name => journey.herd.spot(name).paces_to(journey.herder) <= 15)
 }
 
-// Metok gets nowhere from 11:12 on.
-const leaving_metok = "wwddddddtdtdddwddwwdddwddsssstssddsdddd___d___"
-const on_without_metok = "d___d___dt___dt___dt___d___d___d___d___"
+// On pass 1346, Metok is stuck from 09:48 on day 2.
+const leaving_metok = "d".repeat(33) + "|" + "d".repeat(19)
+const on_without_metok = "d___".repeat(14)
+const back_for_metok = "aaaaaaaaaaaaawwwwsssddddddddddddds"
 
 test "a yak that gets nowhere stops while the herder leads on" {
-  (journey, entries) = played(45, leaving_metok + on_without_metok)
-  expect daylight.clock_text(journey.tick) == "17:48"
+  (journey, entries) = played(1346, leaving_metok + on_without_metok)
+  expect daylight.clock_text(journey.tick) == "17:30"
   expect most_entries(entries) <= 12
 }
 
 test "the herder keeps being told of a yak that's stuck, while leading on" {
-  var app = App { journey: Journey.new(45) }
-  for keys in moves_of(leaving_metok + on_without_metok) {
+  var app = after_game(1346, leaving_metok)
+  for keys in moves_of(on_without_metok) {
     screen = play(edit app, keys)
-    if app.journey.tick < 8 * daylight.ticks_per_hour { continue }
     expect screen.lines().any(line => line.contains("Me Metok") and line.contains("balks"))
     expect screen.contains("Metok is stuck")
   }
 }
 
 test "a yak that has given up follows a herder who goes back for it" {
-  var app = App { journey: played(45, leaving_metok + "aaaaaawawwwwaaawaass" + "wwdddddsssssd").0 }
-  expect play(edit app, "e").contains("All twelve will come in.")
+  var app = after_game(1346, leaving_metok)
+  expect play(edit app, "e").contains("Metok and Momo won't reach camp.")
+  expect play(edit app, "\x1b").contains("Metok is stuck")
+  expect play(edit app, "{back_for_metok}e").contains("All twelve will come in.")
 }
 
 test "a yak that has given up can be fetched while another leads" {
-  var app = App { journey: played(45, leaving_metok).0 }
-  screen = play(edit app, "l{each("1", "4", "r")}aaaaaawawwwwaaawaasswwdddddsssssde")
+  var app = after_game(1346, leaving_metok)
+  screen = play(edit app, "l{each("2", "4", "r")}{back_for_metok}e")
   expect app.journey.lead.leader is not none and screen.contains("All twelve will come in.")
 }
 

@@ -1,6 +1,6 @@
 // These play the game by its keys, and read the screen.
 import ./app { App }
-import ./helpers { play }
+import ./helpers { after_game, play }
 import ./pass
 
 // On pass 21, this ends at Hare Meadow at 16:36.
@@ -79,11 +79,10 @@ test "a leader who's chosen during a halt stays put until the call" {
 }
 
 test "a yak that's too far away can't be chosen" {
-  game = "wwddddddtdtdddwddwwdddwddsssstssddsdddd___d___d___d___dt___dt___dt___d___d___d___d___"
-  var app = on_pass(45)
-  dialog = play(edit app, "{game.replace("_", " ")}l")
+  var app = after_game(1346, "d".repeat(33) + "|" + "d".repeat(19) + "d___".repeat(14))
+  dialog = play(edit app, "l")
   expect dialog.lines().any(line => {
-    line.contains("7  Me Metok") and line.contains("25 paces away, too far")
+    line.contains("7  Me Metok") and line.contains("30 paces away, too far")
   })
 
   expect play(edit app, "7") == dialog and app.overlay is :lead_choice

@@ -194,8 +194,7 @@ fn screen_of(journey: Journey) -> Text {
 test "a careful herder gets the whole herd across" {
   set_time_limit(120s)
   journey = cross(each(1, 2, 3, 38), :careful)
-  expect journey.phase == :arrived and 4 <= journey.day
-  expect if journey.seed == 38 { journey.day == 14 } else { journey.day <= 9 }
+  expect journey.phase == :arrived and 4 <= journey.day <= 9
   expect screen_of(journey).contains("All twelve are over the pass in {journey.day} days")
   expect screen_of(journey).count("in camp") == 12
 }

@@ -2,13 +2,14 @@
 // it's written apart from the code that it judges, so that one slip can't change both.
 part of instinct
 
-// A route keeps to spots that the yak can see, that aren't rock, and that are in earshot of its
-// calf or its mother. It can always stay where it is.
+// A route keeps to spots that the yak can see, and that aren't rock. All of a calf's are in earshot
+// of its mother, and those next to a mother are in earshot of her calf. It can always stay where it
+// is.
 spec fn is_open(spot: Spot, name: Name, yaks: Herd, scene: Scene) -> Bool {
   here = yaks.spot(name)
   if spot == here { return true }
   if kin_of(name) is some(kin) and spot.paces_to(yaks.spot(kin)) > herd.calling_distance {
-    return false
+    if name is :lulu | :puchu | :momo or spot.paces_to(here) == 1 { return false }
   }
 
   max((spot.x - here.x).abs(), (spot.y - here.y).abs()) <= scene.guide.sight
@@ -28,9 +29,32 @@ spec fn effort_to_enter(spot: Spot, name: Name, yaks: Herd, scene: Scene) -> Int
   roster.firm_effort + centimeters * centimeters / name.build.legs + jostling
 }
 
+// Whether a calf that's at `here` can see a spot next to both of these, which is easy for it: not
+// rock, and with under 12 cm of loose snow.
+spec fn has_easy_link(spot: Spot, target: Spot, here: Spot, scene: Scene) -> Bool {
+  any direction in Direction.all {
+    spot.toward(direction) is some(link)
+      and link.paces_to(target) == 1
+      and max((link.x - here.x).abs(), (link.y - here.y).abs()) <= scene.guide.sight
+      and not scene.pass.is_rock(link)
+      and scene.snow.at(link).loose < 120
+  }
+}
+
+// For a calf, two paces with no easy link count as three.
+spec fn true_paces_left(spot: Spot, name: Name, aim: Aim, yaks: Herd, scene: Scene) -> Int {
+  paces = spot.paces_to(aim.target)
+  is_cut_off = name is :lulu | :puchu | :momo
+    and paces == 2
+    and not has_easy_link(spot, aim.target, yaks.spot(name), scene)
+  max((if is_cut_off { 3 } else { paces }) - aim.comfort, 0)
+}
+
+spec fn Aim.is_met_at(self, spot: Spot) -> Bool { spot.paces_to(@target) <= @comfort }
+
 // What the yak expects the rest of the way to cost, if it stops there.
 spec fn effort_left(spot: Spot, name: Name, aim: Aim, yaks: Herd, scene: Scene) -> Int {
-  paces = max(spot.paces_to(aim.target) - aim.comfort, 0)
+  paces = true_paces_left(spot, name, aim, yaks, scene)
   detour = if is_crowded(spot, name, yaks, scene) { 2 } else { 0 }
   (paces + detour) * resolve(name, yaks, scene.guide.call)
 }

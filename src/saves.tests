@@ -43,14 +43,14 @@ test "a real save in the first layout is still read, and can be played on" {
 // And this, in the layout of saved/0002, just as Metok had given up.
 const second_layout: [u8] = embed "samples/second-layout.crossing"
 
-test "a real save in the second layout is still read, and a yak that had given up stays so" {
+test "a real save in the second layout is still read, and a yak that had given up finds a way" {
   var loaded = decode(second_layout) else panic("it was refused")
   expect (loaded.seed, loaded.day, loaded.tick, loaded.herder.x) == (45, 1, 80, 34)
+  expect loaded.herd.spot(:metok).x == 20 and loaded.herd.condition(:metok).activity == :balking
+  expect loaded.herd.times_tried(:metok, :west) == 2
 
-  for action in [journey.Action.walk(:east), :stamp, :wait] {
-    loaded.act(action)
-    expect loaded.herd.spot(:metok).x == 20 and loaded.herd.condition(:metok).activity == :balking
-  }
+  loaded.act(:make_camp)
+  expect loaded.count().all(tally => tally.is_in_camp())
 }
 
 // And this, in the layout of saved/0003, which had no leader.

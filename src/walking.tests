@@ -172,7 +172,7 @@ test "a mother who leads won't go on without her calf, and the herd waits with h
   valley.yaks.edit_condition(:lulu, (edit it) => it = Condition { strength: 0, activity: :spent })
   valley.run(28, ahead)
   expect valley.yaks.spot(:lhamo).paces_to(valley.yaks.spot(:lulu)) == 1
-  expect paces_back(valley, :lhamo) == 15 and valley.yaks.spot(:dorje) == Spot { x: 7, y: 9 }
+  expect paces_back(valley, :lhamo) == 17 and valley.yaks.spot(:dorje) == Spot { x: 7, y: 9 }
 
   valley.run(60, ahead)
   expect paces_back(valley, :lhamo) == 1
