@@ -245,6 +245,9 @@ fn Journey.press_underfoot(edit self, share: Percent) {
 fn Journey.make_camp(edit self) {
   claim @has_natural_snow(old self)
 
+  // The herd is told that the tent is up, for all of its two hours.
+  claim before Journey.advance_herd(evening) { evening.call is :gather }
+
   @call_out(:gather)
   for _ in 0..gathering_ticks { @advance_herd() }
   @close_day()
