@@ -55,11 +55,11 @@ The proofs are about the game's rules, whoever leads. That each key does the rig
 the screen tells it truly, are only tested. Nor is it proved that the game can't crash or hang.
 
 - **Routes.** Each step that a yak takes begins a least tiring route over the real snow, among those
-  that keep off the rocks and in sight. All of a calf's route keeps in earshot of its mother, and so
-  do the spots next to her on hers. It takes that step unless it's still busy with the last, too
-  weak, queueing, held back by the leader or sparing itself in camp, or has tried it too often. It
-  chooses to stand only where it wants to be, and to balk only if no route beats staying put. Nothing
-  else moves it but your rope.
+  that keep off the rocks and in sight. A calf's whole route keeps in earshot of its mother, and her
+  next step keeps in earshot of it. A yak takes its step unless it's still busy with the last, too
+  weak, queueing, held back by the leader or sparing itself in camp, or has tried it or stepped back
+  too often. It chooses to stand only where it wants to be, and to balk only if no route beats
+  staying put. Nothing else moves it but your rope.
 
   Only tested: where it wants to be, how much effort it will spend to get nearer, how its tries are
   counted, and that it gets a turn every six minutes.
@@ -73,8 +73,8 @@ the screen tells it truly, are only tested. Nor is it proved that the game can't
 - **Calves.** A mother and her calf are never more than five paces apart. She never presses on while
   it's lying down, or is on the move four or more paces away. When it balks or lies down she tries
   to go back, unless she's beside it or no route to it beats staying put. Once the tent is up and
-  she's in camp, it never chooses to stand outside, but it may still fail to get in. Until then, it
-  never chooses to stand with only rock, or 12 cm or more of loose snow, between the two.
+  she's in camp, it never chooses to stand outside, but it may still fail to get in. Before the tent
+  is up, it never chooses to stand with only rock, or 12 cm or more of loose snow, between the two.
 
   Only tested: that the two follow a track, on drawn tracks that wind among drifts and on two passes
   where it goes round a rock.
@@ -129,7 +129,7 @@ it does so with the right one is only tested.
 whole crossings. Where that herder loses, a search tries another plan on one or two of the days. The
 tests do that on random passes and on the hardest known ones, and see that a heedless herder loses
 three chosen ones. In a single run over passes 0 to 19,999, with nobody chosen to lead, the careful
-herder lost 155, and the search found a way over every one of those. The search has hindsight, which
+herder lost 92, and the search found a way over every one of those. The search has hindsight, which
 a player doesn't.
 
 ## The code

@@ -210,9 +210,9 @@ test "the passes that defeated a herder who never rested can all be crossed" {
   expect can_cross(Journey.new(each(89, 129, 166, 187, 296)), departures: 1)
 }
 
-test "the two hardest of the first 20,000 passes can be crossed" {
+test "the hardest of the first 20,000 passes, now and in the past, can be crossed" {
   set_time_limit(120s)
-  expect can_cross(Journey.new(each(8519, 9077)), departures: 2)
+  expect can_cross(Journey.new(each(13686, 8519, 9077)), departures: 2)
 }
 
 test "a pass that's picked at random can be crossed" (seed: Seed) {
