@@ -73,14 +73,14 @@ Rules 1, 2 and 7 hold whoever leads.
   tries again when the herder walks, or a yak takes a new step, within five paces, but it won't
   enter one spot more than eight times. Trampling on the spot doesn't make it try again. A mother
   turns back once more than either limit, so that her last move is toward her calf.
-- A yak starts those two counts afresh when the herder walks toward it within five paces, and at a call,
-  a choice of who leads, camp or dawn, but not when the lead changes by itself. The herder's step
-  counts for nothing on a spot that has four of today's footprints.
-- While the herder stays put, a yak steps back onto spots where it has stood in that time at most six
-  times in all, or eight if she's turning back for her calf. Then it balks rather than step back.
-  Staying put is waiting, probing, trampling, walking into a rock, or stepping onto a spot that has
-  four of today's footprints. Any other pace starts the count afresh as it begins, however far off,
-  and so do a call, a choice of who leads, camp and dawn.
+- A yak starts those two counts afresh when the herder walks toward it within five paces, and at a
+  call, a choice of who leads, camp or dawn, but not when the lead changes by itself. The herder's
+  step counts for nothing on a spot that has four of today's footprints.
+- While the herder stays put, a yak steps back onto spots where it has stood in that time at most
+  six times in all, or eight if she's turning back for her calf. Then it balks rather than step
+  back. Staying put is waiting, probing, trampling, walking into a rock, or stepping onto a spot
+  that has four of today's footprints. Any other pace starts the count afresh as it begins, however
+  far off, and so do a call, a choice of who leads, camp and dawn.
 - A yak that balks more than 15 paces from the herder is named as stuck for as long as it does. Two
   remarks show at a time, and the second also names any other stuck yaks, as far as its line goes.
 - A yak with no strength for its next step lies down, until it has at least 6%, and enough for that

@@ -68,8 +68,8 @@ the screen tells it truly, are only tested. Nor is it proved that the game can't
   eight if she's turning back for her calf. Nor does it enter one spot more than nine times, even
   while you also take paces that bring you no nearer to it.
 
-  Only tested: that the herd then comes to rest, what starts the count afresh, that a yak which gives
-  up far behind is named as stuck, and that it follows when you go back for it.
+  Only tested: that the herd then comes to rest, what starts the count afresh, that a yak which
+  gives up far behind is named as stuck, and that it follows when you go back for it.
 - **Calves.** A mother and her calf are never more than five paces apart. She never presses on while
   it's lying down, or is on the move four or more paces away. When it balks or lies down she tries
   to go back, unless she's beside it or no route to it beats staying put. Once the tent is up and
@@ -100,8 +100,8 @@ the screen tells it truly, are only tested. Nor is it proved that the game can't
 
   Only tested: that a spell comes each half hour and a night counts as four hours, that a spell does
   nothing more, and which of your actions trample.
-- **In camp.** Once the tent is up, a yak that's within six paces of it takes no step that costs 1.6%
-  or more, even toward her calf.
+- **In camp.** Once the tent is up, a yak that's within six paces of it takes no step that costs
+  1.6% or more, even toward her calf.
 - **The count** has one line for each of the twelve, with that yak's true position. A yak is in camp
   if it's within six paces of the tent, and only those get the night's feed and shelter. Each wakes
   where it was, with the strength that the count foretold. You're across when you camp on the grass
