@@ -1,18 +1,5 @@
 // These make camp by the game's keys, and read the screen.
-import ./app { App }
-import ./helpers { dialog_of, play, screen_after }
-import ./pass
-
-// A new crossing, with the camp dialog open after these keys and so many paces east.
-fn at_dialog(seed: pass.Seed, keys: Str, paces: Size) -> App {
-  var app = App { journey: Journey.new(seed) }
-  _ = play(edit app, "{keys}{"d".repeat(paces)}e")
-  app
-}
-
-fn line_of(name: Name, count: Str) -> Text {
-  count.lines().first_where(line => line.contains(name.title)) else panic("{count}")
-}
+import ./helpers { dialog_of, line_of, new_game, play, screen_after }
 
 fn expect_line(count: Str, name: Name, whereabouts: Str, now: Int, by_morning: Int) {
   line = line_of(name, count)
@@ -21,7 +8,7 @@ fn expect_line(count: Str, name: Name, whereabouts: Str, now: Int, by_morning: I
 }
 
 test "f fetches Tashi from seven paces out, and Enter leaves her there" {
-  app = at_dialog(239, "", 20)
+  app = new_game(239, "{"d".repeat(20)}e")
   expect dialog_of(app).ends_with(
     "Tashi won't reach camp. Enter make camp Esc not yet f make camp, and fetch Tashi All twelve would then be in."
   )
@@ -33,7 +20,7 @@ test "f fetches Tashi from seven paces out, and Enter leaves her there" {
 }
 
 test "a fetched yak has the site's feed and shelter, and wakes at the tent" {
-  var app = at_dialog(28, "c", 14)
+  var app = new_game(28, "c{"d".repeat(14)}e")
   count = play(edit app, "f")
   expect count.contains("the count at Juniper Fold")
   expect_line(count, :ama, "in camp, at the tent", 83, 95)
@@ -41,7 +28,7 @@ test "a fetched yak has the site's feed and shelter, and wakes at the tent" {
 }
 
 test "a leader is fetched from twelve paces, with all the rest left out, and keeps the lead" {
-  var app = at_dialog(21, "l1c", 31)
+  var app = new_game(21, "l1c{"d".repeat(31)}e")
   others = "Karma, Norbu, Gyalo, Lhamo, Lulu, Pema, Puchu, Metok, Momo, Tashi and Ama"
   expect dialog_of(app).contains("Dorje, {others} won't reach camp.")
   expect dialog_of(app).ends_with("and fetch Dorje {others} would still be left out.")
@@ -54,14 +41,14 @@ test "a leader is fetched from twelve paces, with all the rest left out, and kee
 }
 
 test "nothing is offered when the nearest is thirteen paces away, and f does nothing" {
-  var app = at_dialog(21, "c", 32)
+  var app = new_game(21, "c{"d".repeat(32)}e")
   dialog = play(edit app, "")
   expect dialog_of(app).ends_with("Tashi and Ama won't reach camp. Enter make camp Esc not yet")
   expect play(edit app, "f") == dialog and app.journey.phase == :walking
 }
 
 test "a weaker yak that's too far away is passed over" {
-  app = at_dialog(9, "c", 29)
+  app = new_game(9, "c{"d".repeat(29)}e")
   expect dialog_of(app).contains("and fetch Karma")
 
   count = screen_after(app, "f")
@@ -70,7 +57,7 @@ test "a weaker yak that's too far away is passed over" {
 }
 
 test "a mother and her calf are fetched together, and just once" {
-  var app = at_dialog(33, "c", 22)
+  var app = new_game(33, "c{"d".repeat(22)}e")
   expect dialog_of(app).ends_with(
     "f make camp, and fetch Lhamo and Lulu Pema, Puchu, Metok, Momo, Tashi and Ama would still be left out."
   )
@@ -81,7 +68,7 @@ test "a mother and her calf are fetched together, and just once" {
 }
 
 test "a mother wins a tie by her place in the list, and brings her calf" {
-  app = at_dialog(1, "c", 16)
+  app = new_game(1, "c{"d".repeat(16)}e")
   expect dialog_of(app).ends_with("and fetch Metok and Momo Tashi and Ama would still be left out.")
 
   count = screen_after(app, "f")
@@ -89,7 +76,7 @@ test "a mother wins a tie by her place in the list, and brings her calf" {
 }
 
 test "a tie goes to the earlier in the list" {
-  app = at_dialog(20, "c", 16)
+  app = new_game(20, "c{"d".repeat(16)}e")
   expect dialog_of(app).contains("Momo, Tashi and Ama won't reach camp.")
   expect dialog_of(app).ends_with("and fetch Tashi Momo and Ama would still be left out.")
 
@@ -99,14 +86,14 @@ test "a tie goes to the earlier in the list" {
 }
 
 test "nothing is offered when all twelve will come in, and f does nothing" {
-  app = at_dialog(21, "", 0)
+  app = new_game(21, "e")
   expect dialog_of(app)
     == "This is a bivouac: open snow. Each yak in camp will lose 7% overnight. All twelve will come in. Enter make camp Esc not yet"
   expect screen_after(app, "f") == screen_after(app, "")
 }
 
 test "f does nothing on the trail, or once the offer is turned down" {
-  app = at_dialog(239, "", 20)
+  app = new_game(239, "{"d".repeat(20)}e")
   keys = each("\x1b", "\r")
   var later = copy app
   screen = play(edit later, keys)
@@ -114,7 +101,7 @@ test "f does nothing on the trail, or once the offer is turned down" {
 }
 
 test "the help tells of fetching, and still fits 80 by 24" {
-  help = screen_after(App { journey: Journey.new(21) }, "?")
+  help = screen_after(new_game(21), "?")
   expect help.contains("f can fetch one stray, with its calf or mother if needed.")
   expect help.lines()[22].ends_with("the middle of a camp site")
 }

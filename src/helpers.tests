@@ -39,6 +39,23 @@ pub fn play(edit app: App, keys: Str, size: (Int, Int) = (80, 24)) -> Text {
 // The same, for a copy of the app.
 pub fn screen_after(take app: App, keys: Str) -> Text { play(edit app, keys) }
 
+// A new crossing of this pass, after any written game.
+pub fn new_game(seed: pass.Seed, game: Str = "") -> App {
+  var app = App { journey: Journey.new(seed) }
+  _ = play(edit app, moves_of(game).join(""))
+  app
+}
+
+// How far a yak is from the herder.
+pub fn paces_behind(journey: Journey, name: Name) -> Int {
+  journey.herd.spot(name).paces_to(journey.herder)
+}
+
+// A yak's line of the evening count.
+pub fn line_of(name: Name, count: Str) -> Text {
+  count.lines().first_where(line => line.contains(name.title)) else panic("{count}")
+}
+
 // The dialog's text on one line. It expects the whole box to be on the screen, with nothing cut.
 pub fn dialog_of(app: App) -> Text {
   screen = screen_after(app, "")
@@ -64,11 +81,4 @@ pub fn expect_map_rows(screen: Str, rows: Size) {
   expect lines[2..2 + rows].any(line => line.contains("@@"))
   expect lines[2 + rows].starts_with("Underfoot")
   expect lines[5 + rows].starts_with("arrows walk")
-}
-
-// A new crossing, after a written game.
-pub fn after_game(seed: pass.Seed, game: Str) -> App {
-  var app = App { journey: Journey.new(seed) }
-  _ = play(edit app, moves_of(game).join(""))
-  app
 }

@@ -1,6 +1,6 @@
 import random
 import ./app { App }
-import ./helpers { after_game, dialog_of, expect_map_rows, moves_of, play }
+import ./helpers { dialog_of, expect_map_rows, moves_of, new_game, paces_behind, play }
 
 test "the herder tramples the snow that they walk into" {
   var journey = Journey.new(1)
@@ -54,7 +54,7 @@ test "the herd stays when it's told to, and comes when it's called" {
 
   journey.act(:call)
   for _ in 0..15 { journey.act(:wait) }
-  expect journey.herd.spot(:dorje).paces_to(journey.herder) <= 2
+  expect paces_behind(journey, :dorje) <= 2
 }
 
 test "a track that's left alone drifts in" {
@@ -364,7 +364,7 @@ fn expect_rest(seed: Seed, call: Call, pick: Pick) {
     settled = once_settled(Journey { ..journey, call }) else panic("the herd never came to rest")
     for name in Name.all {
       family = [name, roster.kin_of(name) else name]
-      is_behind = family.all(yak => settled.herd.spot(yak).paces_to(settled.herder) > herd.size)
+      is_behind = family.all(yak => paces_behind(settled, yak) > herd.size)
       is_balking = family.any(yak => settled.herd.condition(yak).activity is :balking)
       expect not is_behind or call is :stay or is_balking
     }
@@ -530,7 +530,7 @@ test "the herd settles while the herder tramples, as it does while they wait" {
 
 test "a mother who gave up while the herder trampled comes along when they lead on" {
   (journey, _) = played(10, "d".repeat(15) + "t".repeat(40) + "d".repeat(12) + "_".repeat(10))
-  expect Name.all.all(name => journey.herd.spot(name).paces_to(journey.herder) <= 15)
+  expect Name.all.all(name => paces_behind(journey, name) <= 15)
 }
 
 // On pass 1346, Metok is stuck from 09:48 on day 2.
@@ -545,7 +545,7 @@ test "a yak that gets nowhere stops while the herder leads on" {
 }
 
 test "the herder keeps being told of a yak that's stuck, while leading on" {
-  var app = after_game(1346, leaving_metok)
+  var app = new_game(1346, leaving_metok)
   for keys in moves_of(on_without_metok) {
     screen = play(edit app, keys)
     expect screen.lines().any(line => line.contains("Me Metok") and line.contains("balks"))
@@ -554,14 +554,14 @@ test "the herder keeps being told of a yak that's stuck, while leading on" {
 }
 
 test "a yak that has given up follows a herder who goes back for it" {
-  var app = after_game(1346, leaving_metok)
+  var app = new_game(1346, leaving_metok)
   expect play(edit app, "e").contains("Metok and Momo won't reach camp.")
   expect play(edit app, "\x1b").contains("Metok is stuck")
   expect play(edit app, "{back_for_metok}e").contains("All twelve will come in.")
 }
 
 test "a yak that has given up can be fetched while another leads" {
-  var app = after_game(1346, leaving_metok)
+  var app = new_game(1346, leaving_metok)
   screen = play(edit app, "l{each("2", "4", "r")}{back_for_metok}e")
   expect app.journey.lead.leader is not none and screen.contains("All twelve will come in.")
 }
@@ -580,7 +580,7 @@ test "a mother and her calf follow a herder who goes back, and leads on round a 
     ),
   )
 
-  expect dialog_of(after_game(seed, "{there}{back_and_on}e")).contains("All twelve will come in.")
+  expect dialog_of(new_game(seed, "{there}{back_and_on}e")).contains("All twelve will come in.")
 }
 
 // A way from row 2 to row 7 that never crosses itself. It keeps to six columns, so that a yak on it
@@ -630,7 +630,7 @@ test "every mother and calf follows a firm track, however it winds among the dri
 
   // The file is twelve paces long, and a calf may be two behind its mother.
   pairs = Name.all.filter(name => roster.kin_of(name) is not none)
-  expect pairs.filter(name => journey.herd.spot(name).paces_to(journey.herder) > 14) == []
+  expect pairs.filter(name => paces_behind(journey, name) > 14) == []
   expect pairs.filter(name => journey.herd.condition(name).activity is not :standing) == []
 }
 
@@ -702,22 +702,22 @@ fn expect_no_pacing(seed: Seed, pick: Pick) {
 test "the herd doesn't pace with a herder who treads to and fro, and then follows them on" {
   (journey, entries) = played(each(1, 10, 45), "d".repeat(12) + "ad".repeat(30) + "d".repeat(8))
   expect most_entries(entries) <= 12
-  expect Name.all.all(name => journey.herd.spot(name).paces_to(journey.herder) <= 15)
+  expect Name.all.all(name => paces_behind(journey, name) <= 15)
 }
 
 test "a mother who leads loses no more than 5% while the herder waits for six hours" {
-  var app = after_game(306, "l5" + "d".repeat(16))
+  var app = new_game(306, "l5" + "d".repeat(16))
   before = app.journey.herd.condition(:lhamo).strength
   _ = play(edit app, " ".repeat(60))
   expect before - app.journey.herd.condition(:lhamo).strength <= 50
 }
 
 test "a mother who leads keeps 78% while the herder walks in a small square" {
-  expect after_game(1269, "l6" + "wdsa".repeat(26)).journey.herd.condition(:pema).strength >= 780
+  expect new_game(1269, "l6" + "wdsa".repeat(26)).journey.herd.condition(:pema).strength >= 780
 }
 
 test "grown yaks don't change places until dark" {
-  var app = after_game(139, "dddddwdddddddssdds")
+  var app = new_game(139, "dddddwdddddddssdds")
   while not app.journey.is_dark() {
     before = app.journey.herd
     app.journey.act(:wait)
@@ -797,7 +797,7 @@ test "the screen names just the yaks that are stuck, whatever else there is to s
   remarks = play(edit app, "", (160, 24)).lines()[21..23].join(" ")
   warnings = remarks.split('.').filter(sentence => sentence.contains(" stuck "))
   for i, name in Name.all {
-    is_far = app.journey.herd.spot(name).paces_to(app.journey.herder) > 15
+    is_far = paces_behind(app.journey, name) > 15
     expect warnings.any(warning => warning.contains(name.title))
       == (is_far and activities[i] is :balking)
   }
@@ -852,7 +852,7 @@ test "a leader keeps the lead overnight, unless it was left out of camp or wakes
 
 // Ama has just given up the lead, after the day's first six minutes.
 fn after_ama_flags() -> App {
-  var app = App { journey: Journey.new(1) }
+  var app = new_game(1)
   expect not play(edit app, "l9").contains("the lead")
   app.journey.herd.edit_condition(:ama, (edit it) => it.strength = 249)
   app.journey.act(:wait)
@@ -892,7 +892,7 @@ test "a choice or a night ends the remark on a change of leader" {
 }
 
 test "a leader who was left out of camp is said to give up the lead at dawn" {
-  var app = App { journey: Journey.new(1) }
+  var app = new_game(1)
   expect play(edit app, "l9c{"d".repeat(50)}e\r").contains(">Ama   LEFT OUT")
 
   dawn = play(edit app, "\r")
@@ -939,7 +939,7 @@ fn leader_after_look(leader: Name?, has_turns: Bool, journey: Journey, left_out:
   var fit = List<(Int, Name)>(), held: (Int, Name)? = none
   for name in Name.all {
     condition = journey.herd.condition(name)
-    is_far = journey.herd.spot(name).paces_to(journey.herder) > 15
+    is_far = paces_behind(journey, name) > 15
     if condition.activity is :spent or condition.strength < 250 { continue }
     if name is :dorje | :karma | :norbu | :gyalo and not is_far {
       fit.push((condition.strength, name))
@@ -969,7 +969,7 @@ fn tick_behind_leader(edit journey: Journey) {
   moments = [before, journey.herd]
   if moments.any(yaks => yaks.condition(front).activity is :balking) { return }
   for name in Name.all {
-    paces = journey.herd.spot(name).paces_to(journey.herder)
+    paces = paces_behind(journey, name)
     if name == front or paces >= before.spot(name).paces_to(journey.herder) { continue }
     expect name.build is :calf
       or journey.herd.condition(name).activity is :turning_back
@@ -1046,7 +1046,7 @@ test "no yak wades in the camp that lost pass 5567, and Dorje lasts the night" {
     "ddddddddd",
   ]
 
-  var app = after_game(5567, days.join(""))
+  var app = new_game(5567, days.join(""))
   expect_no_wading_in_camp(app.journey)
   _ = play(edit app, "e\r\r")
   expect app.journey.herd.condition(:dorje).strength > 0

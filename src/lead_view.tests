@@ -1,27 +1,14 @@
 // These play the game by its keys, and read the screen.
-import ./app { App }
-import ./helpers { after_game, play }
-import ./pass
+import ./helpers { line_of, new_game, paces_behind, play, screen_after }
 
 // On pass 21, this ends at Hare Meadow at 16:36.
 const walk = "d".repeat(15) + "sss" + "d".repeat(21) + "w".repeat(6) + " ".repeat(15)
 
-fn on_pass(seed: pass.Seed) -> App { App { journey: Journey.new(seed) } }
-
-fn screen_after(seed: pass.Seed, keys: Str) -> Text {
-  var app = on_pass(seed)
-  play(edit app, keys)
-}
-
 fn marked(screen: Str) -> List<Name> { Name.all.filter(name => screen.contains(">{name.title}")) }
-
-fn paces_to(name: Name, app: App) -> Int {
-  app.journey.herd.spot(name).paces_to(app.journey.herder)
-}
 
 // The percentage on a yak's line of the evening count.
 fn percent_in(count: Str, name: Name) -> Int {
-  line = count.lines().first_where(line => line.contains(name.title)) else panic("{count}")
+  line = line_of(name, count)
   line.cut('%').0.last_bytes(3).trim().to_int() else panic("{line}")
 }
 
@@ -31,14 +18,14 @@ fn weakest_in(count: Str) -> List<Name> {
 }
 
 test "with nobody chosen, Dorje does the hard work as he always has" {
-  count = screen_after(21, "{walk}e\r")
+  count = screen_after(new_game(21), "{walk}e\r")
   expect count.count("in camp") == 12 and marked(count) == []
   expect [Name.dorje, :karma, :gyalo].map(name => percent_in(count, name)) == [49, 72, 76]
-  expect screen_after(21, "{each("l4l0", "l\x1b")}{walk}e\r") == count
+  expect screen_after(new_game(21), "{each("l4l0", "l\x1b")}{walk}e\r") == count
 }
 
 test "a chosen leader spares Dorje, and is marked in the list and the count" {
-  var app = on_pass(21)
+  var app = new_game(21)
   expect marked(play(edit app, "l4")) == [:gyalo]
 
   count = play(edit app, "{walk}e\r")
@@ -48,7 +35,7 @@ test "a chosen leader spares Dorje, and is marked in the list and the count" {
 }
 
 test "Dorje waits while a new leader comes up from the back" {
-  var app = on_pass(21)
+  var app = new_game(21)
   dialog = play(edit app, "{"d".repeat(10)}l")
   expect dialog.contains("07:30") and dialog.contains("9  Am Ama    84%  11 paces away")
 
@@ -57,29 +44,29 @@ test "Dorje waits while a new leader comes up from the back" {
   for _ in 0..5 {
     screen = play(edit app, "d")
     expect app.journey.herd.spot(:dorje) == dorje
-    if paces_to(:dorje, app) == 6 {
+    if paces_behind(app.journey, :dorje) == 6 {
       expect screen.lines().any(line => line.contains("Do Dorje") and line.contains("waits"))
     }
   }
 
-  expect paces_to(:dorje, app) == 6
+  expect paces_behind(app.journey, :dorje) == 6
 
   _ = play(edit app, " ".repeat(15))
-  expect paces_to(:ama, app) == 1
+  expect paces_behind(app.journey, :ama) == 1
 }
 
 test "a leader who's chosen during a halt stays put until the call" {
-  var app = on_pass(21)
+  var app = new_game(21)
   screen = play(edit app, "{"d".repeat(10)}cl9     ")
   expect marked(screen) == [:ama] and screen.contains("The herd is waiting for your call.")
-  expect paces_to(:ama, app) == 11
+  expect paces_behind(app.journey, :ama) == 11
 
   _ = play(edit app, "c{" ".repeat(15)}")
-  expect paces_to(:ama, app) == 1
+  expect paces_behind(app.journey, :ama) == 1
 }
 
 test "a yak that's too far away can't be chosen" {
-  var app = after_game(1346, "d".repeat(33) + "|" + "d".repeat(19) + "d___".repeat(14))
+  var app = new_game(1346, "d".repeat(33) + "|" + "d".repeat(19) + "d___".repeat(14))
   dialog = play(edit app, "l")
   expect dialog.lines().any(line => {
     line.contains("7  Me Metok") and line.contains("30 paces away, too far")
@@ -90,7 +77,7 @@ test "a yak that's too far away can't be chosen" {
 }
 
 test "a leader who flags gives up the lead, and can't be chosen again" {
-  var app = on_pass(31), has_flagged = false
+  var app = new_game(31), has_flagged = false
   _ = play(edit app, "l9")
   for _ in 0..55 {
     screen = play(edit app, "d")
@@ -108,7 +95,7 @@ test "a leader who flags gives up the lead, and can't be chosen again" {
 }
 
 test "a mother who leads keeps her calf with her" {
-  var app = on_pass(21)
+  var app = new_game(21)
   for key in "l5{walk}".chars {
     _ = play(edit app, "{key}")
     expect app.journey.herd.spot(:lhamo).paces_to(app.journey.herd.spot(:lulu)) <= 5
@@ -123,23 +110,23 @@ test "each digit chooses the yak on its line, and the dialog shows the choice" {
   names = [Name.dorje, :karma, :norbu, :gyalo, :lhamo, :pema, :metok, :tashi, :ama]
   number = each(1..=9)
   name = names[number - 1]
-  dialog = screen_after(21, "l{number}l")
+  dialog = screen_after(new_game(21), "l{number}l")
   expect dialog.contains("Who breaks trail?") and dialog.contains("{name.title} leads.")
   expect dialog.contains("{number}  {herd_view.badge(name)}>{name.title}")
-  expect screen_after(21, "l{number}l0l").contains("Nobody is chosen.")
+  expect screen_after(new_game(21), "l{number}l0l").contains("Nobody is chosen.")
 }
 
 test "l works just when c does" {
   keys = each("?", "e", "e\r", "p".repeat(60))
-  expect screen_after(21, "{keys}l") == screen_after(21, keys)
-  expect screen_after(21, "{"p".repeat(59)} l").contains("Who breaks trail?")
+  expect screen_after(new_game(21), "{keys}l") == screen_after(new_game(21), keys)
+  expect screen_after(new_game(21), "{"p".repeat(59)} l").contains("Who breaks trail?")
 }
 
 test "when the bulls and oxen take turns, none of them is worn down" {
-  var app = on_pass(21)
+  var app = new_game(21)
   var leaders = marked(play(edit app, "lr"))
   expect leaders == [:dorje]
-  expect screen_after(21, "lrl").contains("They take turns, and Dorje leads for now.")
+  expect screen_after(new_game(21), "lrl").contains("They take turns, and Dorje leads for now.")
 
   screens = walk.char_list().map(key => play(edit app, "{key}"))
   leaders.extend(screens.flat_map(marked))
@@ -154,7 +141,7 @@ test "when the bulls and oxen take turns, none of them is worn down" {
 }
 
 test "a change of leader early in a slow pace is remarked on for half an hour after it" {
-  var app = on_pass(66)
+  var app = new_game(66)
   before = play(edit app, "lr{"d".repeat(18)}w{"d".repeat(17)}")
   expect before.contains("11:42") and marked(before) == [:dorje]
   expect play(edit app, "d").contains("12:18")
@@ -164,7 +151,7 @@ test "a change of leader early in a slow pace is remarked on for half an hour af
 }
 
 test "turns that are chosen with the herd far behind begin when one of the four is near" {
-  var app = on_pass(21)
+  var app = new_game(21)
   expect play(edit app, "c{"d".repeat(15)}lrl").contains("and nobody leads for now.")
   expect marked(play(edit app, "\x1b ")) == []
 
@@ -173,9 +160,9 @@ test "turns that are chosen with the herd far behind begin when one of the four 
 }
 
 test "the help and the line of keys tell of leading, and fit 80 by 24" {
-  help = screen_after(21, "?")
+  help = screen_after(new_game(21), "?")
   expect help.contains("Choose a leader (>)") and help.contains("is left out of camp.")
   expect help.lines()[22].ends_with("the middle of a camp site") and not help.contains("…")
-  expect screen_after(21, "").lines()[23]
+  expect screen_after(new_game(21), "").lines()[23]
     == "arrows walk p probe t trample c halt l lead space wait e camp ? help q quit"
 }

@@ -1,14 +1,13 @@
 // Whole crossings, played by two simple herders who use only the actions that a player has.
-import extra/term_ui as ui
 import ./app { App }
 import ./grid { Direction, Spot }
+import ./helpers { paces_behind, screen_after }
 import ./journey { Action, Journey }
 import ./lead { Pick }
 import ./pass { Seed }
 import ./remarks
 import ./roster { Name }
 import ./snow { Millimeters }
-import ./view
 
 // A careful herder goes round drifts, tramples, fetches stragglers, and camps at sites, where they
 // sit out blizzards and rest a worn herd. A heedless one takes the shortest way until dark.
@@ -61,10 +60,6 @@ fn act(edit journey: Journey, action: Action) {
   }
 
   expect Name.all.all(name => not journey.pass.is_rock(journey.herd.spot(name)))
-}
-
-fn paces_behind(journey: Journey, name: Name) -> Int {
-  journey.herd.spot(name).paces_to(journey.herder)
 }
 
 fn is_strung_out(journey: Journey) -> Bool {
@@ -186,17 +181,14 @@ fn next_morning(take journey: Journey, plan: Plan) -> Journey {
   journey
 }
 
-fn screen_of(journey: Journey) -> Text {
-  var app = App { journey }, session = ui.Session.new((80, 24))
-  session.render((edit provider) => with ui.View = edit provider { view.show(edit app) }).text()
-}
-
 test "a careful herder gets the whole herd across" {
   set_time_limit(120s)
   journey = cross(each(1, 2, 3, 38), :careful)
   expect journey.phase == :arrived and 4 <= journey.day <= 9
-  expect screen_of(journey).contains("All twelve are over the pass in {journey.day} days")
-  expect screen_of(journey).count("in camp") == 12
+
+  count = screen_after(App { journey }, "")
+  expect count.contains("All twelve are over the pass in {journey.day} days")
+  expect count.count("in camp") == 12
 }
 
 test "a careful herder gets them across with a leader too" {

@@ -1,5 +1,4 @@
-import ./app { App }
-import ./helpers { expect_map_rows, moves_of, play }
+import ./helpers { expect_map_rows, moves_of, new_game, play }
 
 const over_pass_75 = [
   "dddddddddddddddwwwwdddddddddssddddsd_dssssssdddtdtddd",
@@ -10,7 +9,7 @@ const over_pass_75 = [
 
 test "the map keeps its rows from the trailhead to the grass" {
   (size, rows) = each(((80, 24), 18), ((120, 40), 18), ((80, 20), 14))
-  var app = App { journey: Journey.new(75) }
+  var app = new_game(75)
   expect_map_rows(play(edit app, "", size), rows)
   for keys in moves_of(over_pass_75) { expect_map_rows(play(edit app, keys, size), rows) }
   expect app.journey.ground() == :pasture

@@ -1,48 +1,45 @@
 // A Session runs the view with no terminal.
 import ./grid { Spot }
-import ./helpers { play }
+import ./helpers { new_game, play, screen_after }
 import ./pass
 import ./roster { Name }
 
-fn screen_after(keys: Str) -> Text {
-  var app = App { journey: Journey.new(1) }
-  play(edit app, keys)
+test "the herder leaves a track" {
+  expect screen_after(new_game(1), "cdd\x1b[C").contains("····@@")
 }
 
-test "the herder leaves a track" { expect screen_after("cdd\x1b[C").contains("····@@") }
-
 test "the map scrolls to keep the herder in view" {
-  expect screen_after("c" + "d".repeat(60)).contains("░░::::::::@@")
+  expect screen_after(new_game(1), "c" + "d".repeat(60)).contains("░░::::::::@@")
 }
 
 test "time passes with each action" {
-  expect screen_after("").contains("06:00")
-  expect screen_after(" tp").contains("06:24")
+  expect screen_after(new_game(1), "").contains("06:00")
+  expect screen_after(new_game(1), " tp").contains("06:24")
 }
 
 test "probing shows the depths around the herder" {
   walk = "d".repeat(52)
   (_, snow) = pass.generate(1)
   ahead = "@@ {snow.at(Spot { x: 61, y: 9 }).loose / 100}"
-  expect not screen_after(walk).contains(ahead)
-  expect screen_after("{walk}p").contains(ahead)
+  expect not screen_after(new_game(1), walk).contains(ahead)
+  expect screen_after(new_game(1), "{walk}p").contains(ahead)
 }
 
 test "the herd is on the map and in the list" {
-  expect screen_after("").contains("TaMePeLhNoDo@@")
-  expect screen_after("").contains("mo Momo  ━━━━━╸")
+  expect screen_after(new_game(1), "").contains("TaMePeLhNoDo@@")
+  expect screen_after(new_game(1), "").contains("mo Momo  ━━━━━╸")
 }
 
 test "choosing a camp says who won't reach it, and can be thought better of" {
-  expect screen_after("e").contains("All twelve will come in.")
-  expect screen_after("c{"d".repeat(60)}e").contains("Dorje, Karma")
-  expect screen_after("c{"d".repeat(60)}e").contains("reach")
-  expect screen_after("ddde\x1b") == screen_after("ddd")
-  expect screen_after("dddeddd\x1b") == screen_after("ddd")
+  expect screen_after(new_game(1), "e").contains("All twelve will come in.")
+  expect screen_after(new_game(1), "c{"d".repeat(60)}e").contains("Dorje, Karma")
+  expect screen_after(new_game(1), "c{"d".repeat(60)}e").contains("reach")
+  expect screen_after(new_game(1), "ddde\x1b") == screen_after(new_game(1), "ddd")
+  expect screen_after(new_game(1), "dddeddd\x1b") == screen_after(new_game(1), "ddd")
 }
 
 test "the evening count on the screen names every yak once, and says where it is" {
-  var app = App { journey: Journey.new(1) }
+  var app = new_game(1)
   screen = play(edit app, "c{"d".repeat(each(0, 14, 50))}e\r")
   tent = app.journey.herder
   for name in Name.all {
@@ -58,29 +55,31 @@ test "the evening count on the screen names every yak once, and says where it is
 }
 
 test "Enter breaks camp for the next day" {
-  expect screen_after("e\r").contains("Tomorrow: ")
-  expect screen_after("e\r\r").contains("Day 2  06:00")
+  expect screen_after(new_game(1), "e\r").contains("Tomorrow: ")
+  expect screen_after(new_game(1), "e\r\r").contains("Day 2  06:00")
 }
 
 test "a herd that camps in the open night after night gives out, and n starts again" {
-  var app = App { journey: Journey.new(1) }
+  var app = new_game(1)
   while app.journey.phase is :walking and app.journey.day < 30 { _ = play(edit app, "e\r\r") }
   expect play(edit app, "").contains("The crossing is over.")
   expect play(edit app, "n").contains("Day 1  06:00")
 }
 
 test "the help explains the keys, and takes no time" {
-  expect screen_after("?").contains("Probe the snow") and screen_after("?").contains("overhang")
-  expect screen_after("?p \r") == screen_after("")
+  expect screen_after(new_game(1), "?").contains("Probe the snow")
+    and screen_after(new_game(1), "?").contains("overhang")
+  expect screen_after(new_game(1), "?p \r") == screen_after(new_game(1), "")
 }
 
 test "the screen points to the camps ahead" {
-  expect screen_after("").contains("= Juniper Fold") and screen_after("").contains("142→ * Summer")
-  expect screen_after("c{"d".repeat(19)}").contains("You could camp at Juniper Fold")
+  expect screen_after(new_game(1), "").contains("= Juniper Fold")
+    and screen_after(new_game(1), "").contains("142→ * Summer")
+  expect screen_after(new_game(1), "c{"d".repeat(19)}").contains("You could camp at Juniper Fold")
 }
 
 test "the herder is warned of dusk, and then told to camp" {
-  var app = App { journey: Journey.new(1) }
+  var app = new_game(1)
   for _ in 0..99 { app.journey.act(:wait) }
   expect not play(edit app, "").contains("The light is going")
   expect play(edit app, " ").contains("The light is going")
@@ -88,21 +87,21 @@ test "the herder is warned of dusk, and then told to camp" {
 }
 
 test "every screen can be drawn at any size" {
-  var app = App { journey: Journey.new(1) }
+  var app = new_game(1)
   _ = play(edit app, each("", "?", "l", "e", "e\r"))
   size = each((1, 1), (20, 5), (60, 16), (400, 100))
   expect play(edit app, "", size).lines().size <= size.1
 }
 
 test "snow can be seen falling on a blizzard's day" {
-  var app = App { journey: Journey.new(3) }
+  var app = new_game(3)
   fine = play(edit app, "")
   stormy = play(edit app, "e\r\r")
   expect stormy.contains("Blizzard") and stormy.count("*") > fine.count("*") + 20
 }
 
 test "probing shows how deep a track has drifted in" {
-  var app = App { journey: Journey.new(21) }
+  var app = new_game(21)
   _ = play(edit app, "c{"d".repeat(70)}e\r\re\r\r")
   behind = app.journey.snow.at(app.journey.herder.toward(:west) else panic("it's on the map"))
   expect behind.packed > 0 and behind.loose / 100 == 8
@@ -131,7 +130,7 @@ const moves: List<(Text, List<Action>)> = [
 ]
 
 test "the interface changes a crossing only as the keys ask" (seed: pass.Seed, choices: [u8; 12]) {
-  var app = App { journey: Journey.new(seed) }, model = Journey.new(seed)
+  var app = new_game(seed), model = Journey.new(seed)
   for choice in choices {
     if model.phase is not :walking { break }
     (keys, actions) = moves[choice % moves.size]
