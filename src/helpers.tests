@@ -1,6 +1,7 @@
 // Small scenes for the tests of how the herd behaves, and a way to play with no terminal.
 import extra/term_ui as ui
 import ./app { App }
+import ./games { keys_of }
 import ./grid { Spot }
 import ./herd { Herd }
 import ./instinct { Call, Guide }
@@ -42,7 +43,7 @@ pub fn screen_after(take app: App, keys: Str) -> Text { play(edit app, keys) }
 // A new crossing of this pass, after any written game.
 pub fn new_game(seed: pass.Seed, game: Str = "") -> App {
   var app = App { journey: Journey.new(seed) }
-  _ = play(edit app, moves_of(game).join(""))
+  _ = play(edit app, keys_of(game))
   app
 }
 
@@ -64,15 +65,6 @@ pub fn dialog_of(app: App) -> Text {
   text = rows.join(" ").words().list().join(" ")
   expect not text.contains("…")
   text
-}
-
-// The keys for each move of a written game, in which `_` is Space and `|` is a camp and its night.
-pub fn moves_of(game: Str) -> List<Text> {
-  game.char_list().map(letter => match letter {
-    '_' => " "
-    '|' => "e\r\r"
-    else => "{letter}"
-  })
 }
 
 // The map is under the header and the profile, and four lines follow it.

@@ -1,6 +1,8 @@
 import random
 import ./app { App }
-import ./helpers { dialog_of, expect_map_rows, moves_of, new_game, paces_behind, play }
+import ./games { back_for_metok, leaving_metok, moves_of, on_without_metok }
+import ./helpers { dialog_of, expect_map_rows, new_game, paces_behind, play }
+import ./view { action_for }
 
 test "the herder tramples the snow that they walk into" {
   var journey = Journey.new(1)
@@ -491,36 +493,27 @@ fn act_and_count(edit journey: Journey, action: Action, edit entries: Entries) {
 
 fn most_entries(entries: Entries) -> Int { entries.values().max() else 0 }
 
-table action_of(letter: Char) -> Action {
-  'w'  => :walk(:north)
-  'a'  => :walk(:west)
-  's'  => :walk(:south)
-  'd'  => :walk(:east)
-  't'  => :stamp
-  else => :wait
-}
-
 // Plays a written game, and returns it with the count of steps on its last day.
 fn played(seed: Seed, game: Str) -> (Journey, Entries) {
   var journey = Journey.new(seed), entries = Entries()
-  for letter in game.chars {
-    if letter == '|' {
+  for nights, day in game.split('|').list() {
+    if nights > 0 {
       for action in [Action.make_camp, :break_camp] { journey.act(action) }
-      entries.clear()
-    } else {
-      act_and_count(edit journey, action_of(letter), edit entries)
     }
+
+    entries.clear()
+    for key in moves_of(day) { act_and_count(edit journey, action_for(key), edit entries) }
   }
 
   (journey, entries)
 }
 
 test "the herd settles while the herder tramples, as it does while they wait" {
-  letter = each('t', '_')
+  work = each(Action.stamp, :wait)
   var (journey, entries) = played(10, "d".repeat(15))
   while not journey.is_dark() {
     steps = entries.values().sum()
-    act_and_count(edit journey, action_of(letter), edit entries)
+    act_and_count(edit journey, work, edit entries)
     expect journey.tick <= 9 * daylight.ticks_per_hour or entries.values().sum() == steps
   }
 
@@ -532,11 +525,6 @@ test "a mother who gave up while the herder trampled comes along when they lead 
   (journey, _) = played(10, "d".repeat(15) + "t".repeat(40) + "d".repeat(12) + "_".repeat(10))
   expect Name.all.all(name => paces_behind(journey, name) <= 15)
 }
-
-// On pass 1346, Metok is stuck from 09:48 on day 2.
-const leaving_metok = "d".repeat(33) + "|" + "d".repeat(19)
-const on_without_metok = "d___".repeat(14)
-const back_for_metok = "aaaaaaaaaaaaawwwwsssddddddddddddds"
 
 test "a yak that gets nowhere stops while the herder leads on" {
   (journey, entries) = played(1346, leaving_metok + on_without_metok)
@@ -751,7 +739,9 @@ test "while the herder stays put, no yak steps back more than six times, or eigh
     for _ in 0..rng.below(25) { journey.act(:walk(:east)) }
 
     // Treading to and fro leaves stale spots to step on.
-    for letter in "ad".repeat(rng.below(6)).chars { journey.act(action_of(letter)) }
+    for _ in 0..rng.below(6) {
+      for direction in [Direction.west, :east] { journey.act(:walk(direction)) }
+    }
 
     var stood = Set<(Name, Spot)>(), steps_back = Map<Name, Int>()
     while not journey.is_dark() {
@@ -1041,7 +1031,7 @@ test "wherever the tent goes up, no step costs a yak that's in camp 1.6% or more
 test "no yak wades in the camp that lost pass 5567, and Dorje lasts the night" {
   days = [
     "ddddddddddddddddwwwdddddddddddddddddsss|",
-    "ddddddwdwdddddddddddddddddddddddddddssssef\r",
+    "ddddddwdwdddddddddddddddddddddddddddssssef!",
     "ddddddddddddddddddwww|",
     "ddddddddd",
   ]

@@ -1,8 +1,6 @@
 // These play the game by its keys, and read the screen.
+import ./games { keys_of, leaving_metok, moves_of, on_without_metok, to_hare_meadow }
 import ./helpers { line_of, new_game, paces_behind, play, screen_after }
-
-// On pass 21, this ends at Hare Meadow at 16:36.
-const walk = "d".repeat(15) + "sss" + "d".repeat(21) + "w".repeat(6) + " ".repeat(15)
 
 fn marked(screen: Str) -> List<Name> { Name.all.filter(name => screen.contains(">{name.title}")) }
 
@@ -18,17 +16,17 @@ fn weakest_in(count: Str) -> List<Name> {
 }
 
 test "with nobody chosen, Dorje does the hard work as he always has" {
-  count = screen_after(new_game(21), "{walk}e\r")
+  count = screen_after(new_game(21), "{keys_of(to_hare_meadow)}e\r")
   expect count.count("in camp") == 12 and marked(count) == []
   expect [Name.dorje, :karma, :gyalo].map(name => percent_in(count, name)) == [49, 72, 76]
-  expect screen_after(new_game(21), "{each("l4l0", "l\x1b")}{walk}e\r") == count
+  expect screen_after(new_game(21), "{each("l4l0", "l\x1b")}{keys_of(to_hare_meadow)}e\r") == count
 }
 
 test "a chosen leader spares Dorje, and is marked in the list and the count" {
   var app = new_game(21)
   expect marked(play(edit app, "l4")) == [:gyalo]
 
-  count = play(edit app, "{walk}e\r")
+  count = play(edit app, "{keys_of(to_hare_meadow)}e\r")
   expect count.count("in camp") == 12 and marked(count) == [:gyalo]
   expect weakest_in(count) == [:gyalo] and percent_in(count, :gyalo) <= 45
   expect percent_in(count, :dorje) >= 65
@@ -66,7 +64,7 @@ test "a leader who's chosen during a halt stays put until the call" {
 }
 
 test "a yak that's too far away can't be chosen" {
-  var app = new_game(1346, "d".repeat(33) + "|" + "d".repeat(19) + "d___".repeat(14))
+  var app = new_game(1346, leaving_metok + on_without_metok)
   dialog = play(edit app, "l")
   expect dialog.lines().any(line => {
     line.contains("7  Me Metok") and line.contains("30 paces away, too far")
@@ -96,8 +94,8 @@ test "a leader who flags gives up the lead, and can't be chosen again" {
 
 test "a mother who leads keeps her calf with her" {
   var app = new_game(21)
-  for key in "l5{walk}".chars {
-    _ = play(edit app, "{key}")
+  for keys in moves_of("l5{to_hare_meadow}") {
+    _ = play(edit app, keys)
     expect app.journey.herd.spot(:lhamo).paces_to(app.journey.herd.spot(:lulu)) <= 5
   }
 
@@ -128,7 +126,7 @@ test "when the bulls and oxen take turns, none of them is worn down" {
   expect leaders == [:dorje]
   expect screen_after(new_game(21), "lrl").contains("They take turns, and Dorje leads for now.")
 
-  screens = walk.char_list().map(key => play(edit app, "{key}"))
+  screens = moves_of(to_hare_meadow).map(keys => play(edit app, keys))
   leaders.extend(screens.flat_map(marked))
   leaders.dedup()
   expect leaders.size >= 3 and leaders[1].build == :ox

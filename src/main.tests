@@ -3,6 +3,7 @@ import extra/tui
 import server/scenarios {
   HostProcess, becomes_true, main_host, read_file_bytes, run_command, start_command, write_file,
 }
+import ./games { keys_of, to_hare_meadow }
 
 const save_path = "/state/yaks/crossing"
 
@@ -85,9 +86,8 @@ test "a mother and calf who were fetched have the same count after quitting" wit
 
 test "a leader still leads after quitting, but not on a new crossing" with scenarios {
   on_machine(() => {
-    walk = "d".repeat(15) + "sss" + "d".repeat(21) + "w".repeat(6) + " ".repeat(15)
     first = launch("--new --seed 21", "this is pass 21")
-    press(first, "\rl4{walk}e\r", "Saved.")
+    press(first, keys_of("!l4{to_hare_meadow}e!"), "Saved.")
     quit(first)
 
     second = launch("", ">Gyalo")

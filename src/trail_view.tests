@@ -1,11 +1,5 @@
-import ./helpers { expect_map_rows, moves_of, new_game, play }
-
-const over_pass_75 = [
-  "dddddddddddddddwwwwdddddddddssddddsd_dssssssdddtdtddd",
-  "dddddddwddtdtdtddddddddddwdtdtwtdtdtdtdddddd",
-  "dddwdtdtwtwtwtdtdtdtddddddd_dwdwdddsddddddddddddsssssss",
-  "ddddddwdwdwwdwdwddddddtdtddddssdddddsddtdtddddddddddddddddw",
-].join("|")
+import ./games { moves_of, over_pass_75 }
+import ./helpers { expect_map_rows, new_game, play }
 
 test "the map keeps its rows from the trailhead to the grass" {
   (size, rows) = each(((80, 24), 18), ((120, 40), 18), ((80, 20), 14))

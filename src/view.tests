@@ -4,6 +4,17 @@ import ./helpers { new_game, play, screen_after }
 import ./pass
 import ./roster { Name }
 
+// What the game does for a key on the trail.
+pub fn action_for(key: Str) -> Action {
+  var session = ui.Session.new((80, 24)), action: Action? = none
+  session.send_keys(key, uses_alt: false)
+  _ = session.render((edit provider) => with ui.View = edit provider {
+    action = pressed_action() else action
+  })
+
+  action else panic("the herder does nothing for {key}")
+}
+
 test "the herder leaves a track" {
   expect screen_after(new_game(1), "cdd\x1b[C").contains("····@@")
 }
