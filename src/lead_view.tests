@@ -1,6 +1,6 @@
 // These play the game by its keys, and read the screen.
 import ./games { keys_of, leaving_metok, moves_of, on_without_metok, to_hare_meadow }
-import ./helpers { line_of, new_game, paces_behind, play, screen_after }
+import ./helpers { dialog_of, line_of, new_game, paces_behind, play, screen_after }
 
 fn marked(screen: Str) -> List<Name> { Name.all.filter(name => screen.contains(">{name.title}")) }
 
@@ -90,6 +90,12 @@ test "a leader who flags gives up the lead, and can't be chosen again" {
   dialog = play(edit app, "l")
   expect dialog.lines().any(line => line.contains("9  Am Ama") and line.contains("flagging"))
   expect has_flagged and play(edit app, "9") == dialog
+}
+
+test "a yak with 24.6% is listed as 25%, and as flagging" {
+  app = new_game(107, "l9{"d".repeat(46)}l")
+  expect app.journey.herd.condition(:ama).strength == 246
+  expect dialog_of(app).contains("9 Am Ama 25% 1 pace away, flagging")
 }
 
 test "a mother who leads keeps her calf with her" {

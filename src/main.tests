@@ -124,6 +124,18 @@ test "leaving in the middle of a day saves it, however that's done" with scenari
   })
 }
 
+test "quitting with a dialog open comes back to the trail, with no camp made" with scenarios {
+  on_machine(() => {
+    (key, title) = each(("e", "Make camp here?"), ("l", "Who breaks trail?"))
+    first = launch("--new --seed 1", "this is pass 1")
+    press(first, "\rddd", "Day 1  06:18")
+    before = screen(first)
+    press(first, key, title)
+    quit(first)
+    quit(launch("", before))
+  })
+}
+
 test "a second copy is turned away while the first is running" with scenarios {
   on_machine(() => {
     first = launch("", "Breaking Trail")

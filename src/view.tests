@@ -28,6 +28,14 @@ test "time passes with each action" {
   expect screen_after(new_game(1), " tp").contains("06:24")
 }
 
+test "walking into a rock leaves the clock and the whole screen as they were" {
+  var app = new_game(1, "w".repeat(9) + "ddd")
+  expect app.journey.herder.toward(:east) is some(next) and app.journey.pass.is_rock(next)
+
+  before = play(edit app, "")
+  expect before.contains("Day 1  08:24") and play(edit app, "d") == before
+}
+
 test "probing shows the depths around the herder" {
   walk = "d".repeat(52)
   (_, snow) = pass.generate(1)
