@@ -47,6 +47,12 @@ pub fn new_game(seed: pass.Seed, game: Str = "") -> App {
   app
 }
 
+// Makes camp with no fetch, and passes the night.
+pub fn spend_night(edit journey: Journey) {
+  journey.act(:make_camp)
+  journey.act(:break_camp)
+}
+
 // How far a yak is from the herder.
 pub fn paces_behind(journey: Journey, name: Name) -> Int {
   journey.herd.spot(name).paces_to(journey.herder)

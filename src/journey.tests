@@ -1,7 +1,8 @@
 import random
 import ./app { App }
+import ./drawn_days { for_three_days, grown_yak_or, wander }
 import ./games { back_for_metok, leaving_metok, moves_of, on_without_metok }
-import ./helpers { dialog_of, expect_map_rows, new_game, paces_behind, play }
+import ./helpers { dialog_of, expect_map_rows, new_game, paces_behind, play, spend_night }
 import ./view { action_for }
 
 test "the herder tramples the snow that they walk into" {
@@ -315,15 +316,8 @@ test "a day and its night bring the same weather, at whatever minute the herder 
   // The second day on this pass is a blizzard, which drops 12 mm an hour.
   var journey = Journey { ..Journey.new(3), snow: Snowfield.new(_ => 0), day: 2 }
   for _ in 0..each(0, 1, 4, 5, 63, 119, 120) { journey.act(:wait) }
-  for action in [Action.make_camp, :break_camp] { journey.act(action) }
+  spend_night(edit journey)
   expect journey.snow.at(Spot { x: 80, y: 9 }).depth() == (12 + 4) * 12
-}
-
-// Walks mostly eastward, with a few paces aside and back.
-fn wander(edit journey: Journey, edit rng: random.Rng) {
-  for _ in 0..rng.below(50) {
-    journey.act(:walk(if rng.below(3) > 0 { :east } else { Direction.all[rng.below(4)] }))
-  }
 }
 
 // Leaves the herd to itself with the clock stopped, until a tick changes nothing about it.
@@ -345,22 +339,17 @@ test "wherever the herder stops, the herd comes to rest, and whoever is left beh
   expect_rest(seed, call, :nobody)
 }
 
-// Every choice that has somebody lead.
-const leading_picks: List<Pick> =
-  Name.all.filter(name => name.build is not :calf).map(name => Pick.yak(name)) + [:turns]
-
 test "the herd comes to rest whoever leads, and no leader strands the others" (
   seed: Seed,
   call: Call,
   choice: u8,
 ) {
   set_time_limit(120s)
-  expect_rest(seed, call, leading_picks[choice % leading_picks.size])
+  expect_rest(seed, call, grown_yak_or([:turns], choice))
 }
 
 fn expect_rest(seed: Seed, call: Call, pick: Pick) {
-  var journey = Journey.new(seed), rng = random.new(seed)
-  while journey.phase is :walking and journey.day <= 3 {
+  for_three_days(seed, (edit journey, edit rng) => {
     journey.act(:choose(pick))
     wander(edit journey, edit rng)
     settled = once_settled(Journey { ..journey, call }) else panic("the herd never came to rest")
@@ -371,8 +360,8 @@ fn expect_rest(seed: Seed, call: Call, pick: Pick) {
       expect not is_behind or call is :stay or is_balking
     }
 
-    for action in [Action.make_camp, :break_camp] { journey.act(action) }
-  }
+    spend_night(edit journey)
+  })
 }
 
 // Dorje is at (7, 9), on a clear lane, and has been a pace east and back so many times. The herder
@@ -497,10 +486,7 @@ fn most_entries(entries: Entries) -> Int { entries.values().max() else 0 }
 fn played(seed: Seed, game: Str) -> (Journey, Entries) {
   var journey = Journey.new(seed), entries = Entries()
   for nights, day in game.split('|').list() {
-    if nights > 0 {
-      for action in [Action.make_camp, :break_camp] { journey.act(action) }
-    }
-
+    if nights > 0 { spend_night(edit journey) }
     entries.clear()
     for key in moves_of(day) { act_and_count(edit journey, action_for(key), edit entries) }
   }
@@ -660,12 +646,11 @@ test "however the herder works and leads on, no yak keeps coming back to one spo
 
 test "whoever leads, no yak keeps coming back to one spot" (seed: Seed, choice: u8) {
   set_time_limit(120s)
-  expect_no_pacing(seed, leading_picks[choice % leading_picks.size])
+  expect_no_pacing(seed, grown_yak_or([:turns], choice))
 }
 
 fn expect_no_pacing(seed: Seed, pick: Pick) {
-  var journey = Journey.new(seed), rng = random.new(seed)
-  while journey.phase is :walking and journey.day <= 3 {
+  for_three_days(seed, (edit journey, edit rng) => {
     journey.act(:choose(pick))
     var entries = Entries()
     while not journey.is_dark() {
@@ -683,8 +668,8 @@ fn expect_no_pacing(seed: Seed, pick: Pick) {
       }
     }
 
-    for action in [Action.make_camp, :break_camp] { journey.act(action) }
-  }
+    spend_night(edit journey)
+  })
 }
 
 test "the herd doesn't pace with a herder who treads to and fro, and then follows them on" {
@@ -732,10 +717,8 @@ test "while the herder stays put, no yak steps back more than six times, or eigh
   choice: u8,
 ) {
   set_time_limit(120s)
-  picks = leading_picks + [:nobody]
-  var journey = Journey.new(seed), rng = random.new(seed)
-  while journey.phase is :walking and journey.day <= 3 {
-    journey.act(:choose(picks[choice % picks.size]))
+  for_three_days(seed, (edit journey, edit rng) => {
+    journey.act(:choose(grown_yak_or([:turns, :nobody], choice)))
     for _ in 0..rng.below(25) { journey.act(:walk(:east)) }
 
     // Treading to and fro leaves stale spots to step on.
@@ -754,8 +737,8 @@ test "while the herder stays put, no yak steps back more than six times, or eigh
       })
     }
 
-    for action in [Action.make_camp, :break_camp] { journey.act(action) }
-  }
+    spend_night(edit journey)
+  })
 }
 
 // The herd is at the trailhead, far behind the herder, and these yaks balk.
@@ -973,9 +956,8 @@ test "over three days, the lead changes as the model says, and nobody steps in f
   choice: u8,
 ) {
   set_time_limit(120s)
-  pick = if has_turns { Pick.turns } else { leading_picks[choice % 9] }
-  var journey = Journey.new(seed), rng = random.new(seed)
-  while journey.phase is :walking and journey.day <= 3 {
+  pick = if has_turns { Pick.turns } else { grown_yak_or([], choice) }
+  for_three_days(seed, (edit journey, edit rng) => {
     if journey.lead.leader is none { journey.act(:choose(pick)) }
     while not journey.is_dark() {
       // At dusk a pace takes no time, so that every tick is one of those below.
@@ -998,7 +980,7 @@ test "over three days, the lead changes as the model says, and nobody steps in f
     if journey.phase is :walking {
       expect journey.lead.leader == leader_after_look(leader, has_turns, journey, left_out)
     }
-  }
+  })
 }
 
 // Makes camp, and replays that a tick at a time, to see what each step costs.
@@ -1020,12 +1002,11 @@ fn expect_no_wading_in_camp(journey: Journey) {
 
 test "wherever the tent goes up, no step costs a yak that's in camp 1.6% or more" (seed: Seed) {
   set_time_limit(120s)
-  var journey = Journey.new(seed), rng = random.new(seed)
-  while journey.phase is :walking and journey.day <= 3 {
+  for_three_days(seed, (edit journey, edit rng) => {
     wander(edit journey, edit rng)
     expect_no_wading_in_camp(journey)
-    for action in [Action.make_camp, :break_camp] { journey.act(action) }
-  }
+    spend_night(edit journey)
+  })
 }
 
 test "no yak wades in the camp that lost pass 5567, and Dorje lasts the night" {
@@ -1155,10 +1136,8 @@ test "over three nights of fetching, the dialog is true and the herd comes to re
   choice: u8,
 ) {
   set_time_limit(120s)
-  picks = leading_picks + [:nobody]
-  var journey = Journey.new(seed), rng = random.new(seed)
-  while journey.phase is :walking and journey.day <= 3 {
-    journey.act(:choose(picks[choice % picks.size]))
+  for_three_days(seed, (edit journey, edit rng) => {
+    journey.act(:choose(grown_yak_or([:turns, :nobody], choice)))
 
     // Going on alone leaves strays.
     journey.act(:call)
@@ -1170,5 +1149,5 @@ test "over three nights of fetching, the dialog is true and the herd comes to re
     var waiting = copy journey, entries = Entries()
     for _ in 0..40 { act_and_count(edit waiting, :wait, edit entries) }
     expect most_entries(entries) <= 12 and once_settled(waiting) is not none
-  }
+  })
 }

@@ -1,8 +1,10 @@
+import ./drawn_days { for_three_days }
+import ./helpers { spend_night }
+
 test "a probe shows the depth of all the snow that it finds, whatever is under it" (
   seed: pass.Seed,
 ) {
-  var journey = Journey.new(seed)
-  while journey.phase is :walking and journey.day <= 3 {
+  for_three_days(seed, (edit journey, edit _rng) => {
     for _ in 0..4 {
       for _ in 0..8 { journey.act(:walk(:east)) }
       if journey.is_dark() { break }
@@ -15,7 +17,6 @@ test "a probe shows the depth of all the snow that it finds, whatever is under i
       }
     }
 
-    journey.act(:make_camp)
-    journey.act(:break_camp)
-  }
+    spend_night(edit journey)
+  })
 }
