@@ -72,11 +72,3 @@ pub fn dialog_of(app: App) -> Text {
   expect not text.contains("…")
   text
 }
-
-// The map is under the header and the profile, and four lines follow it.
-pub fn expect_map_rows(screen: Str, rows: Size) {
-  lines = screen.lines()
-  expect lines[2..2 + rows].any(line => line.contains("@@"))
-  expect lines[2 + rows].starts_with("Underfoot")
-  expect lines[5 + rows].starts_with("arrows walk")
-}

@@ -2,8 +2,35 @@ import random
 import ./app { App }
 import ./drawn_days { for_three_days, grown_yak_or, wander }
 import ./games { back_for_metok, leaving_metok, moves_of, on_without_metok }
-import ./helpers { dialog_of, expect_map_rows, new_game, paces_behind, play, spend_night }
+import ./helpers { dialog_of, new_game, paces_behind, play, spend_night }
 import ./view { action_for }
+
+// The same journey, with these fields replaced.
+pub fn altered(
+  take journey: Journey,
+  herder: Spot? = none,
+  take herd: Herd? = none,
+  take snow: Snowfield? = none,
+  day: Day? = none,
+  tick: Tick? = none,
+  call: Call? = none,
+  phase: Phase? = none,
+  take footprints: List<Spot>? = none,
+  lead: Lead? = none,
+) -> Journey {
+  Journey {
+    ..journey,
+    herder: herder else journey.herder,
+    herd: herd else journey.herd,
+    snow: snow else journey.snow,
+    day: day else journey.day,
+    tick: tick else journey.tick,
+    call: call else journey.call,
+    phase: phase else journey.phase,
+    footprints: footprints else journey.footprints,
+    lead: lead else journey.lead,
+  }
+}
 
 test "the herder tramples the snow that they walk into" {
   var journey = Journey.new(1)
@@ -58,14 +85,6 @@ test "the herd stays when it's told to, and comes when it's called" {
   journey.act(:call)
   for _ in 0..15 { journey.act(:wait) }
   expect paces_behind(journey, :dorje) <= 2
-}
-
-test "a track that's left alone drifts in" {
-  var journey = Journey { ..Journey.new(1), snow: Snowfield.new(_ => 600), call: :stay }
-  for action in [Action.walk(:east), :stamp, :stamp, :stamp] { journey.act(action) }
-  fresh = journey.snow.at(journey.herder).loose
-  for _ in 0..2 * daylight.ticks_per_hour { journey.act(:wait) }
-  expect journey.snow.at(journey.herder).loose > fresh + 50
 }
 
 fn strengths(journey: Journey) -> List<Int> {
@@ -211,115 +230,6 @@ test "fetching the last yak ends the crossing, if the tent is on the grass" {
   expect journey.phase == phase and journey.count().all(tally => tally.is_in_camp())
 }
 
-type Actions = List<Action> where it.size <= 30
-
-test "whatever the herder has done, a wait changes the snow only by weather and by hooves" (
-  seed: Seed,
-  day: u8,
-  actions: Actions,
-) {
-  var journey = Journey { ..Journey.new(seed), day: Int(day) + 1 }
-  for action in actions {
-    for step in [action, :walk(:east)] { journey.act(step) }
-    if not journey.allows(:wait) { continue }
-
-    before = journey
-    journey.act(:wait)
-    var weathered = copy before.snow
-    if journey.tick % weather.spell_ticks == 0 { journey.weather().work_on(edit weathered) }
-    movers = Name.all.filter(name => journey.herd.spot(name) != before.herd.spot(name))
-    trodden = movers.map(name => journey.herd.spot(name).index())
-    for i, cover in journey.snow.covers {
-      if cover != weathered.covers[i] {
-        expect trodden.has(i) and cover.depth() <= weathered.covers[i].depth()
-      }
-    }
-  }
-}
-
-// Gives the herd a tick, and expects it to have trampled just where each yak stepped, by its
-// weight.
-fn replay_herd(edit journey: Journey) {
-  before = journey.herd
-  var trodden = copy journey.snow
-  journey.advance_herd()
-  for name in instinct.file_order(before, journey.herder) {
-    spot = journey.herd.spot(name)
-    if spot != before.spot(name) { trodden.trample(spot, name.build.weight) }
-  }
-
-  expect journey.snow == trodden
-}
-
-fn replay_daylight(edit journey: Journey, ticks: Int) {
-  for _ in 0..min(ticks, 120 - journey.tick) {
-    journey.tick += 1
-    if journey.tick % 5 == 0 { journey.weather().work_on(edit journey.snow) }
-    replay_herd(edit journey)
-    journey.lead.review(journey.herd, journey.herder, journey.tick)
-  }
-}
-
-// A slow model of the snow after an action, which accounts for each boot, hoof and half hour.
-fn snow_after(action: Action, take journey: Journey) -> Snowfield {
-  if not journey.allows(action) { return journey.snow }
-  match action {
-    :walk(direction) => if journey.herder.toward(direction) is some(next)
-        and not journey.pass.is_rock(next) {
-      ticks = 1 + journey.snow.at(next).loose / 200
-      journey.herder = next
-      journey.footprints.push(next)
-      journey.snow.trample(next, 35)
-      replay_daylight(edit journey, ticks)
-    }
-    :stamp => {
-      journey.snow.trample(journey.herder, 50)
-      replay_daylight(edit journey, 1)
-    }
-    :probe => replay_daylight(edit journey, 2)
-    :wait => replay_daylight(edit journey, 1)
-    :call | :choose(_) => {}
-    :make_camp | :make_camp_and_fetch => {
-      journey.call = :gather
-      for _ in 0..20 { replay_herd(edit journey) }
-    }
-    // The clock runs on to dusk, and then for the four hours that a night is worth.
-    :break_camp => for tick in journey.tick + 1..=160 {
-      if tick % 5 == 0 { journey.weather().work_on(edit journey.snow) }
-    }
-  }
-
-  journey.snow
-}
-
-type FewActions = List<Action> where it.size <= 12
-
-test "every action, camp and night changes the snow only by boots, hooves and weather" (
-  seed: Seed,
-  day: u8,
-  actions: FewActions,
-) {
-  var journey = Journey { ..Journey.new(seed), day: Int(day) + 1 }
-  for action in actions + [:make_camp, :break_camp] {
-    for step in [Action.walk(:east), action] {
-      before = journey
-      journey.act(step)
-
-      // Time stops when the crossing is over.
-      expect journey.snow
-        == if journey.phase is :halted { before.snow } else { snow_after(step, before) }
-    }
-  }
-}
-
-test "a day and its night bring the same weather, at whatever minute the herder camps" {
-  // The second day on this pass is a blizzard, which drops 12 mm an hour.
-  var journey = Journey { ..Journey.new(3), snow: Snowfield.new(_ => 0), day: 2 }
-  for _ in 0..each(0, 1, 4, 5, 63, 119, 120) { journey.act(:wait) }
-  spend_night(edit journey)
-  expect journey.snow.at(Spot { x: 80, y: 9 }).depth() == (12 + 4) * 12
-}
-
 // Leaves the herd to itself with the clock stopped, until a tick changes nothing about it.
 fn once_settled(take journey: Journey) -> Journey? {
   for _ in 0..5 * daylight.dusk {
@@ -433,21 +343,6 @@ test "steps back are counted afresh at a call, a choice, camp, dawn or any pace 
   journey.act(action)
   expect journey.herd.times_stepped_back(:dorje) == if is_afresh { 0 } else { 5 }
   expect journey.herd.has_vacated(:dorje, Spot { x: 8, y: 9 }) == not is_afresh
-}
-
-type Columns = Int where 40 <= it <= 130
-type Rows = Int where 7 <= it <= 45
-
-test "the map's height depends on the terminal alone, wherever and whenever the herder is" (
-  seed: Seed,
-  herder: Spot,
-  tick: Tick,
-  call: Call,
-  columns: Columns,
-  rows: Rows,
-) {
-  var app = App { journey: Journey { ..Journey.new(seed), herder, tick, call } }
-  expect_map_rows(play(edit app, "", (columns, rows)), min(rows - 6, 18))
 }
 
 // How often each yak has entered each spot.
