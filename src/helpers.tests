@@ -2,10 +2,10 @@
 import extra/term_ui as ui
 import ./app { App }
 import ./games { keys_of }
-import ./grid { Spot }
+import ./grid { Direction, Spot }
 import ./herd { Herd }
 import ./instinct { Call, Guide }
-import ./journey { Journey }
+import ./journey { Journey, altered }
 import ./pass { Pass }
 import ./roster { Name }
 import ./route { Sight }
@@ -15,6 +15,9 @@ import ./walking
 
 // The herd in its usual rows, with Dorje at (7, 9) and the last two at (2, 9) and (2, 8).
 pub data Valley { pass: Pass, snow: Snowfield, yaks: Herd, leader: Name? = none }
+
+// A place for the herder, 13 paces east of Dorje.
+pub const ahead = Spot { x: 20, y: 9 }
 
 // There are no rocks in the first twelve columns.
 pub fn Valley.new(depth_at: fn(Spot) -> Millimeters) -> Valley {
@@ -28,6 +31,24 @@ pub fn Valley.run(edit self, ticks: Int, herder: Spot, call: Call = :follow, sig
 
 pub fn Valley.set_strength(edit self, name: Name, strength: herd.Strength) {
   @yaks.edit_condition(name, (edit it) => it.strength = strength)
+}
+
+// Dorje is at (7, 9), on a clear lane, and has been a pace east and back so many times. The herder
+// is four paces ahead of him.
+pub fn after_pacing(rounds: Size) -> Journey {
+  var yaks = Herd.new(pass.trailhead)
+  for _ in 0..rounds {
+    for direction in [Direction.east, :west] { _ = yaks.step(:dorje, direction) }
+  }
+
+  // The others are kept busy, since their tracks would hearten him too.
+  for name in Name.all[1..] { yaks.edit_condition(name, (edit it) => it.busy_ticks = 99) }
+
+  lane = Snowfield.new(spot => if spot.y == 9 { 0 } else { 2000 })
+  var journey = altered(Journey.new(1), herder: Spot { x: 11, y: 9 }, herd: yaks, snow: lane)
+  journey.act(:wait)
+  expect journey.herd.spot(:dorje).x == 7 and journey.herd.condition(:dorje).activity == :balking
+  journey
 }
 
 // Types the keys into the app, and returns the text on the screen.

@@ -2,8 +2,8 @@ import random
 import ./app { App }
 import ./drawn_days { for_three_days, grown_yak_or, wander }
 import ./games { back_for_metok, leaving_metok, moves_of, on_without_metok }
-import ./helpers { dialog_of, new_game, paces_behind, play, spend_night }
-import ./view { action_for }
+import ./helpers { dialog_of, new_game, after_pacing, paces_behind, play, spend_night }
+import ./herd { Condition }
 
 // The same journey, with these fields replaced.
 pub fn altered(
@@ -31,6 +31,55 @@ pub fn altered(
     lead: lead else journey.lead,
   }
 }
+
+pub fn edit_yak(edit journey: Journey, name: Name, change: fn(edit Condition)) {
+  journey.herd.edit_condition(name, change)
+}
+
+pub fn footprints_of(journey: Journey) -> [Spot] { journey.footprints }
+
+// Leaves the herd to itself with the clock stopped, until a tick changes nothing about it.
+pub fn once_settled(take journey: Journey) -> Journey? {
+  for _ in 0..5 * daylight.dusk {
+    before = journey.herd
+    journey.advance_herd()
+    if journey.herd == before { return journey }
+  }
+
+  none
+}
+
+// Acts, and reports each step that a yak takes, with the herd before and after that tick. An action
+// can take many ticks, so it's replayed one at a time.
+pub fn act_and_watch(edit journey: Journey, action: Action, on_step: fn(Name, Herd, Herd)) {
+  if not journey.allows(action) { return }
+
+  // At dusk no time can pass, which leaves just the herder's part of the action.
+  var replay = Journey { ..journey, tick: daylight.dusk }
+  if action is :walk(direction) { replay.walk(direction) }
+  if action is :stamp { replay.tread(stamp_share, stamp_ticks) }
+  replay.tick = journey.tick
+
+  journey.act(action)
+  while replay.tick < journey.tick {
+    before = replay.herd
+    replay.pass_tick()
+    for name in Name.all {
+      if replay.herd.spot(name) != before.spot(name) { on_step(name, before, replay.herd) }
+    }
+  }
+
+  expect replay.herd == journey.herd
+}
+
+// How often each yak has entered each spot.
+pub type Entries = Map<(Name, Spot), Int>
+
+pub fn act_and_count(edit journey: Journey, action: Action, edit entries: Entries) {
+  act_and_watch(edit journey, action, (name, _, yaks) => entries.increment((name, yaks.spot(name))))
+}
+
+pub fn most_entries(entries: Entries) -> Int { entries.values().max() else 0 }
 
 test "the herder tramples the snow that they walk into" {
   var journey = Journey.new(1)
@@ -230,189 +279,6 @@ test "fetching the last yak ends the crossing, if the tent is on the grass" {
   expect journey.phase == phase and journey.count().all(tally => tally.is_in_camp())
 }
 
-// Leaves the herd to itself with the clock stopped, until a tick changes nothing about it.
-fn once_settled(take journey: Journey) -> Journey? {
-  for _ in 0..5 * daylight.dusk {
-    before = journey.herd
-    journey.advance_herd()
-    if journey.herd == before { return journey }
-  }
-
-  none
-}
-
-test "wherever the herder stops, the herd comes to rest, and whoever is left behind is balking" (
-  seed: Seed,
-  call: Call,
-) {
-  set_time_limit(120s)
-  expect_rest(seed, call, :nobody)
-}
-
-test "the herd comes to rest whoever leads, and no leader strands the others" (
-  seed: Seed,
-  call: Call,
-  choice: u8,
-) {
-  set_time_limit(120s)
-  expect_rest(seed, call, grown_yak_or([:turns], choice))
-}
-
-fn expect_rest(seed: Seed, call: Call, pick: Pick) {
-  for_three_days(seed, (edit journey, edit rng) => {
-    journey.act(:choose(pick))
-    wander(edit journey, edit rng)
-    settled = once_settled(Journey { ..journey, call }) else panic("the herd never came to rest")
-    for name in Name.all {
-      family = [name, roster.kin_of(name) else name]
-      is_behind = family.all(yak => paces_behind(settled, yak) > herd.size)
-      is_balking = family.any(yak => settled.herd.condition(yak).activity is :balking)
-      expect not is_behind or call is :stay or is_balking
-    }
-
-    spend_night(edit journey)
-  })
-}
-
-// Dorje is at (7, 9), on a clear lane, and has been a pace east and back so many times. The herder
-// is four paces ahead of him.
-fn after_pacing(rounds: Size) -> Journey {
-  var journey = Journey { ..Journey.new(1), herder: Spot { x: 11, y: 9 } }
-  journey.snow = Snowfield.new(spot => if spot.y == 9 { 0 } else { 2000 })
-  for _ in 0..rounds {
-    for direction in [Direction.east, :west] { _ = journey.herd.step(:dorje, direction) }
-  }
-
-  // The others are kept busy, since their tracks would hearten him too.
-  for name in Name.all[1..] {
-    journey.herd.edit_condition(name, (edit it) => it.busy_ticks = 99)
-  }
-
-  journey.act(:wait)
-  expect journey.herd.spot(:dorje).x == 7 and journey.herd.condition(:dorje).activity == :balking
-  journey
-}
-
-test "a yak that has given up tries again when the herder comes back, calls, camps or breaks camp" {
-  var journey = after_pacing(each(3, 8))
-  action = each(Action.walk(:west), :call, :make_camp, :break_camp)
-  if action is :call { journey.call = :stay }
-  if action is :break_camp { journey.phase = :camped }
-  for step in [action, :wait] { journey.act(step) }
-  expect journey.herd.spot(:dorje).x > 7
-}
-
-test "a yak that has given up isn't moved by work on the spot" {
-  var journey = after_pacing(3)
-  for action in [Action.stamp, :probe, :wait] { journey.act(action) }
-  expect journey.herd.spot(:dorje).x == 7 and journey.herd.condition(:dorje).activity == :balking
-}
-
-test "a yak tries again as the herder leads on nearby, unless it has entered that spot 8 times" {
-  rounds = each(3, 7, 8)
-  var journey = after_pacing(rounds)
-  journey.act(:walk(:east))
-  expect (journey.herd.spot(:dorje).x > 7) == (rounds < 8)
-}
-
-test "the herder's step is no news on a spot that has four of today's footprints" {
-  prints = each(3, 4)
-  var journey = Journey { ..after_pacing(3), footprints: List.filled(prints, Spot { x: 10, y: 9 }) }
-  journey.act(:walk(:west))
-  expect (journey.herd.spot(:dorje).x > 7) == (prints < 4)
-}
-
-test "steps back are counted afresh at a call, a choice, camp, dawn or any pace that's news" {
-  (action, prints, is_afresh) = each(
-    (Action.wait, 0, false),
-    (Action.probe, 0, false),
-    (Action.stamp, 0, false),
-    (Action.walk(:east), 4, false),
-    (Action.walk(:east), 3, true),
-    (Action.call, 0, true),
-    (Action.choose(:nobody), 0, true),
-    (Action.make_camp, 0, true),
-    (Action.break_camp, 0, true),
-  )
-
-  // The herder is too far off to hearten Dorje, who's too busy to move.
-  var journey = Journey { ..after_pacing(3), herder: Spot { x: 150, y: 9 } }
-  journey.footprints = List.filled(prints, Spot { x: 151, y: 9 })
-  journey.herd.edit_condition(:dorje, (edit it) => it.busy_ticks = 99)
-  if action is :break_camp { journey.phase = :camped }
-  journey.act(action)
-  expect journey.herd.times_stepped_back(:dorje) == if is_afresh { 0 } else { 5 }
-  expect journey.herd.has_vacated(:dorje, Spot { x: 8, y: 9 }) == not is_afresh
-}
-
-// How often each yak has entered each spot.
-type Entries = Map<(Name, Spot), Int>
-
-// Acts, and reports each step that a yak takes, with the herd before and after that tick. An action
-// can take many ticks, so it's replayed one at a time.
-fn act_and_watch(edit journey: Journey, action: Action, on_step: fn(Name, Herd, Herd)) {
-  if not journey.allows(action) { return }
-
-  // At dusk no time can pass, which leaves just the herder's part of the action.
-  var replay = Journey { ..journey, tick: daylight.dusk }
-  if action is :walk(direction) { replay.walk(direction) }
-  if action is :stamp { replay.tread(stamp_share, stamp_ticks) }
-  replay.tick = journey.tick
-
-  journey.act(action)
-  while replay.tick < journey.tick {
-    before = replay.herd
-    replay.pass_tick()
-    for name in Name.all {
-      if replay.herd.spot(name) != before.spot(name) { on_step(name, before, replay.herd) }
-    }
-  }
-
-  expect replay.herd == journey.herd
-}
-
-fn act_and_count(edit journey: Journey, action: Action, edit entries: Entries) {
-  act_and_watch(edit journey, action, (name, _, yaks) => entries.increment((name, yaks.spot(name))))
-}
-
-fn most_entries(entries: Entries) -> Int { entries.values().max() else 0 }
-
-// Plays a written game, and returns it with the count of steps on its last day.
-fn played(seed: Seed, game: Str) -> (Journey, Entries) {
-  var journey = Journey.new(seed), entries = Entries()
-  for nights, day in game.split('|').list() {
-    if nights > 0 { spend_night(edit journey) }
-    entries.clear()
-    for key in moves_of(day) { act_and_count(edit journey, action_for(key), edit entries) }
-  }
-
-  (journey, entries)
-}
-
-test "the herd settles while the herder tramples, as it does while they wait" {
-  work = each(Action.stamp, :wait)
-  var (journey, entries) = played(10, "d".repeat(15))
-  while not journey.is_dark() {
-    steps = entries.values().sum()
-    act_and_count(edit journey, work, edit entries)
-    expect journey.tick <= 9 * daylight.ticks_per_hour or entries.values().sum() == steps
-  }
-
-  expect most_entries(entries) <= 12
-  expect journey.herd.condition(:pema).strength > 800
-}
-
-test "a mother who gave up while the herder trampled comes along when they lead on" {
-  (journey, _) = played(10, "d".repeat(15) + "t".repeat(40) + "d".repeat(12) + "_".repeat(10))
-  expect Name.all.all(name => paces_behind(journey, name) <= 15)
-}
-
-test "a yak that gets nowhere stops while the herder leads on" {
-  (journey, entries) = played(1346, leaving_metok + on_without_metok)
-  expect daylight.clock_text(journey.tick) == "17:30"
-  expect most_entries(entries) <= 12
-}
-
 test "the herder keeps being told of a yak that's stuck, while leading on" {
   var app = new_game(1346, leaving_metok)
   for keys in moves_of(on_without_metok) {
@@ -503,139 +369,6 @@ test "every mother and calf follows a firm track, however it winds among the dri
   expect pairs.filter(name => journey.herd.condition(name).activity is not :standing) == []
 }
 
-test "a mother doesn't lead on and turn back all day while the herder leads on" {
-  (seed, days) = each(
-    (
-      u32(5),
-      [
-        "dddddddddddddddddsddddddtdtdddddddtdtdtstdtdds",
-        "dddddddddtdtddddddddddddddd___ddddddddddddtdttdtttdtttdtttdttdttdtddddwwwww",
-        "dtdtdttdttwtwtwwwdddtdtt___dtt___dtt___dtt___dtt___dtt___dtt___d___d___d___d___d___d___d___d___d___d___d___w___",
-      ],
-    ),
-    (
-      65,
-      [
-        "ddddddddddddddddddssssddddddddddtdttdttdtdttdttdtdtdtdww",
-        "ddddddtdtdtdtdtdtdtdddssddddddddtdttdttdttdttdttdttdttdttddwwwwwwwwww",
-        "dttdttdttdttdttdttdtdtddd___d___dt___dtt___dtt___dtt___wt___w___w___w___w___",
-      ],
-    ),
-  )
-
-  (journey, entries) = played(seed, days.join("|"))
-  expect journey.day == 3 and most_entries(entries) <= 12
-}
-
-// A few paces on, with a step aside now and then, and then a spell of work on the spot.
-fn stint(journey: Journey, edit rng: random.Rng) -> List<Action> {
-  aside = Action.walk(if rng.below(grid.height) < journey.herder.y { :north } else { :south })
-  work = [Action.stamp, :probe, :wait][rng.below(3)]
-  List.filled(rng.below(15), Action.walk(:east)) + [aside] + List.filled(rng.below(30), work)
-}
-
-test "however the herder works and leads on, no yak keeps coming back to one spot" (seed: Seed) {
-  set_time_limit(120s)
-  expect_no_pacing(seed, :nobody)
-}
-
-test "whoever leads, no yak keeps coming back to one spot" (seed: Seed, choice: u8) {
-  set_time_limit(120s)
-  expect_no_pacing(seed, grown_yak_or([:turns], choice))
-}
-
-fn expect_no_pacing(seed: Seed, pick: Pick) {
-  for_three_days(seed, (edit journey, edit rng) => {
-    journey.act(:choose(pick))
-    var entries = Entries()
-    while not journey.is_dark() {
-      for action in stint(journey, edit rng) {
-        // A yak that the herder goes back for is meant to try again.
-        if action is :walk(direction) and journey.herder.toward(direction) is some(next) {
-          entries.retain(((name, _), _) => {
-            spot = journey.herd.spot(name)
-            spot.paces_to(next) > min(spot.paces_to(journey.herder), 5)
-          })
-        }
-
-        act_and_count(edit journey, action, edit entries)
-        expect most_entries(entries) <= 12
-      }
-    }
-
-    spend_night(edit journey)
-  })
-}
-
-test "the herd doesn't pace with a herder who treads to and fro, and then follows them on" {
-  (journey, entries) = played(each(1, 10, 45), "d".repeat(12) + "ad".repeat(30) + "d".repeat(8))
-  expect most_entries(entries) <= 12
-  expect Name.all.all(name => paces_behind(journey, name) <= 15)
-}
-
-test "a mother who leads loses no more than 5% while the herder waits for six hours" {
-  var app = new_game(306, "l5" + "d".repeat(16))
-  before = app.journey.herd.condition(:lhamo).strength
-  _ = play(edit app, " ".repeat(60))
-  expect before - app.journey.herd.condition(:lhamo).strength <= 50
-}
-
-test "a mother who leads keeps 78% while the herder walks in a small square" {
-  expect new_game(1269, "l6" + "wdsa".repeat(26)).journey.herd.condition(:pema).strength >= 780
-}
-
-test "grown yaks don't change places until dark" {
-  var app = new_game(139, "dddddwdddddddssdds")
-  while not app.journey.is_dark() {
-    before = app.journey.herd
-    app.journey.act(:wait)
-    if app.journey.tick > 10 * daylight.ticks_per_hour {
-      expect Name.all.all(name => app.journey.herd.spot(name) == before.spot(name))
-    }
-  }
-
-  expect not play(edit app, "").contains("walks")
-}
-
-// Waits, probes, tramples, or steps to a spot that has four of today's footprints, if there's one.
-fn way_to_stay_put(journey: Journey, edit rng: random.Rng) -> Action {
-  stale = Direction.all.filter(direction => {
-    journey.footprints.count(print => journey.herder.toward(direction) == print) >= 4
-  })
-
-  actions = stale.map(direction => Action.walk(direction)) + [:wait, :probe, :stamp]
-  actions[rng.below(actions.size)]
-}
-
-test "while the herder stays put, no yak steps back more than six times, or eight for her calf" (
-  seed: Seed,
-  choice: u8,
-) {
-  set_time_limit(120s)
-  for_three_days(seed, (edit journey, edit rng) => {
-    journey.act(:choose(grown_yak_or([:turns, :nobody], choice)))
-    for _ in 0..rng.below(25) { journey.act(:walk(:east)) }
-
-    // Treading to and fro leaves stale spots to step on.
-    for _ in 0..rng.below(6) {
-      for direction in [Direction.west, :east] { journey.act(:walk(direction)) }
-    }
-
-    var stood = Set<(Name, Spot)>(), steps_back = Map<Name, Int>()
-    while not journey.is_dark() {
-      act_and_watch(edit journey, way_to_stay_put(journey, edit rng), (name, before, yaks) => {
-        stood.add((name, before.spot(name)))
-        if not stood.has((name, yaks.spot(name))) { return }
-        steps_back.increment(name)
-        is_turning_back = yaks.condition(name).activity is :turning_back
-        expect steps_back.get(name) is some(count) and count <= if is_turning_back { 8 } else { 6 }
-      })
-    }
-
-    spend_night(edit journey)
-  })
-}
-
 // The herd is at the trailhead, far behind the herder, and these yaks balk.
 fn screen_with_stuck(names: [Name], tick: Tick) -> Text {
   var app = App { journey: Journey { ..Journey.new(1), herder: Spot { x: 35, y: 9 }, tick } }
@@ -698,7 +431,7 @@ test "losing the lead isn't a call" {
 }
 
 test "once the tent is up, all come in as they would with no leader" {
-  var plain = played(21, "d".repeat(15)).0, led = copy plain
+  var plain = new_game(21, "d".repeat(15)).journey, led = copy plain
   led.act(:choose(:yak(:ama)))
   plain.act(:make_camp)
   led.act(:make_camp)

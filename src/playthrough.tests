@@ -52,7 +52,7 @@ fn way_to(goal: Spot, journey: Journey, manner: Manner) -> List<Direction> {
 }
 
 // Acts, and then checks what has to hold at every moment of every crossing.
-fn act(edit journey: Journey, action: Action) {
+pub fn act_and_check(edit journey: Journey, action: Action) {
   journey.act(action)
   for (mother, calf) in [(Name.lhamo, Name.lulu), (:pema, :puchu), (:metok, :momo)] {
     (a, b) = (journey.herd.spot(mother), journey.herd.spot(calf))
@@ -74,9 +74,9 @@ fn straggler(journey: Journey) -> Name? {
 }
 
 fn tread(edit journey: Journey, direction: Direction, depth: Millimeters) {
-  act(edit journey, :walk(direction))
+  act_and_check(edit journey, :walk(direction))
   while journey.snow.at(journey.herder).loose > depth and not journey.is_dark() {
-    act(edit journey, :stamp)
+    act_and_check(edit journey, :stamp)
   }
 }
 
@@ -91,7 +91,7 @@ fn lead_to(goal: Spot, edit journey: Journey, depth: Millimeters) {
     for direction in way_to(goal, journey, :careful) {
       tread(edit journey, direction, depth)
       for _ in 0..3 {
-        if is_strung_out(journey) { act(edit journey, :wait) }
+        if is_strung_out(journey) { act_and_check(edit journey, :wait) }
       }
 
       name = straggler(journey) else continue
@@ -105,7 +105,10 @@ const grass = Spot { x: 154, y: 9 }
 
 fn walk_a_day(edit journey: Journey, manner: Manner) {
   if manner is :heedless {
-    for direction in way_to(grass, journey, manner) { act(edit journey, :walk(direction)) }
+    for direction in way_to(grass, journey, manner) {
+      act_and_check(edit journey, :walk(direction))
+    }
+
     return
   }
 
@@ -143,7 +146,7 @@ fn follow_plan(plan: Plan, edit journey: Journey) {
   while journey.tick < 80 and strays(journey).first() is some(name) {
     fetch(name, edit journey, depth)
     lead_to(tent, edit journey, depth)
-    act(edit journey, :wait)
+    act_and_check(edit journey, :wait)
   }
 }
 
@@ -151,11 +154,11 @@ const longest_crossing = 30
 
 fn cross(seed: Seed, manner: Manner, pick: Pick? = none) -> Journey {
   var journey = Journey.new(seed)
-  if pick is some(chosen) { act(edit journey, :choose(chosen)) }
+  if pick is some(chosen) { act_and_check(edit journey, :choose(chosen)) }
   while journey.phase is :walking and journey.day <= longest_crossing {
     walk_a_day(edit journey, manner)
-    act(edit journey, :make_camp)
-    act(edit journey, :break_camp)
+    act_and_check(edit journey, :make_camp)
+    act_and_check(edit journey, :break_camp)
   }
 
   journey
@@ -176,8 +179,8 @@ fn can_cross(journey: Journey, departures: Size) -> Bool {
 
 fn next_morning(take journey: Journey, plan: Plan) -> Journey {
   follow_plan(plan, edit journey)
-  act(edit journey, :make_camp)
-  act(edit journey, :break_camp)
+  act_and_check(edit journey, :make_camp)
+  act_and_check(edit journey, :break_camp)
   journey
 }
 
@@ -220,7 +223,7 @@ test "the search finds no way across for a herd that has none" {
     journey = next_morning(journey, :rest)
   }
 
-  while not journey.is_dark() { act(edit journey, :wait) }
+  while not journey.is_dark() { act_and_check(edit journey, :wait) }
   expect journey.phase == :walking and not can_cross(journey, departures: 1)
 }
 
@@ -235,12 +238,12 @@ test "a heedless herder is told what's going wrong behind them" {
   while journey.phase is :walking {
     for direction in way_to(grass, journey, :heedless) {
       if journey.is_dark() { break }
-      act(edit journey, :walk(direction))
+      act_and_check(edit journey, :walk(direction))
       for remark in remarks.on(journey) { heard.add(remark.text) }
     }
 
-    act(edit journey, :make_camp)
-    act(edit journey, :break_camp)
+    act_and_check(edit journey, :make_camp)
+    act_and_check(edit journey, :break_camp)
   }
 
   for words in [
@@ -251,28 +254,15 @@ test "a heedless herder is told what's going wrong behind them" {
 }
 
 // Takes so many paces of the shortest way on each day, and stops short of the last day's camp.
-fn march(seed: Seed, paces_by_day: [Size]) -> Journey {
+pub fn march(seed: Seed, paces_by_day: [Size]) -> Journey {
   var journey = Journey.new(seed)
   for done, paces in paces_by_day {
     if done > 0 { journey = next_morning(journey, :rest) }
     way = way_to(grass, journey, :heedless)
-    for direction in way.first_items(paces) { act(edit journey, :walk(direction)) }
+    for direction in way.first_items(paces) { act_and_check(edit journey, :walk(direction)) }
   }
 
   journey
-}
-
-test "no yak paces back and forth all day while the herder waits" {
-  // On the first pass it was Pema and her calf, in the file, and on the second Ama by herself.
-  var journey = each(march(6, [20]), march(25, [40]))
-  while journey.tick < 100 { act(edit journey, :wait) }
-  settled = journey.herd
-  while not journey.is_dark() { act(edit journey, :wait) }
-  for name in Name.all {
-    expect journey.herd.condition(name).strength == settled.condition(name).strength
-  }
-
-  expect journey.herd.spot(:pema).paces_to(journey.herd.spot(:puchu)) <= 2
 }
 
 test "a yak that's getting nowhere far behind stops, and the herder keeps being told" {
@@ -280,7 +270,7 @@ test "a yak that's getting nowhere far behind stops, and the herder keeps being 
   var journey = start
   while not journey.is_dark() {
     before = journey.herd.spot(name)
-    act(edit journey, :stamp)
+    act_and_check(edit journey, :stamp)
     if journey.tick < 100 { continue }
     expect journey.herd.spot(name) == before
     expect remarks.on(journey).any(remark => remark.text.contains("{name.title} is stuck"))

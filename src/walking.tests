@@ -1,8 +1,6 @@
 import ./grid { Spot }
-import ./helpers { Valley }
+import ./helpers { Valley, ahead }
 import ./instinct
-
-const ahead = Spot { x: 20, y: 9 }
 
 fn spent(valley: Valley, name: Name) -> Int { 850 - valley.yaks.condition(name).strength }
 
@@ -213,38 +211,4 @@ test "a mother who's in camp doesn't wade back to her calf, until the step costs
   for spot in valley.yaks.spot(:lhamo).surroundings(1) { valley.snow.trample(spot, 50) }
   valley.run(1, tent, :gather)
   expect valley.yaks.condition(:lhamo).activity == :turning_back and spent(valley, :lhamo) == 6
-}
-
-// The yak walks four paces south and back, and then so many paces south again. That's four steps
-// back, and one more for each of those.
-fn after_steps_back(name: Name, paces: Size) -> Valley {
-  var valley = Valley.new(_ => 0)
-  for direction in List.filled(4, Direction.south)
-      + List.filled(4, Direction.north)
-      + List.filled(paces, Direction.south) {
-    _ = valley.yaks.step(name, direction)
-  }
-
-  valley
-}
-
-test "a yak balks rather than step back for the seventh time, but still steps onto a new spot" {
-  paces = each(1, 2)
-  var valley = after_steps_back(:dorje, paces)
-  valley.run(1, Spot { x: 7, y: 17 })
-  expect valley.yaks.spot(:dorje).y == 11
-  expect valley.yaks.condition(:dorje).activity == if paces == 1 { :walking } else { :balking }
-
-  valley.run(1, ahead)
-  expect valley.yaks.spot(:dorje) == Spot { x: 8, y: 11 }
-}
-
-test "a mother who's turning back for her calf steps back eight times, but not nine" {
-  paces = each(3, 4)
-  var valley = after_steps_back(:lhamo, paces)
-  valley.yaks.edit_condition(:lulu, (edit it) => it = Condition { strength: 0, activity: :spent })
-  valley.snow = snow.Snowfield.new(spot => if spot.x == 5 { 0 } else { 2000 })
-  valley.run(3, ahead)
-  expect valley.yaks.spot(:lhamo).y == if paces == 3 { 11 } else { 13 }
-  expect valley.yaks.condition(:lhamo).activity == :balking
 }
