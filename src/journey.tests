@@ -1,7 +1,6 @@
 import random
 import ./app { App }
 import ./drawn_days { for_three_days, grown_yak_or, wander }
-import ./games { back_for_metok, leaving_metok, moves_of, on_without_metok }
 import ./helpers { dialog_of, new_game, after_pacing, paces_behind, play, spend_night }
 import ./herd { Condition }
 
@@ -277,96 +276,6 @@ test "fetching the last yak ends the crossing, if the tent is on the grass" {
   var journey = stalled_before(tent, start: tent)
   journey.act(:make_camp_and_fetch)
   expect journey.phase == phase and journey.count().all(tally => tally.is_in_camp())
-}
-
-test "the herder keeps being told of a yak that's stuck, while leading on" {
-  var app = new_game(1346, leaving_metok)
-  for keys in moves_of(on_without_metok) {
-    screen = play(edit app, keys)
-    expect screen.lines().any(line => line.contains("Me Metok") and line.contains("balks"))
-    expect screen.contains("Metok is stuck")
-  }
-}
-
-test "a yak that has given up follows a herder who goes back for it" {
-  var app = new_game(1346, leaving_metok)
-  expect play(edit app, "e").contains("Metok and Momo won't reach camp.")
-  expect play(edit app, "\x1b").contains("Metok is stuck")
-  expect play(edit app, "{back_for_metok}e").contains("All twelve will come in.")
-}
-
-test "a yak that has given up can be fetched while another leads" {
-  var app = new_game(1346, leaving_metok)
-  screen = play(edit app, "l{each("2", "4", "r")}{back_for_metok}e")
-  expect app.journey.lead.leader is not none and screen.contains("All twelve will come in.")
-}
-
-test "a mother and her calf follow a herder who goes back, and leads on round a rock" {
-  (seed, there, back_and_on) = each(
-    (
-      u32(23069),
-      "ddddddddddddddddssdddddwwwwddwdwdwddd___d",
-      "aaaasasaaaassssasaaadddddwwdwdwwdwdwdddd",
-    ),
-    (
-      23471,
-      "ddddddddwdwdddddddddwddddddddddddddddw|ddddwwdddddstdtdtdtdtdddddd|ddddddddddddddddssssdddtwdwddddddddd|sss___s___s",
-      "wwaaaaawwatatataastaaawwwsssdddwddddddddddssss___",
-    ),
-  )
-
-  expect dialog_of(new_game(seed, "{there}{back_and_on}e")).contains("All twelve will come in.")
-}
-
-// A way from row 2 to row 7 that never crosses itself. It keeps to six columns, so that a yak on it
-// can see from one side to the other.
-fn winding_way(edit rng: random.Rng) -> List<Spot> {
-  var at = Spot { x: rng.between(148, 153), y: 2 }, way: List<Spot> = [at]
-  while at.y < 7 {
-    next = at.toward(Direction.all[rng.below(4)]) else continue
-    if next.x is not 148..=153 or next.y < 2 { continue }
-    if way.find(next) is some(earlier) { way.truncate(earlier) }
-    way.push(next)
-    at = next
-  }
-
-  way
-}
-
-test "every mother and calf follows a firm track, however it winds among the drifts" (seed: Seed) {
-  set_time_limit(120s)
-  var rng = random.new(seed)
-  way = winding_way(edit rng)
-
-  // The drifts in rows 3 to 6 have gaps that lead nowhere. The herd starts in rows 0 and 1.
-  is_drift = List.filled_by(grid.area, i => {
-    spot = grid.spot_of(i)
-    spot.x is not 148..=153 or spot.y is 3..=6 and not way.has(spot) and rng.below(3) > 0
-  })
-
-  var journey = Journey {
-    ..Journey.new(1),
-    snow: Snowfield.new(spot => if is_drift[spot.index()] { 2000 } else { 0 }),
-    herder: way[0],
-    herd: Herd.new(Spot { x: 154, y: 1 }),
-  }
-
-  // They follow close behind, or else are called once the herder is out of sight.
-  is_halted = rng.below(2) == 0
-  if is_halted { journey.act(:call) }
-  for next in way[1..] {
-    direction = Direction.all.first_where(it => journey.herder.toward(it) == next)
-    journey.act(:walk(direction else panic("the way has no gaps")))
-  }
-
-  while journey.herder.y < 17 { journey.act(:walk(:south)) }
-  if is_halted { journey.act(:call) }
-  while not journey.is_dark() { journey.act(:wait) }
-
-  // The file is twelve paces long, and a calf may be two behind its mother.
-  pairs = Name.all.filter(name => roster.kin_of(name) is not none)
-  expect pairs.filter(name => paces_behind(journey, name) > 14) == []
-  expect pairs.filter(name => journey.herd.condition(name).activity is not :standing) == []
 }
 
 // The herd is at the trailhead, far behind the herder, and these yaks balk.

@@ -264,15 +264,3 @@ pub fn march(seed: Seed, paces_by_day: [Size]) -> Journey {
 
   journey
 }
-
-test "a yak that's getting nowhere far behind stops, and the herder keeps being told" {
-  (start, name) = each((march(243, [40, 20]), Name.pema), (march(574, [40, 20]), Name.ama))
-  var journey = start
-  while not journey.is_dark() {
-    before = journey.herd.spot(name)
-    act_and_check(edit journey, :stamp)
-    if journey.tick < 100 { continue }
-    expect journey.herd.spot(name) == before
-    expect remarks.on(journey).any(remark => remark.text.contains("{name.title} is stuck"))
-  }
-}

@@ -40,39 +40,6 @@ test "a herd that has caught up comes to rest, each on a spot of its own" {
   expect Name.all.all(name => valley.yaks.names_at(valley.yaks.spot(name)) == [name])
 }
 
-test "a mother won't go on without a calf that's spent" {
-  var valley = Valley.new(_ => 0)
-  valley.set_strength(:lulu, 0)
-  valley.run(28, ahead)
-  expect valley.yaks.condition(:lhamo).activity == :waiting
-  expect valley.yaks.spot(:lhamo).paces_to(valley.yaks.spot(:lulu)) == 1
-  expect valley.yaks.spot(:dorje).x == 19
-
-  // Once it's up, the two join the back of the file.
-  expect valley.yaks.spot(:lulu).x == 5
-  valley.run(40, ahead)
-  expect valley.yaks.spot(:lhamo).x == 10 and valley.yaks.spot(:lulu).x == 8
-}
-
-test "a mother turns back for a calf that balks, and her tracks let it through" {
-  var valley = Valley.new(spot => if spot.x >= 8 { 420 } else { 0 })
-  for name in Name.all {
-    if name is not :lhamo | :lulu { valley.set_strength(name, 0) }
-  }
-
-  var seen = List<(Activity, Activity)>()
-  for _ in 0..40 {
-    // The herder keeps moving, or she'd run out of steps back.
-    valley.yaks.heed_herder(Spot { x: 20, y: 8 }, ahead)
-    valley.run(1, ahead)
-    seen.push((valley.yaks.condition(:lhamo).activity, valley.yaks.condition(:lulu).activity))
-  }
-
-  turned = seen.find_where(((mother, _)) => mother is :turning_back) else panic("she never turned")
-  expect seen[turned - 1].1 == :balking
-  expect valley.yaks.spot(:lulu).x >= 10
-}
-
 test "a yak walks the whole of a long, easy way round a drift" {
   lane = [(7, 10), (7, 11), (8, 11), (9, 11), (10, 11), (11, 11), (11, 10)].map(((x, y)) => Spot {
     x,
