@@ -33,6 +33,8 @@ pub fn Valley.set_strength(edit self, name: Name, strength: herd.Strength) {
   @yaks.edit_condition(name, (edit it) => it.strength = strength)
 }
 
+pub fn Valley.strength_spent(self, name: Name) -> Int { 850 - @yaks.condition(name).strength }
+
 // Dorje is at (7, 9), on a clear lane, and has been a pace east and back so many times. The herder
 // is four paces ahead of him.
 pub fn after_pacing(rounds: Size) -> Journey {

@@ -1,7 +1,7 @@
 import random
 import ./app { App }
 import ./drawn_days { for_three_days, grown_yak_or, wander }
-import ./helpers { dialog_of, new_game, after_pacing, paces_behind, play, spend_night }
+import ./helpers { dialog_of, new_game, paces_behind, play, spend_night }
 import ./herd { Condition }
 
 // The same journey, with these fields replaced.
@@ -36,6 +36,15 @@ pub fn edit_yak(edit journey: Journey, name: Name, change: fn(edit Condition)) {
 }
 
 pub fn footprints_of(journey: Journey) -> [Spot] { journey.footprints }
+
+pub fn pass_one_tick(edit journey: Journey) { journey.pass_tick() }
+
+// At dusk no time can pass, which leaves just the herder's part of the pace.
+pub fn walk_in_no_time(edit journey: Journey, direction: Direction) {
+  tick = replace(edit journey.tick, daylight.dusk)
+  journey.walk(direction)
+  journey.tick = tick
+}
 
 // Leaves the herd to itself with the clock stopped, until a tick changes nothing about it.
 pub fn once_settled(take journey: Journey) -> Journey? {
@@ -313,53 +322,6 @@ test "the screen names just the yaks that are stuck, whatever else there is to s
   }
 }
 
-test "choosing who leads takes no time, leaves a halt as it is, and has every yak try afresh" {
-  call = each(Call.follow, :stay)
-  var journey = Journey { ..after_pacing(8), call }
-  journey.act(:choose(each(Pick.nobody, :turns, :yak(:dorje), :yak(:ama))))
-  expect journey.tick == 1 and journey.call == call
-  expect journey.herd.times_tried(:dorje, :east) == 0
-  expect journey.herd.times_entered(:dorje, Spot { x: 8, y: 9 }) == 0
-}
-
-test "choosing a yak that can't be chosen changes nothing" {
-  var journey = after_pacing(8)
-  journey.herd.edit_condition(:ama, (edit it) => it.strength = 249)
-  before = journey
-  journey.act(:choose(:yak(each(:ama, :lulu))))
-  expect journey == before
-}
-
-test "losing the lead isn't a call" {
-  var journey = after_pacing(8)
-  journey.lead.choose(:yak(:ama), journey.herd, journey.herder)
-  journey.herd.edit_condition(:ama, (edit it) => it.strength = 249)
-  for _ in 0..2 { journey.act(:wait) }
-  expect journey.lead.leader is none
-  expect journey.herd.spot(:dorje).x == 7 and journey.herd.condition(:dorje).activity == :balking
-}
-
-test "once the tent is up, all come in as they would with no leader" {
-  var plain = new_game(21, "d".repeat(15)).journey, led = copy plain
-  led.act(:choose(:yak(:ama)))
-  plain.act(:make_camp)
-  led.act(:make_camp)
-  expect led.lead.leader == :ama and Journey { ..led, lead: plain.lead } == plain
-}
-
-test "a leader keeps the lead overnight, unless it was left out of camp or wakes up flagging" {
-  // Ama is at (2, 8), and a night in the open takes 7%.
-  (tent, strength, leads) = each((8, 320, true), (8, 319, false), (9, 900, false))
-  var journey = Journey { ..Journey.new(1), herder: Spot { x: tent, y: 8 } }
-  journey.act(:choose(:yak(:ama)))
-  journey.herd.edit_condition(:ama, (edit it) => it = herd.Condition { strength, busy_ticks: 99 })
-  journey.act(:make_camp)
-  expect journey.lead.leader == :ama
-
-  journey.act(:break_camp)
-  expect (journey.lead.leader == :ama) == leads
-}
-
 // Ama has just given up the lead, after the day's first six minutes.
 fn after_ama_flags() -> App {
   var app = new_game(1)
@@ -442,82 +404,6 @@ test "the longest lines of the choice of a leader fit 80 by 24" {
   expect dialog.contains("1  Do Dorje 100%  143 paces away, lying down")
   expect dialog.contains("They take turns, and nobody leads for now.")
     and dialog.contains("Esc no change")
-}
-
-// A slow model of a look at the lead, from the ticket's words.
-fn leader_after_look(leader: Name?, has_turns: Bool, journey: Journey, left_out: [Name]) -> Name? {
-  var fit = List<(Int, Name)>(), held: (Int, Name)? = none
-  for name in Name.all {
-    condition = journey.herd.condition(name)
-    is_far = paces_behind(journey, name) > 15
-    if condition.activity is :spent or condition.strength < 250 { continue }
-    if name is :dorje | :karma | :norbu | :gyalo and not is_far {
-      fit.push((condition.strength, name))
-    }
-
-    if leader == name
-        and not left_out.has(name)
-        and not (is_far and condition.activity is :balking) {
-      held = (condition.strength, name)
-    }
-  }
-
-  if has_turns and fit.sorted_by(yak => -yak.0).first() is some((strength, name)) {
-    if held is none or held is some(yak) and strength >= yak.0 + 100 { return name }
-  }
-
-  held.map(yak => yak.1)
-}
-
-// Passes a tick, and expects whoever has got in front of the leader to have had leave to.
-fn tick_behind_leader(edit journey: Journey) {
-  (before, leader) = (journey.herd, journey.lead.leader)
-  journey.pass_tick()
-  front = leader else return
-
-  // The leader may have had its turn before or after the other yak.
-  moments = [before, journey.herd]
-  if moments.any(yaks => yaks.condition(front).activity is :balking) { return }
-  for name in Name.all {
-    paces = paces_behind(journey, name)
-    if name == front or paces >= before.spot(name).paces_to(journey.herder) { continue }
-    expect name.build is :calf
-      or journey.herd.condition(name).activity is :turning_back
-      or moments.any(yaks => yaks.spot(front).paces_to(journey.herder) <= paces)
-  }
-}
-
-test "over three days, the lead changes as the model says, and nobody steps in front" (
-  seed: Seed,
-  has_turns: Bool,
-  choice: u8,
-) {
-  set_time_limit(120s)
-  pick = if has_turns { Pick.turns } else { grown_yak_or([], choice) }
-  for_three_days(seed, (edit journey, edit rng) => {
-    if journey.lead.leader is none { journey.act(:choose(pick)) }
-    while not journey.is_dark() {
-      // At dusk a pace takes no time, so that every tick is one of those below.
-      tick = replace(edit journey.tick, daylight.dusk)
-      if rng.below(2) == 0 {
-        journey.walk([Direction.east, :east, :east, :north, :south][rng.below(5)])
-      }
-
-      journey.tick = tick
-
-      leader = journey.lead.leader
-      tick_behind_leader(edit journey)
-      expect journey.lead.leader == leader_after_look(leader, has_turns, journey, [])
-    }
-
-    leader = journey.lead.leader
-    journey.act(:make_camp)
-    left_out = journey.count().filter(tally => not tally.is_in_camp()).map(tally => tally.name)
-    journey.act(:break_camp)
-    if journey.phase is :walking {
-      expect journey.lead.leader == leader_after_look(leader, has_turns, journey, left_out)
-    }
-  })
 }
 
 // Makes camp, and replays that a tick at a time, to see what each step costs.
