@@ -95,3 +95,8 @@ pub fn dialog_of(app: App) -> Text {
   expect not text.contains("…")
   text
 }
+
+// The yaks that the screen marks as leading.
+pub fn marked(screen: Str) -> List<Name> {
+  Name.all.filter(name => screen.contains(">{name.title}"))
+}

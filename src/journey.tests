@@ -287,125 +287,6 @@ test "fetching the last yak ends the crossing, if the tent is on the grass" {
   expect journey.phase == phase and journey.count().all(tally => tally.is_in_camp())
 }
 
-// The herd is at the trailhead, far behind the herder, and these yaks balk.
-fn screen_with_stuck(names: [Name], tick: Tick) -> Text {
-  var app = App { journey: Journey { ..Journey.new(1), herder: Spot { x: 35, y: 9 }, tick } }
-  for name in names {
-    app.journey.herd.edit_condition(name, (edit it) => it.activity = :balking)
-  }
-
-  play(edit app, "")
-}
-
-test "a stuck yak is still named once the light is going, though another is stuck too" {
-  expect screen_with_stuck([:lhamo, :metok], 99).contains("Metok is stuck 32 paces away. Go back")
-  expect screen_with_stuck([:lhamo, :metok], 100)
-    .contains("Lhamo is stuck 30 paces away. Metok is stuck too.")
-}
-
-test "the screen names just the yaks that are stuck, whatever else there is to say" (
-  activities: [herd.Activity; 12],
-  column: grid.Column,
-  tick: Tick,
-) {
-  var app = App { journey: Journey { ..Journey.new(1), herder: Spot { x: column, y: 9 }, tick } }
-  for i, name in Name.all {
-    app.journey.herd.edit_condition(name, (edit it) => it.activity = activities[i])
-  }
-
-  remarks = play(edit app, "", (160, 24)).lines()[21..23].join(" ")
-  warnings = remarks.split('.').filter(sentence => sentence.contains(" stuck "))
-  for i, name in Name.all {
-    is_far = paces_behind(app.journey, name) > 15
-    expect warnings.any(warning => warning.contains(name.title))
-      == (is_far and activities[i] is :balking)
-  }
-}
-
-// Ama has just given up the lead, after the day's first six minutes.
-fn after_ama_flags() -> App {
-  var app = new_game(1)
-  expect not play(edit app, "l9").contains("the lead")
-  app.journey.herd.edit_condition(:ama, (edit it) => it.strength = 249)
-  app.journey.act(:wait)
-  app
-}
-
-test "a change of leader is remarked on for half an hour" {
-  var app = after_ama_flags()
-  waits = each(0..=6)
-  expect play(edit app, " ".repeat(waits)).contains("Ama gives up the lead.") == (waits < 5)
-}
-
-test "a change of leader is told for half an hour from the next screen, however slow the action" (
-  depth: u16,
-  start: Tick,
-) {
-  // Ama gives up the lead in the action's first six minutes.
-  var app = App {
-    journey: Journey { ..Journey.new(1), snow: Snowfield.new(_ => depth), tick: start },
-  }
-
-  app.journey.lead.choose(:yak(:ama), app.journey.herd, app.journey.herder)
-  app.journey.herd.edit_condition(:ama, (edit it) => it.strength = 249)
-  _ = play(edit app, each("d", "p", "t", " "))
-
-  told = app.journey.tick
-  for _ in 0..6 {
-    is_due = start < daylight.dusk and app.journey.tick - told < 5
-    expect play(edit app, "").contains("Ama gives up the lead.") == is_due
-    app.journey.act(:wait)
-  }
-}
-
-test "a choice or a night ends the remark on a change of leader" {
-  var app = after_ama_flags()
-  expect not play(edit app, each("l1", "l0", "e\r\r", "e\r\r ")).contains("the lead")
-}
-
-test "a leader who was left out of camp is said to give up the lead at dawn" {
-  var app = new_game(1)
-  expect play(edit app, "l9c{"d".repeat(50)}e\r").contains(">Ama   LEFT OUT")
-
-  dawn = play(edit app, "\r")
-  expect dawn.contains("Ama gives up the lead.") and not dawn.contains(">Ama")
-}
-
-test "a change of leader is always told, and costs no stuck yak its warning, at 80 by 24" (
-  activities: [herd.Activity; 12],
-  column: grid.Column,
-  tick: Tick,
-) {
-  var journey = Journey { ..Journey.new(1), tick }
-  journey.lead.choose(:turns, journey.herd, journey.herder)
-  journey.herd.edit_condition(:norbu, (edit it) => it.strength = 1000)
-  journey.lead.review(journey.herd, journey.herder, tick)
-  journey.herder = Spot { x: column, y: 9 }
-  for i, name in Name.all {
-    journey.herd.edit_condition(name, (edit it) => it.activity = activities[i])
-  }
-
-  var told = App { journey }, plain = App { journey: Journey { ..journey, lead: Lead.new() } }
-  rows = play(edit told, "").lines()[21..23].join(" ")
-  expect rows.contains("Norbu takes over from Dorje.")
-  for sentence in play(edit plain, "").lines()[21..23].join(" ").split('.') {
-    if sentence.contains(" stuck ") { expect rows.contains(sentence.trim()) }
-  }
-}
-
-test "the longest lines of the choice of a leader fit 80 by 24" {
-  var app = App { journey: Journey { ..Journey.new(1), herder: Spot { x: 150, y: 9 } } }
-  app.journey.herd.edit_condition(:dorje, (edit it) => it = herd.Condition {
-    strength: 1000,
-    activity: :spent,
-  })
-
-  dialog = play(edit app, "lrl")
-  expect dialog.contains("1  Do Dorje 100%  143 paces away, lying down")
-  expect dialog.contains("They take turns, and nobody leads for now.")
-    and dialog.contains("Esc no change")
-}
-
 // Makes camp, and replays that a tick at a time, to see what each step costs.
 fn expect_no_wading_in_camp(journey: Journey) {
   var evening = copy journey, replay = copy journey

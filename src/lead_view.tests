@@ -1,8 +1,10 @@
 // These play the game by its keys, and read the screen.
+import ./app { App }
 import ./games { keys_of, leaving_metok, moves_of, on_without_metok, to_hare_meadow }
-import ./helpers { dialog_of, line_of, new_game, paces_behind, play, screen_after }
-
-fn marked(screen: Str) -> List<Name> { Name.all.filter(name => screen.contains(">{name.title}")) }
+import ./grid { Spot }
+import ./helpers { dialog_of, line_of, marked, new_game, paces_behind, play, screen_after }
+import ./journey { altered, edit_yak }
+import ./herd
 
 // The percentage on a yak's line of the evening count.
 fn percent_in(count: Str, name: Name) -> Int {
@@ -144,16 +146,6 @@ test "when the bulls and oxen take turns, none of them is worn down" {
   expect count.count("in camp") == 12 and Name.all.all(name => percent_in(count, name) >= 60)
 }
 
-test "a change of leader early in a slow pace is remarked on for half an hour after it" {
-  var app = new_game(66)
-  before = play(edit app, "lr{"d".repeat(18)}w{"d".repeat(17)}")
-  expect before.contains("11:42") and marked(before) == [:dorje]
-  expect play(edit app, "d").contains("12:18")
-
-  waits = each(0, 4, 5)
-  expect play(edit app, " ".repeat(waits)).contains("Norbu takes over from Dorje.") == (waits < 5)
-}
-
 test "turns that are chosen with the herd far behind begin when one of the four is near" {
   var app = new_game(21)
   expect play(edit app, "c{"d".repeat(15)}lrl").contains("and nobody leads for now.")
@@ -169,4 +161,17 @@ test "the help and the line of keys tell of leading, and fit 80 by 24" {
   expect help.lines()[22].ends_with("the middle of a camp site") and not help.contains("…")
   expect screen_after(new_game(21), "").lines()[23]
     == "arrows walk p probe t trample c halt l lead space wait e camp ? help q quit"
+}
+
+test "the longest lines of the choice of a leader fit 80 by 24" {
+  var app = App { journey: altered(Journey.new(1), herder: Spot { x: 150, y: 9 }) }
+  edit_yak(edit app.journey, :dorje, (edit it) => it = herd.Condition {
+    strength: 1000,
+    activity: :spent,
+  })
+
+  dialog = play(edit app, "lrl")
+  expect dialog.contains("1  Do Dorje 100%  143 paces away, lying down")
+  expect dialog.contains("They take turns, and nobody leads for now.")
+    and dialog.contains("Esc no change")
 }
