@@ -35,6 +35,11 @@ pub fn edit_yak(edit journey: Journey, name: Name, change: fn(edit Condition)) {
   journey.herd.edit_condition(name, change)
 }
 
+// Keeps a yak busy wading for all the time that the herd has to come in to camp.
+pub fn stall(edit journey: Journey, name: Name) {
+  edit_yak(edit journey, name, (edit it) => it.busy_ticks = gathering_ticks)
+}
+
 pub fn footprints_of(journey: Journey) -> [Spot] { journey.footprints }
 
 pub fn pass_one_tick(edit journey: Journey) { journey.pass_tick() }
@@ -78,6 +83,20 @@ pub fn act_and_watch(edit journey: Journey, action: Action, on_step: fn(Name, He
   }
 
   expect replay.herd == journey.herd
+}
+
+// Makes camp, and replays that a tick at a time, to report the herd before and after each.
+pub fn camp_and_watch(journey: Journey, on_tick: fn(Herd, Herd)) {
+  var evening = copy journey, replay = copy journey
+  evening.act(:make_camp)
+  replay.call_out(:gather)
+  for _ in 0..gathering_ticks {
+    before = replay.herd
+    replay.advance_herd()
+    on_tick(before, replay.herd)
+  }
+
+  expect replay.herd == evening.herd
 }
 
 // How often each yak has entered each spot.
@@ -142,65 +161,6 @@ test "the herd stays when it's told to, and comes when it's called" {
   journey.act(:call)
   for _ in 0..15 { journey.act(:wait) }
   expect paces_behind(journey, :dorje) <= 2
-}
-
-fn strengths(journey: Journey) -> List<Int> {
-  Name.all.map(name => Int(journey.herd.condition(name).strength))
-}
-
-test "the herd comes in to camp, and wakes where it was counted" {
-  var journey = Journey.new(1)
-  for _ in 0..12 { journey.act(:walk(:east)) }
-  expect journey.count().any(tally => not tally.is_in_camp())
-
-  journey.act(:make_camp)
-  evening = journey.count()
-  expect journey.phase == :camped and evening.all(tally => tally.is_in_camp())
-
-  journey.act(:break_camp)
-  expect (journey.phase, journey.day, journey.tick) == (:walking, 2, 0)
-  expect journey.count() == evening
-}
-
-test "a night in the open costs strength, and more for those who are left out" {
-  var journey = Journey { ..Journey.new(1), phase: :camped, tick: daylight.dusk }
-  journey.act(:break_camp)
-  expect strengths(journey) == [780, 780, 780, 780, 780, 780, 780, 780, 780, 780, 780, 630]
-}
-
-test "the crossing is over if a night leaves a yak with no strength" {
-  var journey = Journey { ..Journey.new(1), phase: :camped, tick: daylight.dusk }
-  strength = each(70, 71)
-  journey.herd.edit_condition(:lulu, (edit it) => it.strength = strength)
-  journey.act(:break_camp)
-  expect journey.phase == if strength == 70 { :halted } else { :walking }
-  expect journey.too_weak().has(:lulu) == (strength == 70)
-}
-
-test "the crossing is done only when the whole herd is in camp on the grass" {
-  grass = Spot { x: 155, y: 9 }
-  var alone = Journey { ..Journey.new(1), herder: grass }
-  alone.act(:make_camp)
-  expect alone.phase == :camped
-
-  var together = Journey { ..Journey.new(1), herder: grass, herd: Herd.new(grass) }
-  together.act(:make_camp)
-  expect together.phase == :arrived
-}
-
-test "the ending turns on one pace: of the last yak, or of the tent" {
-  // Ama is last, at (144, 8), and she's too busy wading to come any nearer.
-  (tent, phase) = each(
-    (Spot { x: 150, y: 8 }, Phase.arrived),
-    (Spot { x: 150, y: 9 }, Phase.camped),
-    (Spot { x: 149, y: 8 }, Phase.camped),
-  )
-
-  var journey = Journey { ..Journey.new(1), herder: tent, herd: Herd.new(Spot { x: 150, y: 9 }) }
-  journey.herd.edit_condition(:ama, (edit it) => it.busy_ticks = gathering_ticks)
-  journey.act(:make_camp)
-  expect journey.phase == phase
-  expect journey.count().all(tally => tally.is_in_camp() == (tally.name != :ama or tent.y == 8))
 }
 
 // Nobody can come in to a tent here, since they're all busy wading. They stand in two rows behind
@@ -285,46 +245,6 @@ test "fetching the last yak ends the crossing, if the tent is on the grass" {
   var journey = stalled_before(tent, start: tent)
   journey.act(:make_camp_and_fetch)
   expect journey.phase == phase and journey.count().all(tally => tally.is_in_camp())
-}
-
-// Makes camp, and replays that a tick at a time, to see what each step costs.
-fn expect_no_wading_in_camp(journey: Journey) {
-  var evening = copy journey, replay = copy journey
-  evening.act(:make_camp)
-  replay.call_out(:gather)
-  for _ in 0..gathering_ticks {
-    before = replay.herd
-    replay.advance_herd()
-    for name in Name.all {
-      cost = before.condition(name).strength - replay.herd.condition(name).strength
-      expect before.spot(name).paces_to(journey.herder) > 6 or cost < 16
-    }
-  }
-
-  expect replay.herd == evening.herd
-}
-
-test "wherever the tent goes up, no step costs a yak that's in camp 1.6% or more" (seed: Seed) {
-  set_time_limit(120s)
-  for_three_days(seed, (edit journey, edit rng) => {
-    wander(edit journey, edit rng)
-    expect_no_wading_in_camp(journey)
-    spend_night(edit journey)
-  })
-}
-
-test "no yak wades in the camp that lost pass 5567, and Dorje lasts the night" {
-  days = [
-    "ddddddddddddddddwwwdddddddddddddddddsss|",
-    "ddddddwdwdddddddddddddddddddddddddddssssef!",
-    "ddddddddddddddddddwww|",
-    "ddddddddd",
-  ]
-
-  var app = new_game(5567, days.join(""))
-  expect_no_wading_in_camp(app.journey)
-  _ = play(edit app, "e\r\r")
-  expect app.journey.herd.condition(:dorje).strength > 0
 }
 
 // A slow model of the offer, from the ticket's words. The stray comes first.

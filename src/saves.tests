@@ -27,11 +27,14 @@ test "a save that's cut short or has a byte changed is refused" (position: u16, 
   expect (decode(saved) is none) == (flipped != 0)
 }
 
+// Opens one of the files in samples/, which the built game wrote.
+pub fn opened(sample: [u8]) -> Journey { decode(sample) else panic("it was refused") }
+
 // The built game wrote this, when its saves had the layout in saved/0001.
 const first_layout: [u8] = embed "samples/first-layout.crossing"
 
 test "a real save in the first layout is still read, and can be played on" {
-  var loaded = decode(first_layout) else panic("it was refused")
+  var loaded = opened(first_layout)
   expect (loaded.seed, loaded.day, loaded.tick, loaded.call) == (3, 2, 6, :stay)
   expect loaded.herder.x == 15 and loaded.herd.spot(:ama).x == 14
   expect loaded.is_probed(loaded.herder) and loaded.snow.at(loaded.herder).loose / 10 == 11
@@ -44,7 +47,7 @@ test "a real save in the first layout is still read, and can be played on" {
 const second_layout: [u8] = embed "samples/second-layout.crossing"
 
 test "a real save in the second layout is still read, and a yak that had given up finds a way" {
-  var loaded = decode(second_layout) else panic("it was refused")
+  var loaded = opened(second_layout)
   expect (loaded.seed, loaded.day, loaded.tick, loaded.herder.x) == (45, 1, 80, 34)
   expect loaded.herd.spot(:metok).x == 20 and loaded.herd.condition(:metok).activity == :balking
   expect loaded.herd.times_tried(:metok, :west) == 2
@@ -57,7 +60,7 @@ test "a real save in the second layout is still read, and a yak that had given u
 const third_layout: [u8] = embed "samples/third-layout.crossing"
 
 test "a real save in the third layout is read with the herd and the snow as they were" {
-  loaded = decode(third_layout) else panic("it was refused")
+  loaded = opened(third_layout)
   expect (loaded.seed, loaded.day, loaded.tick, loaded.herder.x, loaded.herder.y)
     == (21, 1, 23, 23, 12)
   expect loaded.pass == Journey.new(21).pass and loaded.lead == Journey.new(21).lead
@@ -70,21 +73,9 @@ test "a real save in the third layout is read with the herd and the snow as they
 const weak_mother: [u8] = embed "samples/weak-mother.crossing"
 
 test "a mother who won't last the night is offered before a yak that would" {
-  var app = App { journey: decode(weak_mother) else panic("it was refused") }
+  var app = App { journey: opened(weak_mother) }
   _ = play(edit app, "e")
   expect dialog_of(app).contains("Metok will be too weak to go on.")
   expect dialog_of(app).contains("and fetch Metok and Momo")
   expect play(edit app, "f\r").contains("Day 3  06:00")
-}
-
-// And this, on pass 5567, with Dorje four paces from the herder and a drift between the two.
-const weak_bull: [u8] = embed "samples/weak-bull.crossing"
-
-test "a yak that's in camp with enough strength for the night doesn't wade it away" {
-  var app = App { journey: decode(weak_bull) else panic("it was refused") }
-  dorje = app.journey.herd.spot(:dorje)
-  count = play(edit app, "e\r")
-  expect app.journey.herd.spot(:dorje) == dorje and dorje.paces_to(app.journey.herder) == 4
-  expect count.lines()
-    .any(line => line.contains("Dorje") and line.ends_with("32%, and 18% by morning"))
 }

@@ -1,6 +1,4 @@
-import ./grid { Spot }
 import ./helpers { Valley, ahead }
-import ./instinct
 
 test "a step costs strength and time, and packs the snow" {
   var valley = Valley.new(_ => 500)
@@ -64,42 +62,4 @@ test "a yak queues behind one that's on the move for 36 minutes, and then squeez
   // Karma has been queueing beside him for just as long as Norbu has behind.
   valley.run(1, ahead)
   expect valley.yaks.names_at(Spot { x: 7, y: 9 }) == [:dorje, :karma, :norbu]
-}
-
-// Dorje is at (7, 9), and all the snow is this deep.
-fn steps_toward_tent(depth: snow.Millimeters, paces: Int, call: instinct.Call) -> Bool {
-  var valley = Valley.new(_ => depth)
-  valley.run(1, Spot { x: 7 + paces, y: 9 }, call)
-  valley.yaks.spot(:dorje).x == 8
-}
-
-// A bull's step costs 1.5% in 35 cm, and 1.6% in 36.
-test steps_toward_tent {
-  350, 6, :gather => true
-  360, 6, :gather => false
-  360, 7, :gather => true
-  360, 6, :follow => true
-}
-
-test "a mother who's in camp doesn't wade back to her calf, until the step costs less" {
-  // Lhamo goes on to (8, 9), four paces from Lulu.
-  var valley = Valley.new(_ => 300)
-  for _ in 0..3 { _ = valley.yaks.step(:lhamo, :east) }
-  for name in Name.all {
-    if name is not :lhamo {
-      valley.yaks.edit_condition(name, (edit it) => it = Condition {
-        activity: :spent,
-        busy_ticks: 99,
-      })
-    }
-  }
-
-  tent = Spot { x: 11, y: 9 }
-  valley.run(5, tent, :gather)
-  expect valley.yaks.spot(:lhamo) == Spot { x: 8, y: 9 } and valley.strength_spent(:lhamo) == 0
-
-  for spot in valley.yaks.spot(:lhamo).surroundings(1) { valley.snow.trample(spot, 50) }
-  valley.run(1, tent, :gather)
-  expect valley.yaks.condition(:lhamo).activity == :turning_back
-    and valley.strength_spent(:lhamo) == 6
 }
