@@ -5,7 +5,7 @@ import ./games { keys_of }
 import ./grid { Direction, Spot }
 import ./herd { Herd }
 import ./instinct { Call, Guide }
-import ./journey { Journey, altered }
+import ./journey { Journey, altered, stall }
 import ./pass { Pass }
 import ./roster { Name }
 import ./route { Sight }
@@ -50,6 +50,14 @@ pub fn after_pacing(rounds: Size) -> Journey {
   var journey = altered(Journey.new(1), herder: Spot { x: 11, y: 9 }, herd: yaks, snow: lane)
   journey.act(:wait)
   expect journey.herd.spot(:dorje).x == 7 and journey.herd.condition(:dorje).activity == :balking
+  journey
+}
+
+// Nobody can come in to a tent here, since they're all busy wading. They stand in two rows behind
+// `start`.
+pub fn stalled_before(tent: Spot, start: Spot = pass.trailhead) -> Journey {
+  var journey = altered(Journey.new(1), herder: tent, herd: Herd.new(start))
+  for name in Name.all { stall(edit journey, name) }
   journey
 }
 
@@ -99,4 +107,10 @@ pub fn dialog_of(app: App) -> Text {
 // The yaks that the screen marks as leading.
 pub fn marked(screen: Str) -> List<Name> {
   Name.all.filter(name => screen.contains(">{name.title}"))
+}
+
+pub fn expect_line(count: Str, name: Name, whereabouts: Str, now: Int, by_morning: Int) {
+  line = line_of(name, count)
+  expect line.contains("{whereabouts}  ")
+  expect line.ends_with(" {now}%, and {by_morning}% by morning")
 }

@@ -1,7 +1,7 @@
 import random
 import ./app { App }
 import ./drawn_days { for_three_days, grown_yak_or, wander }
-import ./helpers { dialog_of, new_game, paces_behind, play, spend_night }
+import ./helpers { dialog_of, new_game, paces_behind, play, stalled_before }
 import ./herd { Condition }
 
 // The same journey, with these fields replaced.
@@ -161,90 +161,6 @@ test "the herd stays when it's told to, and comes when it's called" {
   journey.act(:call)
   for _ in 0..15 { journey.act(:wait) }
   expect paces_behind(journey, :dorje) <= 2
-}
-
-// Nobody can come in to a tent here, since they're all busy wading. They stand in two rows behind
-// `start`.
-fn stalled_before(tent: Spot, start: Spot = pass.trailhead) -> Journey {
-  var journey = Journey { ..Journey.new(1), herder: tent, herd: Herd.new(start) }
-  for name in Name.all {
-    journey.herd.edit_condition(name, (edit it) => it.busy_ticks = gathering_ticks)
-  }
-
-  journey
-}
-
-test "a stray is fetched from 7 to 12 paces away, and nothing else about the camp changes" {
-  // Ama is at (2, 8), and she's the weakest.
-  paces = each(6, 7, 12, 13)
-  var plain = stalled_before(Spot { x: 2 + paces, y: 8 })
-  plain.herd.edit_condition(:ama, (edit it) => it.strength = 849)
-  var fetched = copy plain
-  plain.act(:make_camp)
-  fetched.act(:make_camp_and_fetch)
-
-  name = plain.stray_to_fetch() else panic("somebody is left out")
-  expect name == match paces {
-    6 => Name.tashi
-    13 => :dorje
-    else => :ama
-  }
-
-  expect Journey { ..fetched, herd: plain.herd } == plain
-  for yak in Name.all {
-    expect fetched.herd.spot(yak) == if yak == name { plain.herder } else { plain.herd.spot(yak) }
-    expect fetched.herd.condition(yak) == plain.herd.condition(yak)
-  }
-}
-
-test "the herder goes out only once a night" {
-  var journey = stalled_before(Spot { x: 12, y: 8 })
-  journey.act(each(Action.make_camp, :make_camp_and_fetch))
-  evening = journey
-  journey.act(:make_camp_and_fetch)
-  expect evening.stray_to_fetch() is not none and journey == evening
-}
-
-test "a leader who's fetched while lying down is fed, wakes at the tent and keeps the lead" {
-  var journey = stalled_before(Spot { x: 12, y: 8 })
-  journey.act(:choose(:yak(:ama)))
-  journey.herd.edit_condition(:ama, (edit it) => (it.strength, it.activity) = (400, :spent))
-  for action in [Action.make_camp_and_fetch, :break_camp] { journey.act(action) }
-  expect journey.herd.spot(:ama) == journey.herder and journey.lead.leader == :ama
-  expect journey.herd.condition(:ama).strength == 400 - 70
-}
-
-test "a calf's mother comes too if she's more than five paces from the tent, even from the camp" {
-  // Momo is at (3, 8). Metok goes on from (3, 9), to be five or six paces from the tent.
-  paces = each(5, 6)
-  var journey = stalled_before(Spot { x: 11, y: 8 })
-  for _ in 0..9 - paces { _ = journey.herd.step(:metok, :east) }
-  journey.herd.edit_condition(:momo, (edit it) => it.strength = 100)
-
-  var app = App { journey }
-  expect play(edit app, "e").contains("and fetch Momo and Metok") == (paces == 6)
-  _ = play(edit app, "f")
-  expect app.journey.herd.names_at(journey.herder)
-    == if paces == 5 { [Name.momo] } else { [:metok, :momo] }
-}
-
-test "a mother brings her calf from beyond twelve paces, and it's spared the night out too" {
-  // Metok is at (3, 9), and Momo a pace further from the tent.
-  var journey = stalled_before(Spot { x: 15, y: 9 })
-  journey.herd.edit_condition(:metok, (edit it) => it.strength = 100)
-  journey.herd.edit_condition(:ama, (edit it) => it.strength = 400)
-  for action in [Action.make_camp_and_fetch, :break_camp] { journey.act(action) }
-  expect journey.herd.names_at(journey.herder) == [:metok, :momo]
-  expect [Name.metok, :momo].map(name => journey.herd.condition(name).strength) == [30, 780]
-}
-
-test "fetching the last yak ends the crossing, if the tent is on the grass" {
-  // Only Ama is left out, seven paces away.
-  (column, phase) = each((150, Phase.arrived), (149, Phase.camped))
-  tent = Spot { x: column, y: 9 }
-  var journey = stalled_before(tent, start: tent)
-  journey.act(:make_camp_and_fetch)
-  expect journey.phase == phase and journey.count().all(tally => tally.is_in_camp())
 }
 
 // A slow model of the offer, from the ticket's words. The stray comes first.

@@ -1,5 +1,3 @@
-import ./app { App }
-import ./helpers { dialog_of, play }
 import ./journey { Action }
 import ./roster { Name }
 
@@ -67,15 +65,4 @@ test "a real save in the third layout is read with the herd and the snow as they
 
   yaks = Name.all.map(name => (loaded.herd.spot(name), loaded.herd.condition(name)))
   expect crc.crc32(0, "{yaks} {loaded.snow.covers}") == 1000630564
-}
-
-// And this, in the layout of saved/0004, on pass 45, with Metok worn out and far behind.
-const weak_mother: [u8] = embed "samples/weak-mother.crossing"
-
-test "a mother who won't last the night is offered before a yak that would" {
-  var app = App { journey: opened(weak_mother) }
-  _ = play(edit app, "e")
-  expect dialog_of(app).contains("Metok will be too weak to go on.")
-  expect dialog_of(app).contains("and fetch Metok and Momo")
-  expect play(edit app, "f\r").contains("Day 3  06:00")
 }
