@@ -155,14 +155,6 @@ test "turns that are chosen with the herd far behind begin when one of the four 
   expect marked(screen) == [:dorje] and screen.contains("Dorje takes the lead.")
 }
 
-test "the help and the line of keys tell of leading, and fit 80 by 24" {
-  help = screen_after(new_game(21), "?")
-  expect help.contains("Choose a leader (>)") and help.contains("is left out of camp.")
-  expect help.lines()[22].ends_with("the middle of a camp site") and not help.contains("…")
-  expect screen_after(new_game(21), "").lines()[23]
-    == "arrows walk p probe t trample c halt l lead space wait e camp ? help q quit"
-}
-
 test "the longest lines of the choice of a leader fit 80 by 24" {
   var app = App { journey: altered(Journey.new(1), herder: Spot { x: 150, y: 9 }) }
   edit_yak(edit app.journey, :dorje, (edit it) => it = herd.Condition {

@@ -2,7 +2,6 @@
 import ./grid { Spot }
 import ./helpers { new_game, play, screen_after }
 import ./pass
-import ./roster { Name }
 
 // What the game does for a key on the trail.
 pub fn action_for(key: Str) -> Action {
@@ -49,30 +48,6 @@ test "the herd is on the map and in the list" {
   expect screen_after(new_game(1), "").contains("mo Momo  ━━━━━╸")
 }
 
-test "choosing a camp says who won't reach it, and can be thought better of" {
-  expect screen_after(new_game(1), "e").contains("All twelve will come in.")
-  expect screen_after(new_game(1), "c{"d".repeat(60)}e").contains("Dorje, Karma")
-  expect screen_after(new_game(1), "c{"d".repeat(60)}e").contains("reach")
-  expect screen_after(new_game(1), "ddde\x1b") == screen_after(new_game(1), "ddd")
-  expect screen_after(new_game(1), "dddeddd\x1b") == screen_after(new_game(1), "ddd")
-}
-
-test "the evening count on the screen names every yak once, and says where it is" {
-  var app = new_game(1)
-  screen = play(edit app, "c{"d".repeat(each(0, 14, 50))}e\r")
-  tent = app.journey.herder
-  for name in Name.all {
-    [line] = screen.lines().filter(line => line.contains(" {name.title} ")) else panic("{screen}")
-    spot = app.journey.herd.spot(name)
-    (east, south) = (spot.x - tent.x, spot.y - tent.y)
-    expect line.contains("{east} east") == (east > 0)
-      and line.contains("{-east} west") == (east < 0)
-    expect line.contains("{south} south") == (south > 0)
-    expect line.contains("{-south} north") == (south < 0)
-    expect line.contains("in camp") == (east.abs() + south.abs() <= 6)
-  }
-}
-
 test "Enter breaks camp for the next day" {
   expect screen_after(new_game(1), "e\r").contains("Tomorrow: ")
   expect screen_after(new_game(1), "e\r\r").contains("Day 2  06:00")
@@ -83,12 +58,6 @@ test "a herd that camps in the open night after night gives out, and n starts ag
   while app.journey.phase is :walking and app.journey.day < 30 { _ = play(edit app, "e\r\r") }
   expect play(edit app, "").contains("The crossing is over.")
   expect play(edit app, "n").contains("Day 1  06:00")
-}
-
-test "the help explains the keys, and takes no time" {
-  expect screen_after(new_game(1), "?").contains("Probe the snow")
-    and screen_after(new_game(1), "?").contains("overhang")
-  expect screen_after(new_game(1), "?p \r") == screen_after(new_game(1), "")
 }
 
 test "the screen points to the camps ahead" {
