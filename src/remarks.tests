@@ -1,4 +1,4 @@
-// What's said in the two rows of remarks, of stuck yaks and of changes of leader.
+// What's said in the two rows of remarks, of dusk, stuck yaks and changes of leader.
 import ./app { App }
 import ./daylight { Tick }
 import ./grid { Spot }
@@ -9,6 +9,14 @@ import ./snow { Snowfield }
 
 // The two rows of remarks, on a screen of 24 lines.
 fn remarks_on(screen: Str) -> List<Text> { screen.lines()[21..23].map(line => copy line) }
+
+test "the herder is warned of dusk, and then told to camp" {
+  var app = new_game(1)
+  for _ in 0..99 { app.journey.act(:wait) }
+  expect not play(edit app, "").contains("The light is going")
+  expect play(edit app, " ").contains("The light is going")
+  expect play(edit app, "p".repeat(10)).contains("Press e to make camp")
+}
 
 // The herd is at the trailhead, far behind the herder, and these yaks balk.
 fn screen_with_stuck(names: [Name], tick: Tick) -> Text {

@@ -45,3 +45,14 @@ test "the first screen says what's underfoot, and how far it is to the next thre
     expect lines[16 + i].ends_with(" {camp}")
   }
 }
+
+test "the screen points to the camps ahead" {
+  expect screen_after(new_game(1), "").contains("= Juniper Fold")
+    and screen_after(new_game(1), "").contains("142→ * Summer")
+  expect screen_after(new_game(1), "c{"d".repeat(19)}").contains("You could camp at Juniper Fold")
+}
+
+test "the herd is on the map and in the list" {
+  expect screen_after(new_game(1), "").contains("TaMePeLhNoDo@@")
+  expect screen_after(new_game(1), "").contains("mo Momo  ━━━━━╸")
+}

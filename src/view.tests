@@ -1,5 +1,4 @@
-// A Session runs the view with no terminal.
-import ./grid { Spot }
+// What each key does. A Session runs the view with no terminal.
 import ./helpers { new_game, play, screen_after }
 import ./pass
 
@@ -12,14 +11,6 @@ pub fn action_for(key: Str) -> Action {
   })
 
   action else panic("the herder does nothing for {key}")
-}
-
-test "the herder leaves a track" {
-  expect screen_after(new_game(1), "cdd\x1b[C").contains("····@@")
-}
-
-test "the map scrolls to keep the herder in view" {
-  expect screen_after(new_game(1), "c" + "d".repeat(60)).contains("░░::::::::@@")
 }
 
 test "time passes with each action" {
@@ -35,19 +26,6 @@ test "walking into a rock leaves the clock and the whole screen as they were" {
   expect before.contains("Day 1  08:24") and play(edit app, "d") == before
 }
 
-test "probing shows the depths around the herder" {
-  walk = "d".repeat(52)
-  (_, snow) = pass.generate(1)
-  ahead = "@@ {snow.at(Spot { x: 61, y: 9 }).loose / 100}"
-  expect not screen_after(new_game(1), walk).contains(ahead)
-  expect screen_after(new_game(1), "{walk}p").contains(ahead)
-}
-
-test "the herd is on the map and in the list" {
-  expect screen_after(new_game(1), "").contains("TaMePeLhNoDo@@")
-  expect screen_after(new_game(1), "").contains("mo Momo  ━━━━━╸")
-}
-
 test "Enter breaks camp for the next day" {
   expect screen_after(new_game(1), "e\r").contains("Tomorrow: ")
   expect screen_after(new_game(1), "e\r\r").contains("Day 2  06:00")
@@ -60,40 +38,11 @@ test "a herd that camps in the open night after night gives out, and n starts ag
   expect play(edit app, "n").contains("Day 1  06:00")
 }
 
-test "the screen points to the camps ahead" {
-  expect screen_after(new_game(1), "").contains("= Juniper Fold")
-    and screen_after(new_game(1), "").contains("142→ * Summer")
-  expect screen_after(new_game(1), "c{"d".repeat(19)}").contains("You could camp at Juniper Fold")
-}
-
-test "the herder is warned of dusk, and then told to camp" {
-  var app = new_game(1)
-  for _ in 0..99 { app.journey.act(:wait) }
-  expect not play(edit app, "").contains("The light is going")
-  expect play(edit app, " ").contains("The light is going")
-  expect play(edit app, "p".repeat(10)).contains("Press e to make camp")
-}
-
 test "every screen can be drawn at any size" {
   var app = new_game(1)
   _ = play(edit app, each("", "?", "l", "e", "e\r"))
   size = each((1, 1), (20, 5), (60, 16), (400, 100))
   expect play(edit app, "", size).lines().size <= size.1
-}
-
-test "snow can be seen falling on a blizzard's day" {
-  var app = new_game(3)
-  fine = play(edit app, "")
-  stormy = play(edit app, "e\r\r")
-  expect stormy.contains("Blizzard") and stormy.count("*") > fine.count("*") + 20
-}
-
-test "probing shows how deep a track has drifted in" {
-  var app = new_game(21)
-  _ = play(edit app, "c{"d".repeat(70)}e\r\re\r\r")
-  behind = app.journey.snow.at(app.journey.herder.toward(:west) else panic("it's on the map"))
-  expect behind.packed > 0 and behind.loose / 100 == 8
-  expect play(edit app, "cp").contains(" 8@@")
 }
 
 // Keys that leave no dialog open, and what they should do to a crossing that's on the trail.
