@@ -1,4 +1,6 @@
 // Where each yak is, and how it's doing. Only this module can move one.
+part pacing
+
 import bytes { Bytes }
 import ./grid { Direction, Spot }
 import ./roster { Name, kin_of }
@@ -10,9 +12,6 @@ pub const calling_distance = 5
 
 // Past this, a yak is further back than the end of a closed file.
 pub const straggling_distance = 15
-
-// A yak takes heart from what happens within this many paces of it.
-const heeding_distance = 5
 
 pub const full_strength = 1000
 pub type Strength = Int where 0 <= it <= full_strength
@@ -46,21 +45,14 @@ pub fn Condition.gain(edit self, amount: Int) {
   @strength = (@strength + amount).clamp(0, full_strength)
 }
 
-data Stride { name: Name, from: Spot, direction: Direction }
-data Visit { name: Name, spot: Spot }
-
 pub type Herd {
   // Both arrays are in the order of `Name.all`.
   spots: [Spot; size],
   conditions: [Condition; size],
-  // Each step that the herd remembers taking, and how often since that yak last took heart.
+  // These four are the counts that limit pacing, which pacing.stet explains and keeps.
   tries: Map<Stride, Int> = Map(),
-  // How often each yak has entered a spot. Taking heart doesn't clear this, so that a herd going
-  // by can't keep a yak trying for ever.
-  visits: Map<Visit, Int> = Map(),
-  // The spots that each yak has left while the herder stayed put, and how often it has stepped back
-  // onto any of them.
-  vacated: Set<Visit> = Set(),
+  visits: Map<Hoofprint, Int> = Map(),
+  vacated: Set<Hoofprint> = Set(),
   steps_back: Map<Name, Int> = Map(),
 }
   // No mother is ever out of earshot of her calf.
@@ -134,17 +126,12 @@ pub fn Herd.step(edit self, name: Name, direction: Direction) -> Spot {
   claim @times_stepped_back(name)
     == (old self).times_stepped_back(name)
       + if (old self).has_vacated(name, result) { 1 } else { 0 }
-  claim @remembers_visits_of(old self)
+  claim @keeps_visits_and_steps_back_of(old self)
 
-  stride = Stride { name, from: @spot(name), direction }
-  if not @tries.has(stride) { @hearten_near(stride.from) }
-  @tries.increment(stride)
-
-  @spots[Int(name)] = stride.from.toward(direction) else panic("that's off the map")
-  @visits.get_or_insert(Visit { name, spot: @spot(name) }, 0) += 1
-  if @has_vacated(name, @spot(name)) { @steps_back.get_or_insert(name, 0) += 1 }
-  @vacated.add(Visit { name, spot: stride.from })
-  @spot(name)
+  next = @spot(name).toward(direction) else panic("that's off the map")
+  @count_step(Stride { name, from: @spot(name), direction }, next)
+  @spots[Int(name)] = next
+  next
 }
 
 // The calf or mother that has to come too, if the herder leads this yak to that spot.
@@ -162,63 +149,4 @@ pub fn Herd.lead_by_rope(edit self, name: Name, spot: Spot) {
 
   if @companion(name, spot) is some(kin) { @spots[Int(kin)] = spot }
   @spots[Int(name)] = spot
-}
-
-// How often a yak has stepped this way from where it is, only to find itself back here.
-pub fn Herd.times_tried(self, name: Name, direction: Direction) -> Int {
-  @tries.get(Stride { name, from: @spot(name), direction }) else 0
-}
-
-// How often a yak has entered a spot, since the last call or since the herder came back for it.
-pub fn Herd.times_entered(self, name: Name, spot: Spot) -> Int {
-  @visits.get(Visit { name, spot }) else 0
-}
-
-// These two go back only to the herder's last pace onto a fresh spot, or to the last call.
-pub fn Herd.has_vacated(self, name: Name, spot: Spot) -> Bool { @vacated.has(Visit { name, spot }) }
-
-pub fn Herd.times_stepped_back(self, name: Name) -> Int { @steps_back.get(name) else 0 }
-
-pub spec fn Herd.remembers_visits_of(self, earlier: Herd) -> Bool {
-  every name: Name, spot: Spot {
-    @times_entered(name, spot) >= earlier.times_entered(name, spot)
-      and (@has_vacated(name, spot) or not earlier.has_vacated(name, spot))
-      and @times_stepped_back(name) >= earlier.times_stepped_back(name)
-  }
-}
-
-// New tracks may have opened a way, so the yaks around them will try their old steps again.
-fn Herd.hearten_near(edit self, tracks: Spot) {
-  for stride, edit times in @tries {
-    if @spots[Int(stride.name)].paces_to(tracks) <= heeding_distance { times = 0 }
-  }
-}
-
-// The herder's tracks hearten the yaks around them, and those that the herder is walking up to
-// start afresh. Every yak's steps back are counted anew, since the herder hasn't stayed put.
-pub fn Herd.heed_herder(edit self, from: Spot, to: Spot) {
-  // Leading on, or walking further off, lets no yak start afresh. Coming back for one always does.
-  claim every name: Name, spot: Spot {
-    paces = @spot(name).paces_to(to)
-    is_fetched = paces <= 5 and paces < @spot(name).paces_to(from)
-    @times_entered(name, spot) == if is_fetched { 0 } else { (old self).times_entered(name, spot) }
-  }
-
-  @hearten_near(to)
-  @forget_steps_back()
-  @visits.retain((visit, _) => {
-    yak = @spots[Int(visit.name)]
-    yak.paces_to(to) > heeding_distance or yak.paces_to(to) >= yak.paces_to(from)
-  })
-}
-
-pub fn Herd.forget_tries(edit self) {
-  @tries.clear()
-  @visits.clear()
-  @forget_steps_back()
-}
-
-fn Herd.forget_steps_back(edit self) {
-  @vacated.clear()
-  @steps_back.clear()
 }

@@ -167,12 +167,12 @@ pub fn Journey.act(edit self, action: Action) {
   }
 
   // No work on the spot lets a yak forget where it has been.
-  claim if action is :stamp | :probe | :wait { @herd.remembers_visits_of(old @herd) }
+  claim if action is :stamp | :probe | :wait { @herd.keeps_visits_and_steps_back_of(old @herd) }
 
   // Nor does walking into a rock, or onto a spot that has four of today's footprints.
   claim if action is :walk(_)
       and (@herder == old @herder or (old @footprints).count(print => print == @herder) >= 4) {
-    @herd.remembers_visits_of(old @herd)
+    @herd.keeps_visits_and_steps_back_of(old @herd)
   }
 
   // No pace lets it forget how often it has entered a spot, unless it takes the herder nearer.
@@ -196,7 +196,7 @@ pub fn Journey.act(edit self, action: Action) {
     :call => @call_out(if @call is :follow { :stay } else { :follow })
     :choose(pick) => {
       @lead.choose(pick, @herd, @herder)
-      @herd.forget_tries()
+      @herd.start_afresh()
     }
     :make_camp => @make_camp()
     :make_camp_and_fetch => {
@@ -210,7 +210,7 @@ pub fn Journey.act(edit self, action: Action) {
 // A new call gives every yak something new to try for.
 fn Journey.call_out(edit self, call: Call) {
   @call = call
-  @herd.forget_tries()
+  @herd.start_afresh()
 }
 
 fn Journey.walk(edit self, direction: Direction) {
@@ -228,7 +228,7 @@ fn Journey.walk(edit self, direction: Direction) {
 // The herder packs the snow underfoot, which takes time.
 fn Journey.tread(edit self, share: Percent, ticks: Int) {
   claim @has_natural_snow(old self)
-  claim @herd.remembers_visits_of(old @herd)
+  claim @herd.keeps_visits_and_steps_back_of(old @herd)
 
   @press_underfoot(share)
   spec trodden = self
@@ -313,7 +313,7 @@ fn Journey.break_camp(edit self) {
 // Lets time go by, but not past dusk.
 fn Journey.spend(edit self, ticks: Int) {
   claim @has_natural_snow(old self)
-  claim @herd.remembers_visits_of(old @herd)
+  claim @herd.keeps_visits_and_steps_back_of(old @herd)
   claim @lead.leader == (old @lead).leader or @lead.has_news_at(@tick)
 
   start = @tick
@@ -334,7 +334,7 @@ fn Journey.spend(edit self, ticks: Int) {
 
 fn Journey.pass_tick(edit self) {
   claim @has_natural_snow(old self)
-  claim @herd.remembers_visits_of(old @herd)
+  claim @herd.keeps_visits_and_steps_back_of(old @herd)
   claim if @lead.leader is some(name) { lead.can_go_on(name, @herd, @herder, false) }
 
   @tick += 1
@@ -366,7 +366,7 @@ fn Journey.advance_herd(edit self) {
   }
 
   claim @snow.is_trodden_from(old @snow)
-  claim @herd.remembers_visits_of(old @herd)
+  claim @herd.keeps_visits_and_steps_back_of(old @herd)
 
   guide = Guide {
     herder: @herder,

@@ -3,9 +3,7 @@ import random
 import ./daylight
 import ./drawn_days { for_three_days, grown_yak_or, wander }
 import ./games { leaving_metok, moves_of, on_without_metok }
-import ./grid { Direction, Spot }
 import ./helpers { Valley, after_pacing, ahead, new_game, paces_behind, play, spend_night }
-import ./herd { Condition }
 import ./instinct { Call }
 import ./journey {
   Action, Entries, Journey, act_and_count, act_and_watch, altered, edit_yak, footprints_of,
@@ -14,9 +12,36 @@ import ./journey {
 import ./lead { Pick }
 import ./pass { Seed }
 import ./playthrough { act_and_check, march }
-import ./roster { Name }
 import ./snow
 import ./view { action_for }
+
+fn there_and_back(edit herd: Herd, name: Name) {
+  for direction in [Direction.south, :north] { _ = herd.step(name, direction) }
+}
+
+test "a yak counts its tries at a step, until there are new tracks within five paces" {
+  var herd = Herd.new(pass.trailhead)
+
+  // The first time round makes new tracks itself.
+  for _ in 0..3 { there_and_back(edit herd, :dorje) }
+  expect herd.times_tried(:dorje, :south) == 2 and herd.times_tried(:dorje, :east) == 0
+
+  herd.hearten_near(Spot { x: 13, y: 9 })
+  expect herd.times_tried(:dorje, :south) == 2
+
+  each(herd.hearten_near(Spot { x: 12, y: 9 }), there_and_back(edit herd, :ama))
+  expect herd.times_tried(:dorje, :south) == 0
+}
+
+test "a yak forgets its visits only for a herder who walks toward it, within five paces" {
+  // Dorje is at (7, 9).
+  var herd = Herd.new(pass.trailhead)
+  for _ in 0..3 { there_and_back(edit herd, :dorje) }
+  there_and_back(edit herd, :ama)
+  (from, to, visits) = each((13, 12, 0), (14, 13, 3), (11, 12, 3), (8, 7, 0), (7, 8, 3))
+  herd.heed_herder(Spot { x: from, y: 9 }, Spot { x: to, y: 9 })
+  expect herd.times_entered(:dorje, Spot { x: 7, y: 10 }) == visits
+}
 
 // The yak walks four paces south and back, and then so many paces south again. That's four steps
 // back, and one more for each of those.
@@ -111,7 +136,7 @@ fn expect_rest(seed: Seed, call: Call, pick: Pick) {
     settled = once_settled(altered(journey, call: call)) else panic("the herd never came to rest")
     for name in Name.all {
       family = [name, roster.kin_of(name) else name]
-      is_behind = family.all(yak => paces_behind(settled, yak) > herd.size)
+      is_behind = family.all(yak => paces_behind(settled, yak) > size)
       is_balking = family.any(yak => settled.herd.condition(yak).activity is :balking)
       expect not is_behind or call is :stay or is_balking
     }

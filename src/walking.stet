@@ -13,15 +13,6 @@ const effort_per_tick = 16
 // A yak queues for this many ticks, and then squeezes past whoever is in front.
 const patience = 6
 
-// A yak gives up on a step that has brought it back to the same spot this many times.
-const max_tries = 2
-
-// However often it takes heart, it won't enter one spot more often than this.
-const max_visits = 8
-
-// Nor, while the herder stays put, will it step back more often than this over all its spots.
-const max_steps_back = 6
-
 // Once the tent is up, a yak that's in camp takes no step of this much effort.
 const needless_effort = 16
 
@@ -34,7 +25,7 @@ const strength_to_rise = 60
 // turn: if it did, those who are level with a mother would fill each gap before her calf could.
 pub fn advance(edit yaks: Herd, edit snow: Snowfield, pass: Pass, guide: Guide) {
   claim snow.is_trodden_from(old snow)
-  claim yaks.remembers_visits_of(old yaks)
+  claim yaks.keeps_visits_and_steps_back_of(old yaks)
   claim before take_turn(_, _, _, land, given) { land == pass and given == guide }
 
   // Every yak gets one turn, and no more.
@@ -148,7 +139,7 @@ fn take_turn(name: Name, edit yaks: Herd, edit snow: Snowfield, pass: Pass, guid
   }
 
   // It can't pace for long: every step counts as a visit, and none is its tenth to that spot.
-  claim yaks.remembers_visits_of(old yaks)
+  claim yaks.keeps_visits_and_steps_back_of(old yaks)
   claim if yaks.spot(name) != (old yaks).spot(name) {
     (old yaks).times_entered(name, yaks.spot(name)) < yaks.times_entered(name, yaks.spot(name)) <= 9
   }
@@ -226,13 +217,7 @@ fn try_step(
   proved require yaks.may_step(name, direction)
 
   next = yaks.spot(name).toward(direction) else panic("a route stays on the map")
-
-  // A mother may turn back after she has stopped leading on, so that she ends up by her calf.
-  extra = if gait is :turning_back { 1 } else { 0 }
-  is_futile = yaks.times_tried(name, direction) >= max_tries + extra
-    or yaks.times_entered(name, next) >= max_visits + extra
-    or yaks.has_vacated(name, next) and yaks.times_stepped_back(name) >= max_steps_back + 2 * extra
-  if is_futile { return rest(edit yaks, name, :balking) }
+  if yaks.is_futile(name, direction, next, gait) { return rest(edit yaks, name, :balking) }
 
   condition = yaks.condition(name)
   effort = name.build.effort(snow.at(next).loose)
