@@ -23,6 +23,12 @@ const needless_effort = 16
 const second_wind = 2
 const strength_to_rise = 60
 
+// A step that a yak has chosen. Its `gait` is walking or turning back.
+data Step { name: Name, direction: Direction, next: Spot, gait: Activity, effort: Int }
+
+// Why a yak doesn't take the step that it has chosen.
+type Holdup = given_up | too_weak | settled_in | held_back | queueing
+
 // Gives each yak its turn, from the front of the file to the back. A leader doesn't go out of
 // turn: if it did, those who are level with a mother would fill each gap before her calf could.
 pub fn advance(edit yaks: Herd, edit snow: Snowfield, pass: Pass, guide: Guide) {
@@ -133,6 +139,48 @@ fn rest(edit yaks: Herd, name: Name, activity: Activity) {
   })
 }
 
+fn try_step(
+  edit yaks: Herd,
+  edit snow: Snowfield,
+  name: Name,
+  direction: Direction,
+  gait: Activity,
+  guide: Guide,
+) {
+  proved require yaks.may_step(name, direction)
+
+  next = yaks.spot(name).toward(direction) else panic("a route stays on the map")
+  step = Step { name, direction, next, gait, effort: name.build.effort(snow.at(next).loose) }
+  reason = holdup(step, yaks, guide) else return take_step(edit yaks, edit snow, step)
+  match reason {
+    :given_up => rest(edit yaks, name, :balking)
+    :too_weak => rest(edit yaks, name, :spent)
+    // It waits and doesn't balk, since a calf that balked would draw its mother away from the tent.
+    :settled_in => rest(edit yaks, name, :waiting)
+    :held_back => rest(edit yaks, name, :waiting)
+    :queueing => yaks.edit_condition(name, (edit it) => {
+      it.activity = gait
+      it.queued_ticks += 1
+    })
+  }
+}
+
+// The first reason that applies. The order matters: a yak that has given up or is too weak shows
+// it, even if it would have had to wait anyway.
+fn holdup(step: Step, yaks: Herd, guide: Guide) -> Holdup? {
+  Step { name, direction, next, gait, effort } = step
+  condition = yaks.condition(name)
+  if yaks.is_futile(name, direction, next, gait) { return :given_up }
+  if effort > condition.strength { return :too_weak }
+
+  is_in_camp = guide.call is :gather and yaks.spot(name).paces_to(guide.herder) <= camp.radius
+  if is_in_camp and effort >= needless_effort { return :settled_in }
+  if gait is :walking and would_overtake(name, next, yaks, guide) { return :held_back }
+
+  is_blocked = yaks.names_at(next).any(other => yaks.condition(other).activity.is_moving)
+  if is_blocked and condition.queued_ticks < patience { :queueing } else { none }
+}
+
 // Whether stepping there would take a grown yak toward the herder, and in front of the leader. A
 // leader that balks holds nobody back, so that another may open the way.
 fn would_overtake(name: Name, next: Spot, yaks: Herd, guide: Guide) -> Bool {
@@ -146,39 +194,10 @@ fn would_overtake(name: Name, next: Spot, yaks: Herd, guide: Guide) -> Bool {
     and paces < yaks.spot(leader).paces_to(guide.herder)
 }
 
-fn try_step(
-  edit yaks: Herd,
-  edit snow: Snowfield,
-  name: Name,
-  direction: Direction,
-  gait: Activity,
-  guide: Guide,
-) {
-  proved require yaks.may_step(name, direction)
+fn take_step(edit yaks: Herd, edit snow: Snowfield, step: Step) {
+  proved require yaks.may_step(step.name, step.direction)
 
-  next = yaks.spot(name).toward(direction) else panic("a route stays on the map")
-  if yaks.is_futile(name, direction, next, gait) { return rest(edit yaks, name, :balking) }
-
-  condition = yaks.condition(name)
-  effort = name.build.effort(snow.at(next).loose)
-  if effort > condition.strength { return rest(edit yaks, name, :spent) }
-
-  // It waits and doesn't balk, since a calf that balked would draw its mother away from the tent.
-  is_in_camp = guide.call is :gather and yaks.spot(name).paces_to(guide.herder) <= camp.radius
-  if is_in_camp and effort >= needless_effort { return rest(edit yaks, name, :waiting) }
-
-  if gait is :walking and would_overtake(name, next, yaks, guide) {
-    return rest(edit yaks, name, :waiting)
-  }
-
-  is_blocked = yaks.names_at(next).any(other => yaks.condition(other).activity.is_moving)
-  if is_blocked and condition.queued_ticks < patience {
-    return yaks.edit_condition(name, (edit it) => {
-      it.activity = gait
-      it.queued_ticks += 1
-    })
-  }
-
+  Step { name, direction, gait, effort, .. } = step
   snow.trample(yaks.step(name, direction), name.build.weight)
   yaks.edit_condition(name, (edit it) => {
     it.activity = if gait is :walking and effort >= effort_per_tick { :wading } else { gait }
