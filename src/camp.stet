@@ -7,7 +7,7 @@ import ./snow { Percent }
 import ./weather { Sky }
 
 // A yak is in camp if it's within this many paces of the tent.
-pub const radius = 6
+const radius = 6
 
 // The herder will go this many paces from the tent to fetch a stray.
 const fetching_distance = 12
@@ -35,22 +35,26 @@ pub fn ground_at(land: Pass, tent: Spot) -> Ground {
 }
 
 // The strength that a yak gains overnight, which is negative if it loses some.
-pub fn night_gain(ground: Ground, sky: Sky, is_in_camp: Bool) -> Int {
+pub fn night_gain(ground: Ground, sky: Sky, has_come_in: Bool) -> Int {
   // Straying is never better than coming in, wherever the camp is.
   claim result >= -sky.chill - straying_cost
-  claim (result == -sky.chill - straying_cost) == not is_in_camp
+  claim (result == -sky.chill - straying_cost) == not has_come_in
 
-  if is_in_camp {
+  if has_come_in {
     ground.feed - sky.chill * ground.exposure / 100
   } else {
     -sky.chill - straying_cost
   }
 }
 
-// One line of the count: a yak, and how many paces east and south of the tent it is.
-pub data Tally { name: Name, east: Int, south: Int }
+pub fn is_in_camp(yak: Spot, tent: Spot) -> Bool { yak.paces_to(tent) <= radius }
 
-pub fn Tally.is_in_camp(self) -> Bool { @east.abs() + @south.abs() <= radius }
+// One line of the count: a yak, and how many paces east and south of the tent it is.
+pub data Tally { name: Name, east: Int, south: Int, is_in_camp: Bool }
+
+fn Tally.new(name: Name, yak: Spot, tent: Spot) -> Tally {
+  Tally { name, east: yak.x - tent.x, south: yak.y - tent.y, is_in_camp: is_in_camp(yak, tent) }
+}
 
 pub fn Tally.whereabouts(self) -> Text {
   var legs = List<Text>()
@@ -63,7 +67,7 @@ pub fn Tally.whereabouts(self) -> Text {
   }
 
   place = if legs.is_empty() { "at the tent" } else { legs.join(", ") }
-  if @is_in_camp() { "in camp, {place}" } else { "LEFT OUT, {place}" }
+  if @is_in_camp { "in camp, {place}" } else { "LEFT OUT, {place}" }
 }
 
 // What "in camp" means, for claims. It doesn't use `radius`, since it's there to check that too.
@@ -84,13 +88,10 @@ pub fn count(yaks: Herd, tent: Spot) -> List<Tally> {
 
   // A line says "in camp" just when that yak is within six paces of the tent.
   claim every tally in result {
-    tally.is_in_camp() == is_by_the_tent(yaks.spot(tally.name), tent)
+    tally.is_in_camp == is_by_the_tent(yaks.spot(tally.name), tent)
   }
 
-  Name.all.map(name => {
-    spot = yaks.spot(name)
-    Tally { name, east: spot.x - tent.x, south: spot.y - tent.y }
-  })
+  Name.all.map(name => Tally.new(name, yaks.spot(name), tent))
 }
 
 // Whether it's left out within twelve paces. Like the next two, it's for claims, and shares nothing
@@ -128,6 +129,9 @@ pub fn stray_to_fetch(yaks: Herd, tent: Spot) -> Name? {
   claim is_one_to_fetch(result, yaks, tent)
 
   Name.all
-    .filter(name => radius < yaks.spot(name).paces_to(tent) <= fetching_distance)
+    .filter(name => {
+      spot = yaks.spot(name)
+      not is_in_camp(spot, tent) and spot.paces_to(tent) <= fetching_distance
+    })
     .min_by(name => (yaks.condition(name).strength, Int(name)))
 }

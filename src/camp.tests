@@ -11,11 +11,16 @@ import ./pass { Seed }
 import ./saves { opened }
 import ./snow
 
+// What a line of the count says of a yak that's so many paces east and south of the tent.
+fn whereabouts_at(east: Int, south: Int) -> Text {
+  Tally.new(:ama, Spot { x: 20 + east, y: 9 + south }, tent: Spot { x: 20, y: 9 }).whereabouts()
+}
+
 test "a line of the count says how to get from the tent to the yak" {
-  expect Tally { name: :ama, east: 0, south: 0 }.whereabouts() == "in camp, at the tent"
-  expect Tally { name: :ama, east: 5, south: -1 }.whereabouts() == "in camp, 5 east, 1 north"
-  expect Tally { name: :ama, east: -4, south: 3 }.whereabouts() == "LEFT OUT, 4 west, 3 south"
-  expect Tally { name: :ama, east: 0, south: 7 }.whereabouts() == "LEFT OUT, 7 south"
+  expect whereabouts_at(0, 0) == "in camp, at the tent"
+  expect whereabouts_at(5, -1) == "in camp, 5 east, 1 north"
+  expect whereabouts_at(-4, 3) == "LEFT OUT, 4 west, 3 south"
+  expect whereabouts_at(0, 7) == "LEFT OUT, 7 south"
 }
 
 test "a site counts out to its edge" {
@@ -35,11 +40,11 @@ test "a meadow is best on a fine night, and an overhang in a blizzard" {
 test "the herd comes in to camp, and wakes where it was counted" {
   var journey = Journey.new(1)
   for _ in 0..12 { journey.act(:walk(:east)) }
-  expect journey.count().any(tally => not tally.is_in_camp())
+  expect journey.count().any(tally => not tally.is_in_camp)
 
   journey.act(:make_camp)
   evening = journey.count()
-  expect journey.phase == :camped and evening.all(tally => tally.is_in_camp())
+  expect journey.phase == :camped and evening.all(tally => tally.is_in_camp)
 
   journey.act(:break_camp)
   expect (journey.phase, journey.day, journey.tick) == (:walking, 2, 0)
@@ -88,7 +93,7 @@ test "the ending turns on one pace: of the last yak, or of the tent" {
   stall(edit journey, :ama)
   journey.act(:make_camp)
   expect journey.phase == phase
-  expect journey.count().all(tally => tally.is_in_camp() == (tally.name != :ama or tent.y == 8))
+  expect journey.count().all(tally => tally.is_in_camp == (tally.name != :ama or tent.y == 8))
 }
 
 // Dorje is at (7, 9), and all the snow is this deep.

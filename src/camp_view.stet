@@ -51,7 +51,7 @@ pub fn show_prospect_of_fetch(evening: Journey) {
 }
 
 fn left_out(evening: Journey) -> List<Name> {
-  evening.count().filter(tally => not tally.is_in_camp()).map(tally => tally.name)
+  evening.count().filter(tally => not tally.is_in_camp).map(tally => tally.name)
 }
 
 fn warn_of_weakness(evening: Journey, verb: Str = "will be") {
@@ -67,7 +67,7 @@ fn count_line(journey: Journey, tally: Tally) -> List<Run> {
     Run { text: herd_view.marked_title(tally.name, journey.lead.leader) },
     Run {
       text: tally.whereabouts().pad_end(30),
-      style: if tally.is_in_camp() { Style {} } else { warning },
+      style: if tally.is_in_camp { Style {} } else { warning },
     },
     herd_view.strength_bar(strength),
     Run { text: " {"{percent_of(strength)}".pad_start(3)}%" },

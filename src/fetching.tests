@@ -79,7 +79,7 @@ test "fetching the last yak ends the crossing, if the tent is on the grass" {
   tent = Spot { x: column, y: 9 }
   var journey = stalled_before(tent, start: tent)
   journey.act(:make_camp_and_fetch)
-  expect journey.phase == phase and journey.count().all(tally => tally.is_in_camp())
+  expect journey.phase == phase and journey.count().all(tally => tally.is_in_camp)
 }
 
 test "f fetches Tashi from seven paces out, and Enter leaves her there" {

@@ -30,6 +30,11 @@ pub type Call = follow | stay | gather
 // Who the herd is following, and how far it can see. `footprints` are today's, oldest first.
 pub data Guide { herder: Spot, footprints: [Spot], call: Call, sight: Sight, leader: Name? = none }
 
+// Whether the tent is up, and a yak at that spot is in camp.
+pub fn Guide.has_camp_around(self, yak: Spot) -> Bool {
+  @call is :gather and camp.is_in_camp(yak, @herder)
+}
+
 // All that a yak goes by, apart from the rest of the herd.
 pub data Scene { pass: read Pass, snow: read Snowfield, guide: Guide }
 
@@ -143,8 +148,7 @@ fn can_see(from: Spot, spot: Spot, sight: Sight) -> Bool {
 
 // A calf follows its mother and not the herder, until she has reached camp.
 fn calf_aim(mother: Spot, scene: Scene) -> Aim {
-  is_home = scene.guide.call is :gather and mother.paces_to(scene.guide.herder) <= camp.radius
-  if is_home {
+  if scene.guide.has_camp_around(mother) {
     Aim { target: scene.guide.herder, comfort: gathered }
   } else {
     Aim { target: mother, comfort: at_heel }

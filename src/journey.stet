@@ -105,12 +105,12 @@ pub fn Journey.gain_by_morning(self, is_in_camp: Bool) -> Int {
 
 pub fn Journey.strength_by_morning(self, tally: Tally) -> Strength {
   // What the count foretells is what the night brings.
-  claim if tally.is_in_camp() == @has_in_camp(tally.name) {
+  claim if tally.is_in_camp == @has_in_camp(tally.name) {
     result == @strength_after_night(tally.name)
   }
 
   var condition = @herd.condition(tally.name)
-  condition.gain(@gain_by_morning(tally.is_in_camp()))
+  condition.gain(@gain_by_morning(tally.is_in_camp))
   condition.strength
 }
 
@@ -264,7 +264,7 @@ fn Journey.fetch_stray(edit self) {
 
 // Ends the crossing if the count has all twelve in camp on the grass, and else just the day.
 fn Journey.close_day(edit self) {
-  is_across = @ground() is :pasture and @count().all(tally => tally.is_in_camp())
+  is_across = @ground() is :pasture and @count().all(tally => tally.is_in_camp)
   @phase = if is_across { :arrived } else { :camped }
 }
 

@@ -88,7 +88,7 @@ pub fn Lead.choose(edit self, pick: Pick, yaks: Herd, herder: Spot) {
 fn must_give_up(name: Name, yaks: Herd, herder: Spot, is_dawn: Bool) -> Bool {
   hindrance(name, yaks, herder) is some(:lying_down | :flagging)
     or yaks.is_stuck(name, herder)
-    or is_dawn and yaks.spot(name).paces_to(herder) > camp.radius
+    or is_dawn and not camp.is_in_camp(yaks.spot(name), herder)
 }
 
 // Who leads after a look at the lead.

@@ -292,7 +292,7 @@ test "over three days, the lead changes as the model says, and nobody steps in f
 
     leader = journey.lead.leader
     journey.act(:make_camp)
-    left_out = journey.count().filter(tally => not tally.is_in_camp()).map(tally => tally.name)
+    left_out = journey.count().filter(tally => not tally.is_in_camp).map(tally => tally.name)
     journey.act(:break_camp)
     if journey.phase is :walking {
       expect journey.lead.leader == leader_after_look(leader, has_turns, journey, left_out)

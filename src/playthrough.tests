@@ -122,7 +122,7 @@ type Plan = rest | press_on(depth: Millimeters)
 fn strays(journey: Journey) -> List<Name> {
   var evening = copy journey
   evening.act(:make_camp)
-  evening.count().filter(tally => not tally.is_in_camp()).map(tally => tally.name)
+  evening.count().filter(tally => not tally.is_in_camp).map(tally => tally.name)
 }
 
 fn careful_plan(journey: Journey) -> Plan {

@@ -38,7 +38,7 @@ test "a real save in the first layout is still read, and can be played on" {
   expect loaded.is_probed(loaded.herder) and loaded.snow.at(loaded.herder).loose / 10 == 11
 
   loaded.act(:make_camp)
-  expect loaded.phase == :camped and loaded.count().all(tally => tally.is_in_camp())
+  expect loaded.phase == :camped and loaded.count().all(tally => tally.is_in_camp)
 }
 
 // And this, in the layout of saved/0002, just as Metok had given up.
@@ -51,7 +51,7 @@ test "a real save in the second layout is still read, and a yak that had given u
   expect loaded.herd.times_tried(:metok, :west) == 2
 
   loaded.act(:make_camp)
-  expect loaded.count().all(tally => tally.is_in_camp())
+  expect loaded.count().all(tally => tally.is_in_camp)
 }
 
 // And this, in the layout of saved/0003, which had no leader.

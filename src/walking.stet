@@ -172,9 +172,7 @@ fn holdup(step: Step, yaks: Herd, guide: Guide) -> Holdup? {
   condition = yaks.condition(name)
   if yaks.is_futile(name, direction, next, gait) { return :given_up }
   if effort > condition.strength { return :too_weak }
-
-  is_in_camp = guide.call is :gather and yaks.spot(name).paces_to(guide.herder) <= camp.radius
-  if is_in_camp and effort >= needless_effort { return :settled_in }
+  if guide.has_camp_around(yaks.spot(name)) and effort >= needless_effort { return :settled_in }
   if gait is :walking and would_overtake(name, next, yaks, guide) { return :held_back }
 
   is_blocked = yaks.names_at(next).any(other => yaks.condition(other).activity.is_moving)
