@@ -1,4 +1,6 @@
 // The evening count, and what a night does to each yak.
+part camp_rule
+
 import ./grid { Spot }
 import ./herd { Herd }
 import ./pass { Pass }
@@ -70,11 +72,6 @@ pub fn Tally.whereabouts(self) -> Text {
   if @is_in_camp { "in camp, {place}" } else { "LEFT OUT, {place}" }
 }
 
-// What "in camp" means, for claims. It doesn't use `radius`, since it's there to check that too.
-pub spec fn is_by_the_tent(yak: Spot, tent: Spot) -> Bool {
-  (yak.x - tent.x).abs() + (yak.y - tent.y).abs() <= 6
-}
-
 pub fn count(yaks: Herd, tent: Spot) -> List<Tally> {
   // It has a line for each of the twelve, and no others.
   claim result.size == 12
@@ -92,35 +89,6 @@ pub fn count(yaks: Herd, tent: Spot) -> List<Tally> {
   }
 
   Name.all.map(name => Tally.new(name, yaks.spot(name), tent))
-}
-
-// Whether it's left out within twelve paces. Like the next two, it's for claims, and shares nothing
-// with the code that it judges.
-pub spec fn can_be_fetched(name: Name, yaks: Herd, tent: Spot) -> Bool {
-  6 < paces_between(yaks.spot(name), tent) <= 12
-}
-
-// Whether it's the stray, or is the stray's calf or mother and more than five paces from the tent.
-pub spec fn comes_to_the_tent(name: Name, stray: Name?, yaks: Herd, tent: Spot) -> Bool {
-  pairs = [(Name.lhamo, Name.lulu), (:pema, :puchu), (:metok, :momo)]
-  stray == name
-    or paces_between(yaks.spot(name), tent) > 5 and any (mother, calf) in pairs {
-      name == mother and stray == calf or name == calf and stray == mother
-    }
-}
-
-spec fn paces_between(a: Spot, b: Spot) -> Int { (a.x - b.x).abs() + (a.y - b.y).abs() }
-
-// Whether this is the first of the weakest that can be fetched, or none because nobody can be.
-pub spec fn is_one_to_fetch(stray: Name?, yaks: Herd, tent: Spot) -> Bool {
-  name = stray else return every other in Name.all { not can_be_fetched(other, yaks, tent) }
-  strength = yaks.condition(name).strength
-  can_be_fetched(name, yaks, tent) and every other in Name.all {
-    if can_be_fetched(other, yaks, tent) {
-      yaks.condition(other).strength > strength
-        or yaks.condition(other).strength == strength and Int(name) <= Int(other)
-    }
-  }
 }
 
 // The weakest of the yaks that are left out and can be fetched. A tie goes to the earlier in the

@@ -1,5 +1,5 @@
 // One crossing of the pass, and what the herder can do. This module knows nothing about the screen.
-part camp_rule, snow_rule
+part snow_rule
 
 import bytes { Bytes }
 import ./camp { Ground, Tally }
@@ -76,6 +76,11 @@ pub type Journey {
 
 pub Journey is Bytes { is_saved = true }
 
+// For claims in other modules, which can't see all of the fields.
+pub spec fn Journey.differs_only_in_herd_and_phase(self, other: Journey) -> Bool {
+  identical(self, Journey { ..other, herd: @herd, phase: @phase })
+}
+
 pub fn Journey.new(seed: Seed) -> Journey {
   (land, cover) = pass.generate(seed)
   Journey { seed, pass: land, snow: cover, herder: pass.trailhead, herd: Herd.new(pass.trailhead) }
@@ -105,8 +110,8 @@ pub fn Journey.gain_by_morning(self, is_in_camp: Bool) -> Int {
 
 pub fn Journey.strength_by_morning(self, tally: Tally) -> Strength {
   // What the count foretells is what the night brings.
-  claim if tally.is_in_camp == @has_in_camp(tally.name) {
-    result == @strength_after_night(tally.name)
+  claim if tally.is_in_camp == camp.has_in_camp(self, tally.name) {
+    result == camp.strength_after_night(self, tally.name)
   }
 
   var condition = @herd.condition(tally.name)
@@ -130,19 +135,20 @@ pub fn Journey.allows(self, action: Action) -> Bool {
 pub fn Journey.act(edit self, action: Action) {
   // Making camp ends the crossing just when the tent is on the grass, with all twelve around it.
   claim if action is :make_camp | :make_camp_and_fetch and old @phase is :walking {
-    @herder == old @herder and @phase == if @has_all_on_the_grass() { :arrived } else { :camped }
+    @herder == old @herder
+      and @phase == if camp.has_all_on_the_grass(self) { :arrived } else { :camped }
   }
 
   // The night goes by where each yak really is.
-  claim if action is :break_camp and old @phase is :camped { @is_morning_after(old self) }
+  claim if action is :break_camp and old @phase is :camped { camp.is_morning_after(self, old self) }
 
   // No crossing is won with a yak left behind, lost while all have strength, or ended on the trail.
   claim if @phase is :arrived and old @phase is not :arrived {
-    action is :make_camp | :make_camp_and_fetch and @has_all_on_the_grass()
+    action is :make_camp | :make_camp_and_fetch and camp.has_all_on_the_grass(self)
   }
 
   claim if @phase is :halted and old @phase is not :halted {
-    action is :break_camp and @has_yak_with_no_strength()
+    action is :break_camp and camp.has_yak_with_no_strength(self)
   }
 
   claim if old @phase is :arrived | :halted { identical(self, old self) }
@@ -254,8 +260,8 @@ fn Journey.make_camp(edit self) {
 }
 
 fn Journey.fetch_stray(edit self) {
-  claim @is_fetch_after(old self)
-  claim @costs_no_yak_strength(old self)
+  claim camp.is_fetch_after(self, old self)
+  claim camp.costs_no_yak_strength(self, old self)
 
   name = @stray_to_fetch() else return
   @herd.lead_by_rope(name, @herder)
@@ -271,14 +277,14 @@ fn Journey.close_day(edit self) {
 // Passes the night. Every yak wakes where it was counted.
 fn Journey.break_camp(edit self) {
   claim @has_natural_snow(old self)
-  claim @is_morning_after(old self)
+  claim camp.is_morning_after(self, old self)
 
   for done, tally in @count() {
     invariant every name: Name {
       @herd.spot(name) == (old @herd).spot(name)
         and @herd.condition(name).strength
           == if Int(name) < done {
-            (old self).strength_after_night(name)
+            camp.strength_after_night(old self, name)
           } else {
             (old @herd).condition(name).strength
           }
