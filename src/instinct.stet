@@ -7,7 +7,7 @@ import ./herd { Herd }
 import ./pass { Pass }
 import ./roster { Name, kin_of }
 import ./route { Footing, Outlook, Sight }
-import ./snow { Snowfield }
+import ./snow { Millimeters, Snowfield }
 
 // Even a yak with little strength will spend this much effort to get a pace nearer.
 const least_resolve = 14
@@ -17,6 +17,9 @@ const jostling_effort = 6
 
 // A calf is content this near to its mother, if it has an easy way to her.
 const at_heel = 2
+
+// A way is easy for a calf if it has less loose snow than this.
+const heavy_for_a_calf: Millimeters = 120
 
 // A yak that's called into camp comes this near.
 const gathered = 3
@@ -234,7 +237,7 @@ fn paces_left(spot: Spot, name: Name, aim: Aim, yaks: Herd, scene: Scene) -> Int
       and between.paces_to(aim.target) < paces
       and can_see(yaks.spot(name), between, scene.guide.sight)
       and not scene.pass.is_rock(between)
-      and name.build.effort(scene.snow.at(between).loose) < least_resolve
+      and scene.snow.at(between).loose < heavy_for_a_calf
   })
 
   max(paces + (if is_cut_off { 1 } else { 0 }) - aim.comfort, 0)
