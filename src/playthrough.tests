@@ -239,7 +239,7 @@ test "a heedless herder is told what's going wrong behind them" {
     for direction in way_to(grass, journey, :heedless) {
       if journey.is_dark() { break }
       act_and_check(edit journey, :walk(direction))
-      for remark in remarks.on(journey) { heard.add(remark.text) }
+      for remark in remarks.on(journey) { heard.add(remark.text()) }
     }
 
     act_and_check(edit journey, :make_camp)

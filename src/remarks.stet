@@ -4,13 +4,18 @@ import ./herd
 import ./journey { Journey }
 import ./roster { Name, kin_of }
 
-const fetching_advice = " Go back and tread a way."
-
 // How long a change of leader is remarked on.
 const handover_ticks = daylight.ticks_per_hour / 2
 
-// `stuck` is the yak that it says is stuck, if it says that.
-pub data Remark { text: Text, is_urgent: Bool = false, stuck: Name? = none }
+// What a remark is about. The first two are told even when there's no row left for them.
+pub type Topic = lead_change | stuck(Name) | other
+
+// `advice` follows the news, for as long as the row has nothing more to tell.
+pub data Remark { news: Text, advice: Text? = none, is_urgent: Bool = false, topic: Topic = :other }
+
+pub fn Remark.text(self) -> Text {
+  if @advice is some(advice) { "{@news} {advice}" } else { @news }
+}
 
 // Who can manage this many millimeters of loose snow.
 pub table going(loose: Int) -> Str {
@@ -25,20 +30,20 @@ pub table going(loose: Int) -> Str {
 pub fn on(journey: Journey) -> List<Remark> {
   var remarks = List<Remark>()
   if journey.is_dark() {
-    remarks.push(Remark { text: "It's too dark to go on. Press e to make camp.", is_urgent: true })
+    remarks.push(Remark { news: "It's too dark to go on. Press e to make camp.", is_urgent: true })
   } else if daylight.is_late(journey.tick) {
-    remarks.push(Remark { text: "The light is going. Find a place to camp.", is_urgent: true })
+    remarks.push(Remark { news: "The light is going. Find a place to camp.", is_urgent: true })
   }
 
-  if about_the_lead(journey) is some(text) { remarks.push(Remark { text }) }
+  if about_the_lead(journey) is some(news) { remarks.push(Remark { news, topic: :lead_change }) }
   if journey.ground() is not :open_snow {
     remarks.push(Remark {
-      text: "You could camp at {journey.place_name()}: {journey.ground().title}.",
+      news: "You could camp at {journey.place_name()}: {journey.ground().title}.",
     })
   }
 
   if journey.call is :stay {
-    remarks.push(Remark { text: "The herd is waiting for your call." })
+    remarks.push(Remark { news: "The herd is waiting for your call." })
   }
 
   remarks.extend(Name.all.filter_map(name => about(name, journey)))
@@ -52,11 +57,11 @@ pub fn in_rows(journey: Journey, rows: Size) -> List<Remark> {
   if remarks.size <= rows { return remarks }
 
   crowded_out = remarks.split_off(rows)
-  if about_the_lead(journey) is some(text) and crowded_out.any(remark => remark.text == text) {
-    remarks[0].add(text)
+  if crowded_out.first_where(remark => remark.topic is :lead_change) is some(change) {
+    remarks[0].add(change.news)
   }
 
-  unnamed = crowded_out.filter_map(remark => remark.stuck)
+  unnamed = crowded_out.filter_map(remark => if remark.topic is :stuck(name) { name } else { none })
   if not unnamed.is_empty() {
     verb = if unnamed.size == 1 { "is" } else { "are" }
     remarks[rows - 1].add("{roster.list_of(unnamed)} {verb} stuck too.")
@@ -67,7 +72,8 @@ pub fn in_rows(journey: Journey, rows: Size) -> List<Remark> {
 
 // Any advice makes way for the new sentence, so that it fits on the line.
 fn Remark.add(edit self, sentence: Str) {
-  @text = "{@text.trim_suffix(fetching_advice)} {sentence}"
+  @news.add(" {sentence}")
+  @advice = none
 }
 
 fn about_the_lead(journey: Journey) -> Text? {
@@ -85,31 +91,32 @@ fn about(name: Name, journey: Journey) -> Remark? {
   condition = journey.herd.condition(name)
   paces = journey.herd.spot(name).paces_to(journey.herder)
   if condition.activity is :spent {
-    return Remark { text: "{name.title} has lain down in the snow, spent.", is_urgent: true }
+    return Remark { news: "{name.title} has lain down in the snow, spent.", is_urgent: true }
   }
 
   if journey.herd.is_stuck(name, journey.herder) {
     return Remark {
-      text: "{name.title} is stuck {paces} paces away.{fetching_advice}",
+      news: "{name.title} is stuck {paces} paces away.",
+      advice: "Go back and tread a way.",
       is_urgent: true,
-      stuck: name,
+      topic: :stuck(name),
     }
   }
 
   if condition.activity is :turning_back and kin_of(name) is some(calf) {
-    return Remark { text: "{name.title} grunts, and turns back for {calf.title}." }
+    return Remark { news: "{name.title} grunts, and turns back for {calf.title}." }
   }
 
   if condition.activity is :balking and name.build is :calf {
-    return Remark { text: "{name.title} can't face the snow, and calls out." }
+    return Remark { news: "{name.title} can't face the snow, and calls out." }
   }
 
   if condition.strength < herd.flagging_strength {
-    return Remark { text: "{name.title} is flagging, and needs a good camp." }
+    return Remark { news: "{name.title} is flagging, and needs a good camp." }
   }
 
   if condition.activity is :wading and name.build is not :calf {
-    return Remark { text: "{name.title} leans into the snow, and deepens the trail." }
+    return Remark { news: "{name.title} leans into the snow, and deepens the trail." }
   }
 
   none

@@ -13,7 +13,7 @@ test "a yak that's getting nowhere far behind stops, and the herder keeps being 
     act_and_check(edit journey, :stamp)
     if journey.tick < 100 { continue }
     expect journey.herd.spot(name) == before
-    expect remarks.on(journey).any(remark => remark.text.contains("{name.title} is stuck"))
+    expect remarks.on(journey).any(remark => remark.text().contains("{name.title} is stuck"))
   }
 }
 

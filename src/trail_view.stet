@@ -33,7 +33,7 @@ pub fn show(journey: Journey) {
   ui.label(underfoot(journey))
   ui.column(height: :fixed(remark_rows), () => {
     for remark in remarks.in_rows(journey, remark_rows) {
-      ui.label(remark.text, style: if remark.is_urgent { urgent } else { Style { italic: true } })
+      ui.label(remark.text(), style: if remark.is_urgent { urgent } else { Style { italic: true } })
     }
   })
 
