@@ -152,7 +152,7 @@ test "wherever the tent goes up, no step costs a yak that's in camp 1.6% or more
   })
 }
 
-test "no yak wades in the camp that lost pass 5567, and Dorje lasts the night" {
+test "no yak wades in a camp among deep drifts, and a worn Dorje lasts the night" {
   days = [
     "ddddddddddddddddwwwdddddddddddddddddsss|",
     "ddddddwdwdddddddddddddddddddddddddddssssef!",

@@ -50,7 +50,7 @@ test "choosing a camp says who won't reach it, and can be thought better of" {
   expect screen_after(new_game(1), "dddeddd\x1b") == screen_after(new_game(1), "ddd")
 }
 
-// A slow model of the offer, from the ticket's words. The stray comes first.
+// A slow model of the offer, written apart from the code. The stray comes first.
 fn expected_offer(evening: Journey) -> List<Name> {
   var best: (Int, Name)? = none
   paces = evening.count().map(tally => tally.east.abs() + tally.south.abs())

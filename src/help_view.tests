@@ -14,7 +14,7 @@ test "the help and the line of keys tell of leading, and fit 80 by 24" {
     == "arrows walk p probe t trample c halt l lead space wait e camp ? help q quit"
 }
 
-test "the help tells of fetching, and still fits 80 by 24" {
+test "the help tells of fetching, and fits 80 by 24" {
   help = screen_after(new_game(21), "?")
   expect help.contains("f can fetch one stray, with its calf or mother if needed.")
   expect help.lines()[22].ends_with("the middle of a camp site")

@@ -22,13 +22,17 @@ pub table coat(build: Build) -> (u8, u8) {
   :calf                 => (16, 214)
 }
 
+// Green, then yellow, and red for a yak that's flagging.
+fn bar_color(strength: Strength) -> u8 {
+  if strength >= 550 { 71 } else if strength >= herd.flagging_strength { 178 } else { 167 }
+}
+
 // Each cell of the bar has two steps, and any strength at all shows.
 pub fn strength_bar(strength: Strength) -> Run {
   halves = (strength * bar_width * 2).ceil_div(herd.full_strength)
-  color: u8 = if strength >= 550 { 71 } else if strength >= 250 { 178 } else { 167 }
   Run {
     text: ("━".repeat(halves / 2) + "╸".repeat(halves % 2)).pad_end(bar_width),
-    style: Style { color: :numbered(color) },
+    style: Style { color: :numbered(bar_color(strength)) },
   }
 }
 

@@ -227,7 +227,7 @@ test "a leader keeps the lead overnight, unless it was left out of camp or wakes
   expect (journey.lead.leader == :ama) == leads
 }
 
-// A slow model of a look at the lead, from the ticket's words.
+// A slow model of a look at the lead, written apart from the code.
 fn leader_after_look(leader: Name?, has_turns: Bool, journey: Journey, left_out: [Name]) -> Name? {
   var fit = List<(Int, Name)>(), held: (Int, Name)? = none
   for name in Name.all {

@@ -1,4 +1,4 @@
-// Who may lead, in the owner's own names and numbers. Only claims use this, and it's written apart
+// Who may lead, in plain names and numbers. Only claims use this, and it's written apart
 // from the code that it judges, so that one slip can't change both.
 part of lead
 

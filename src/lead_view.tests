@@ -17,7 +17,7 @@ fn weakest_in(count: Str) -> List<Name> {
   Name.all.filter(name => percent_in(count, name) == least)
 }
 
-test "with nobody chosen, Dorje does the hard work as he always has" {
+test "with nobody chosen, Dorje does the hard work" {
   count = screen_after(new_game(21), "{keys_of(to_hare_meadow)}e\r")
   expect count.count("in camp") == 12 and marked(count) == []
   expect [Name.dorje, :karma, :gyalo].map(name => percent_in(count, name)) == [49, 72, 76]

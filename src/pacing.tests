@@ -332,7 +332,7 @@ test "grown yaks don't change places until dark" {
 }
 
 test "no yak paces back and forth all day while the herder waits" {
-  // On the first pass it was Pema and her calf, in the file, and on the second Ama by herself.
+  // The yaks at risk are Pema and her calf on the first pass, and Ama by herself on the second.
   var journey = each(march(6, [20]), march(25, [40]))
   while journey.tick < 100 { act_and_check(edit journey, :wait) }
   settled = journey.herd

@@ -9,8 +9,8 @@ import ./remarks
 import ./roster { Name }
 import ./snow { Millimeters }
 
-// A careful herder goes round drifts, tramples, fetches stragglers, and camps at sites, where they
-// sit out blizzards and rest a worn herd. A heedless one takes the shortest way until dark.
+// A careful herder goes round drifts, tramples, goes back for stragglers, and camps at sites, where
+// they sit out blizzards and rest a worn herd. A heedless one takes the shortest way until dark.
 type Manner = careful | heedless
 
 // What it costs to get from each spot to the goal, as this herder sees it.
@@ -80,7 +80,7 @@ fn tread(edit journey: Journey, direction: Direction, depth: Millimeters) {
   }
 }
 
-fn fetch(name: Name, edit journey: Journey, depth: Millimeters) {
+fn go_back_for(name: Name, edit journey: Journey, depth: Millimeters) {
   for back in way_to(journey.herd.spot(name), journey, :careful) {
     tread(edit journey, back, depth)
   }
@@ -95,7 +95,7 @@ fn lead_to(goal: Spot, edit journey: Journey, depth: Millimeters) {
       }
 
       name = straggler(journey) else continue
-      fetch(name, edit journey, depth)
+      go_back_for(name, edit journey, depth)
       break
     }
   }
@@ -144,7 +144,7 @@ fn follow_plan(plan: Plan, edit journey: Journey) {
 
   tent = journey.herder
   while journey.tick < 80 and strays(journey).first() is some(name) {
-    fetch(name, edit journey, depth)
+    go_back_for(name, edit journey, depth)
     lead_to(tent, edit journey, depth)
     act_and_check(edit journey, :wait)
   }
@@ -200,13 +200,15 @@ test "a careful herder gets them across with a leader too" {
     == :arrived
 }
 
-test "the passes that defeated a herder who never rested can all be crossed" {
+test "five hard passes can be crossed with another plan on one day at most" {
   set_time_limit(120s)
   expect can_cross(Journey.new(each(89, 129, 166, 187, 296)), departures: 1)
 }
 
-test "the hardest of the first 20,000 passes, now and in the past, can be crossed" {
+test "three very hard passes can be crossed with another plan on two days at most" {
   set_time_limit(120s)
+
+  // Of the first 20,000 passes, only 13686 needs both days.
   expect can_cross(Journey.new(each(13686, 8519, 9077)), departures: 2)
 }
 

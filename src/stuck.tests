@@ -33,7 +33,7 @@ test "a yak that has given up follows a herder who goes back for it" {
   expect play(edit app, "{back_for_metok}e").contains("All twelve will come in.")
 }
 
-test "a yak that has given up can be fetched while another leads" {
+test "a yak that has given up follows a herder who goes back for it, while another leads" {
   var app = new_game(1346, leaving_metok)
   screen = play(edit app, "l{each("2", "4", "r")}{back_for_metok}e")
   expect app.journey.lead.leader is not none and screen.contains("All twelve will come in.")
