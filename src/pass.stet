@@ -17,11 +17,7 @@ pub const pasture_column = 150
 // A site reaches this many paces from its middle.
 const site_radius = 2
 
-pub table Shelter | title: Str {
-  corral          | "corral"
-  meadow          | "meadow"
-  overhang        | "overhang"
-}
+pub type Shelter = corral | meadow | overhang
 
 // A good place to camp.
 pub data Site { name: Text, shelter: Shelter, spot: Spot }
