@@ -39,6 +39,38 @@ fn quit(game: HostProcess) {
   expect game.wait_for_exit(5s) == 0
 }
 
+test "the first day in README.md goes as it's shown there" with scenarios {
+  count = """
+    Day 1: the count at Juniper Fold
+    Distances are in paces from the tent.
+
+    Do Dorje in camp, 1 west               ━━━━━   81%, and 94% by morning
+    Ka Karma in camp, 2 west               ━━━━━   81%, and 94% by morning
+    No Norbu in camp, 3 west               ━━━━━   82%, and 94% by morning
+    Gy Gyalo in camp, 2 west, 1 north      ━━━━━   81%, and 94% by morning
+    Lh Lhamo in camp, 2 north              ━━━━━   81%, and 93% by morning
+    lu Lulu  in camp, 1 north              ━━━━━   80%, and 93% by morning
+    Pe Pema  in camp, 1 west, 1 north      ━━━━━   81%, and 93% by morning
+    pu Puchu in camp, 3 north              ━━━━━   78%, and 91% by morning
+    Me Metok in camp, 1 west, 2 north      ━━━━━   80%, and 93% by morning
+    mo Momo  in camp, 2 west, 1 south      ━━━━━   80%, and 92% by morning
+    Ta Tashi in camp, 2 west, 2 north      ━━━━━   80%, and 92% by morning
+    Am Ama   in camp, 3 west, 2 north      ━━━━━   80%, and 93% by morning
+
+    Tomorrow: Breezy, wind from the northeast.
+    """
+
+  on_machine(() => {
+    game = launch("--new --seed 1", "Breaking Trail")
+    press(game, "\r{"d".repeat(19)}", "Day 1  07:54")
+    expect screen(game).contains("You could camp at Juniper Fold: walls and old hay.")
+    press(game, "e", "All twelve will come in.")
+    press(game, "\r", count)
+    press(game, "\r", "Day 2  06:00")
+    quit(game)
+  })
+}
+
 test "a camp is saved at once, so a kill loses nothing" with scenarios {
   on_machine(() => {
     first = launch("--new --seed 1", "this is pass 1")
